@@ -1,0 +1,18 @@
+# Notes
+
+## Open questions about the spec
+- **Is the collection public?** The spec doesn't say who a reader is. Here anyone may read any item, with no account, so nothing restricted should be uploaded.
+- **What is "essential" marked on?** Here a curator can mark a feature for the whole collection, or for one item, and both count.
+- **What if a reader can only open copies that have lost an essential feature?** They get the best of those, and are told what it has lost, rather than nothing.
+- **May anything be taken down?** The spec only says that originals are never replaced. Here no item or copy is ever removed. A bad upload is superseded by uploading the same conversion again.
+
+## Rules that must always hold
+1. My original is never replaced or removed, and I get back the bytes that I uploaded.
+2. Every copy traces back to exactly one original, and its history is never rewritten.
+3. A feature that's lost in one conversion stays lost in all of that copy's descendants.
+4. A proposed route never loses an essential feature, even if that means starting again from the original.
+5. If there's an acceptable route, I'm offered one, and no acceptable route is shorter.
+6. A reader gets a file that they can open, and no other that they can open is more faithful.
+7. Only curators say what formats, converters and features are, and no other library can add to my items.
+
+## Other rules
