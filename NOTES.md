@@ -16,3 +16,4 @@
 7. Only curators say what formats, converters and features are, and no other library can add to my items.
 
 ## Other rules
+- Nothing leaves the catalog. A converter's formats are fixed, and its losses can only grow, so one that was registered wrongly, or has been improved, is made unavailable and registered again under a new name.

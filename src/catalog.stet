@@ -1,4 +1,5 @@
-// What the curators know about formats. Every item is judged against this.
+// What the curators know about formats, features and converters. Every item is judged against this.
+import error
 import server/store
 
 // Names have no capitals, so that "PDF" and "pdf" can't be two formats.
@@ -29,5 +30,36 @@ pub type Risk = safe | at_risk | obsolete
 
 pub data Format { media_type: MediaType, risk: Risk }
 
-pub type Catalog { pub formats: store.Table<Text, Format> = store.Table() }
+// Something that a file can have and a conversion can lose, such as layout or embedded notes. If
+// it's essential, it is so for every item that has it.
+pub data Feature { is_essential: Bool }
+
+// One that's no longer available isn't proposed, but still explains the copies that it made.
+pub data Converter { from: Text, to: Text, loses: Set<Text>, is_available: Bool }
+
+// Each table is by name.
+pub data Catalog {
+  formats: store.Table<Text, Format> = store.Table(),
+  features: store.Table<Text, Feature> = store.Table(),
+  converters: store.Table<Text, Converter> = store.Table(),
+}
+
 pub Catalog is store.Tables
+
+// Copies that were made with a converter are traced through it. So it can turn out to lose more,
+// but never less, and its formats are fixed.
+pub fn Converter.may_become(self, next: Converter) -> Bool {
+  next.from == @from and next.to == @to and next.loses.has_all(@loses)
+}
+
+pub fn Catalog.check_format(self, name: Str) {
+  if not @formats.has(name) {
+    fail error.new(422, "A curator has to register that format first.", code: "unknown_format")
+  }
+}
+
+pub fn Catalog.check_features(self, names: Set<Text>) {
+  if not names.all(name => @features.has(name)) {
+    fail error.new(422, "A curator has to register each feature first.", code: "unknown_feature")
+  }
+}

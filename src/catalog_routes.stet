@@ -1,15 +1,22 @@
 // The routes by which curators keep the catalog, and anyone reads it.
+import error
 import json { Json }
 import server/http { Anyone, Request, Response, Staff }
 import server/verbs { Verbs }
-import ./catalog { Format, MediaType, Name, Risk }
+import ./catalog { Converter, Feature, Format, MediaType, Name, Risk }
 import ./paging { Page, Wanted }
 import ./state { database }
 
 pub fn add_routes(edit router: http.Router<Text>) {
   router.read("GET /formats", list_formats)
   router.write("PUT /formats/:name", put_format)
+  router.read("GET /features", list_features)
+  router.write("PUT /features/:name", put_feature)
+  router.read("GET /converters", list_converters)
+  router.write("PUT /converters/:name", put_converter)
 }
+
+// ## Formats
 
 data FormatBody is Json { media_type: MediaType, risk: Risk }
 data FormatReply is Json { name: Text, media_type: Text, risk: Risk }
@@ -30,5 +37,77 @@ fn put_format(curator: Staff<Text>, request: Request, name: Name, body: FormatBo
     format = Format { media_type: body.media_type, risk: body.risk }
     state.catalog.formats.put(name, format)
     http.json_of(200, format_reply(name, format))
+  })
+}
+
+// ## Features
+
+data FeatureBody is Json { essential: Bool }
+data FeatureReply is Json { name: Text, essential: Bool }
+
+fn list_features(_: Anyone, request: Request, wanted: Wanted) -> Page<FeatureReply> {
+  database.read(request, state => {
+    Page(state.catalog.features.all().page(wanted.from, wanted.limit, (name, feature) => {
+      FeatureReply { name, essential: feature.is_essential }
+    }))
+  })
+}
+
+fn put_feature(curator: Staff<Text>, request: Request, name: Name, body: FeatureBody) -> Response {
+  database.write(request, curator, (state, _) => {
+    state.catalog.features.put(name, Feature { is_essential: body.essential })
+    http.json_of(200, FeatureReply { name, essential: body.essential })
+  })
+}
+
+// ## Converters
+
+// `loses` has no default, so that a converter isn't taken to be lossless by an oversight.
+data ConverterBody is Json { from: Text, to: Text, loses: List<Text>, available: Bool = true }
+data ConverterReply is Json { name: Text, from: Text, to: Text, loses: List<Text>, available: Bool }
+
+fn converter_reply(name: Str, converter: Converter) -> ConverterReply {
+  ConverterReply {
+    name,
+    from: converter.from,
+    to: converter.to,
+    loses: converter.loses.keys().sorted(),
+    available: converter.is_available,
+  }
+}
+
+fn list_converters(_: Anyone, request: Request, wanted: Wanted) -> Page<ConverterReply> {
+  database.read(request, state => {
+    Page(state.catalog.converters.all()
+      .page(wanted.from, wanted.limit, (name, converter) => { converter_reply(name, converter) }))
+  })
+}
+
+fn put_converter(
+  curator: Staff<Text>,
+  request: Request,
+  name: Name,
+  body: ConverterBody,
+) -> Response {
+  converter = Converter {
+    from: body.from,
+    to: body.to,
+    loses: Set.of(body.loses),
+    is_available: body.available,
+  }
+
+  database.write(request, curator, (state, _) => {
+    state.catalog.check_format(converter.from)
+    state.catalog.check_format(converter.to)
+    state.catalog.check_features(converter.loses)
+    if state.catalog.converters.get(name) is some(current) and not current.may_become(converter) {
+      fail error.conflict(
+        "A converter keeps its formats and its losses. Register a different one under a new name.",
+        code: "converter_is_fixed",
+      )
+    }
+
+    state.catalog.converters.put(name, converter)
+    http.json_of(200, converter_reply(name, converter))
   })
 }
