@@ -10,4 +10,8 @@ pub table Role | rank: Int {
 
 pub const curator_rank = Role.curator.rank
 
+pub fn Role.of_rank(rank: Int) -> Role {
+  Role.all.first_where(role => role.rank == rank) else panic("an account's rank is a role's")
+}
+
 pub fn is_curator(rank: Int) -> Bool { rank >= curator_rank }

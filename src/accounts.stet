@@ -1,11 +1,17 @@
-// Signing up and logging in. An account is never deleted, since items go on naming their library.
-import server/http { Anyone, NoLimit, Request, Response, SignedIn }
+// Signing up, logging in, and the roles that curators give. An account is never deleted, since
+// items go on naming their library.
+import error
+import json { Json }
+import server/http { Anyone, NoLimit, Request, Response, SignedIn, Staff }
 import server/members
 import server/verbs { Verbs }
+import ./access { Role }
 import ./state { database }
 
 pub fn add_routes(edit router: http.Router<Text>) {
   router.write("POST /logout", log_out)
+  router.read("GET /accounts/:name", show_account)
+  router.write("PUT /accounts/:name/role", set_role)
 
   // These hash a password, so they get a longer time limit.
   router.with(members.slow, group => {
@@ -16,6 +22,9 @@ pub fn add_routes(edit router: http.Router<Text>) {
 
 // server/members limits the rate of these two itself.
 fn join(_: Anyone<NoLimit>, request: Request) -> Response {
+  // Nothing here confirms an email address, so a curator couldn't find an account that had one.
+  has_at_sign = members.login_in(request, "name").name.has('@')
+  error.check(not has_at_sign, "A name can't have an @ in it.", code: "bad_name")
   members.sign_up_by_name(request, database)
 }
 
@@ -25,4 +34,20 @@ fn log_in(_: Anyone<NoLimit>, request: Request) -> Response {
 
 fn log_out(caller: SignedIn<Text>, request: Request) -> Response {
   members.log_out(request, caller, database)
+}
+
+data AccountReply is Json { id: Text, name: Text, role: Role }
+data RoleBody is Json { role: Role }
+
+fn show_account(_: Staff<Text>, name: Str) -> AccountReply {
+  member = error.found(database.members().by_name(name))
+  AccountReply { id: member.id, name: member.name, role: Role.of_rank(member.role) }
+}
+
+fn set_role(curator: Staff<Text>, request: Request, name: Str, body: RoleBody) -> Response {
+  database.write(request, curator, (_, tx) => {
+    member = error.found(tx.members.by_name(name))
+    members.set_role(edit tx, member.id, body.role.rank, members.as_staff(curator), database)
+    http.json_of(200, AccountReply { id: member.id, name: member.name, role: body.role })
+  })
 }

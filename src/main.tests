@@ -19,6 +19,10 @@ fn log_in(name: Str) -> TestClient {
     .with_login(anonymous().post("/login", "name={name}&password={name}+password", :form))
 }
 
+fn set_role(curator: TestClient, name: Str, role: Str) -> Int {
+  curator.put("/accounts/{name}/role", json.object().put("role", role).finish()).status()
+}
+
 fn format_body(risk: Str) -> Text {
   "\{\"media_type\":\"application/x-test\",\"risk\":\"{risk}\"}"
 }
@@ -57,6 +61,35 @@ fn set_up_catalog() -> TestClient {
   }
 
   cora
+}
+
+// ## Roles
+
+test "a curator admits libraries and appoints curators, whom only the head curator can dismiss" {
+  with_server(() => {
+    (cora, ann, carl) = (log_in("cora"), sign_up("ann"), sign_up("carl"))
+    expect cora.get("/accounts/ann").text_at("role") == "applicant"
+    expect set_role(ann, "ann", "library") == 403
+    expect set_role(cora, "nobody", "library") == 404
+
+    expect set_role(cora, "carl", "curator") == 200
+    expect set_role(carl, "ann", "library") == 200
+    expect carl.get("/accounts/ann").text_at("role") == "library"
+    expect ann.put("/formats/odt", format_body("safe")).status() == 403
+    expect carl.put("/formats/odt", format_body("safe")).status() == 200
+    expect set_role(carl, "cora", "applicant") == 403
+    expect set_role(carl, "ann", "head_curator") == 403
+
+    expect set_role(cora, "carl", "applicant") == 200
+    expect carl.put("/formats/odt", format_body("obsolete")).status() == 403
+  })
+}
+
+test "an account isn't named by an email address" {
+  with_server(() => {
+    refused = anonymous().post("/join", `{"name":"ann@example.org","password":"ann password"}`)
+    expect refused.status() == 400 and refused.text_at("error") == "bad_name"
+  })
 }
 
 // ## The catalog
@@ -126,10 +159,17 @@ test "a converter can be retired or found to lose more, but not changed otherwis
 fn set_up_customer(name: Str) -> Customer {
   owner = sign_up(name)
   cora = set_up_catalog()
+  expect set_role(cora, name, "library") == 200
+  expect cora.get("/accounts/{name}").status() == 200
   Customer {
     people: [owner],
     staff: [cora],
-    staff_only: ["PUT /formats/:name", "PUT /features/:name", "PUT /converters/:name"],
+    staff_only: [
+      "PUT /formats/:name",
+      "PUT /features/:name",
+      "PUT /converters/:name",
+      "/accounts/*",
+    ],
   }
 }
 
