@@ -19,3 +19,5 @@
 - Nothing leaves the catalog. A converter's formats are fixed, and its losses can only grow, so one that was registered wrongly, or has been improved, is made unavailable and registered again under a new name.
 - A curator can change the role only of someone below them, and give roles up to their own. So only a head curator can dismiss a curator.
 - An account's name can't have an @ in it, since no address is ever confirmed. Accounts are never deleted.
+- An empty file is refused. The service never looks inside a file, so its format is the uploader's word.
+- Uploading the same bytes twice makes two items, unless both requests have the same `idempotency-key` header.

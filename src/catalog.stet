@@ -52,6 +52,11 @@ pub fn Converter.may_become(self, next: Converter) -> Bool {
   next.from == @from and next.to == @to and next.loses.has_all(@loses)
 }
 
+// For a name that's been stored.
+pub fn Catalog.format(self, name: Str) -> Format {
+  @formats.get(name) else panic("a stored name is in the catalog, which nothing leaves")
+}
+
 pub fn Catalog.check_format(self, name: Str) {
   if not @formats.has(name) {
     fail error.new(422, "A curator has to register that format first.", code: "unknown_format")

@@ -12,11 +12,15 @@ import server/saved_state
 import ./access { Role }
 import ./accounts
 import ./catalog_routes
+import ./reading
 import ./state { database }
+import ./uploads
 
 fn add_routes(edit router: http.Router<Text>) {
   accounts.add_routes(edit router)
   catalog_routes.add_routes(edit router)
+  uploads.add_routes(edit router)
+  reading.add_routes(edit router)
   router.health("/healthz", () => true)
 }
 
@@ -36,7 +40,7 @@ fn main() {
 
   // Check the settings first, since opening the data may upgrade it, and that can't be undone.
   http_config.validate(host)
-  with saved_state.Store = database.open() {
+  with saved_state.Store = database.open(saved_state.Options { files: uploads.quota }) {
     members.add_admin_from_env("CURATOR_NAME", "CURATOR_PASSWORD", database, Role.head_curator.rank)
     cores.each(config.core_count(port), _ => {
       http.serve(

@@ -1,8 +1,11 @@
 // These tests run the real server on a simulated network, disk and clock.
+import codec
 import json
+import sha256
+import tasks
 import server/access_test { Customer }
 import server/request_search
-import server/scenarios { TestClient, anonymous, as_user, kill, start }
+import server/scenarios { Reply, TestClient, anonymous, as_user, kill, start }
 
 with scenarios
 
@@ -61,6 +64,23 @@ fn set_up_catalog() -> TestClient {
   }
 
   cora
+}
+
+fn admit(curator: TestClient, name: Str) -> TestClient {
+  library = sign_up(name)
+  expect set_role(curator, name, "library") == 200
+  library
+}
+
+fn upload(client: TestClient, path: Str, contents: Str) -> Reply {
+  client.call_with_bytes("POST", path, contents)
+}
+
+// Uploads an original, and returns its item's path.
+fn deposit(library: TestClient, query: Str = "format=wpd") -> Text {
+  reply = upload(library, "/items?name=letter&{query}", "the original")
+  expect reply.status() == 201
+  "/items/{reply.text_at("id")}"
 }
 
 // ## Roles
@@ -152,18 +172,71 @@ test "a converter can be retired or found to lose more, but not changed otherwis
   })
 }
 
+// ## Originals
+
+test "anyone gets back the bytes that a library uploaded" {
+  with_server(() => {
+    ann = admit(set_up_catalog(), "ann")
+    contents: List<u8> = [255, 87, 80, 67, 0, 13, 10]
+    created = ann.call_with_bytes("POST", "/items?name=br%C3%A9f.wpd&format=wpd", contents)
+    expect created.status() == 201
+    expect created.text_at("files.0.name") == "bréf.wpd"
+    expect created.text_at("files.0.sha256") == codec.hex(sha256.sha256(contents))
+
+    item = "/items/{created.text_at("id")}"
+    expect anonymous().get(item).body == created.body
+    download = anonymous().get("{item}/files/0")
+    expect download.bytes() == contents and download.header("content-type") == "application/x-test"
+    expect anonymous().get("{item}/files/{each(-1, 1)}").status() == 404
+    expect anonymous().get("/items/none").status() == 404
+    expect ann.call(each("PUT", "DELETE"), "{item}/files/0", "").status() == 405
+  })
+}
+
+test "an original needs a member, a registered format, a name and some bytes" {
+  with_server(() => {
+    ann = admit(set_up_catalog(), "ann")
+    expect upload(anonymous(), "/items?name=a&format=wpd", "x").status() == 401
+    expect upload(sign_up("bo"), "/items?name=a&format=wpd", "x").status() == 403
+    expect upload(ann, "/items?name=a&format=doc", "x").text_at("error") == "unknown_format"
+    expect upload(ann, "/items?name=a&format=wpd", "").text_at("error") == "empty_file"
+    for name in ["", "a%2Fb", "a%0Ab"] {
+      expect upload(ann, "/items?name={name}&format=wpd", "x").status() == 400
+    }
+  })
+}
+
+fn deposit_once(library: TestClient, i: Int) -> Reply {
+  upload(library.with_header("idempotency-key", "key-{i}"), "/items?name=a&format=wpd", "file {i}")
+}
+
+// Each run has a different fault: a crash, a power loss, a full disk or a failed sync.
+test "whatever fails, an acknowledged original is kept, and a retry finds the same item" {
+  with_server(() => {
+    ann = admit(set_up_catalog(), "ann")
+    replies = simulate(() => tasks.map_index(2, i => deposit_once(ann, i)))
+    for i, reply in replies {
+      id = deposit_once(ann, i).text_at("id")
+      if reply.end is :status(201) { expect reply.text_at("id") == id }
+      expect ann.get("/items/{id}/files/0").body == "file {i}"
+    }
+  })
+}
+
 // ## Every route
 // These two tests find the routes by themselves. If one of them can't make a request work, send
 // that route one here.
 
 fn set_up_customer(name: Str) -> Customer {
-  owner = sign_up(name)
   cora = set_up_catalog()
-  expect set_role(cora, name, "library") == 200
+  (owner, spare) = (admit(cora, name), log_in(name))
+  item = deposit(owner)
+  expect owner.get("{item}/files/0").status() == 200
   expect cora.get("/accounts/{name}").status() == 200
   Customer {
     people: [owner],
     staff: [cora],
+    leavers: [(spare, spare.new_request("POST", "/logout", ""))],
     staff_only: [
       "PUT /formats/:name",
       "PUT /features/:name",
@@ -175,7 +248,7 @@ fn set_up_customer(name: Str) -> Customer {
 
 test "each route refuses those who may not use it" {
   set_time_limit(5m)
-  access_test.run(with_server, set_up_customer, [:shared("GET /converters")])
+  access_test.run(with_server, set_up_customer, [:shared("GET /*")])
 }
 
 test "no sequence of requests breaks a rule" (seed: request_search.Seed) {

@@ -1,21 +1,30 @@
 // The stored data, and the rules that every change to it has to follow.
+import error
 import server/saved_state { Tx }
 import server/store
 import ./access
 import ./catalog { Catalog }
+import ./item { Item }
 
-pub type State { pub catalog: Catalog = Catalog {} }
+pub type State {
+  pub catalog: Catalog = Catalog {},
+  pub items: store.Table<Text, Item> = store.Table(),
+}
+
 pub State is store.Tables
 
 pub const database = saved_state.Database<State>.new()
 
+pub fn State.item(self, id: Str) -> Item { error.found(@items.get(id)) }
+
 pub State is saved_state.Stored {
   keeps_members = true
+  keeps_files = true
 
   // This runs after every change, whichever route made it. If a rule is broken, nothing is saved.
   fn rules(before: State, after: State, edit tx: Tx) {
     // A new table won't compile until it's listed here.
-    State { catalog: Catalog { formats, features, converters } } = after
+    State { catalog: Catalog { formats, features, converters }, items } = after
     is_curator = access.is_curator(tx.role)
 
     only_curators = formats.all_changes(before.catalog.formats, (_, _, _) => is_curator)
@@ -49,5 +58,24 @@ pub State is saved_state.Stored {
     })
 
     tx.guard_rule("a converter names only what's in the catalog", names_are_known)
+
+    originals_stay = items.all_changes(before.items, (_, old_row, new_row) => {
+      was = old_row else return true
+      new_row is some(now) and now.original == was.original
+    })
+
+    kept_originals_stay = tx.keeps_rule("an original is never replaced or removed", originals_stay)
+    proved require kept_originals_stay
+
+    own_deposits = items.all_changes(before.items, (_, old_row, new_row) => {
+      item = new_row else return true
+      old_row is not none or (access.is_member(tx.role) and item.library() == tx.user_id)
+    })
+
+    tx.guard_rule("only a member deposits an item, and in their own name", own_deposits)
+
+    formats_are_known =
+      items.all_new_values(before.items, item => item.original.format, name => formats.has(name))
+    tx.guard_rule("an original's format is in the catalog", formats_are_known)
   }
 }

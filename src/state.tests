@@ -1,12 +1,19 @@
 // These tests break each rule in `State.rules` on purpose. The routes never do, so nothing else
 // would notice if a rule were weakened or removed.
+import server/attachments
 import ./access { Role }
 import ./catalog { Converter, Feature, Format }
+import ./item { File }
 
 const safe_format = Format { media_type: "text/plain", risk: :safe }
 
 fn converter(from: Str, to: Str, loses: [Text]) -> Converter {
   Converter { from, to, loses: Set.of(loses), is_available: true }
+}
+
+fn file(format: Str, uploaded_by: Str = "ann", contents: Str = "text") -> File {
+  content = attachments.fake_file(contents)
+  File { name: "letter", format, content, uploaded_by, uploaded_at: Moment.epoch() }
 }
 
 fn sample_state() -> State {
@@ -17,6 +24,7 @@ fn sample_state() -> State {
   }
 
   state.catalog.converters.put("strip", converter("wpd", "txt", ["layout"]))
+  state.items.put("letter", Item { original: file("wpd") })
   state
 }
 
@@ -73,4 +81,24 @@ test "a converter names only what's in the catalog" {
   stray = each(converter("x", "txt", []), converter("wpd", "x", []), converter("wpd", "txt", ["x"]))
   expect broken_by_curator(state => state.catalog.converters.put("stray", stray))
     == "a converter names only what's in the catalog"
+}
+
+test "an original is never replaced or removed" {
+  rule = "an original is never replaced or removed"
+  other = Item { original: file("wpd", contents: "forged") }
+  expect broken_by_curator(state => state.items.put("letter", other)) == rule
+  expect broken_by_curator(state => state.items.remove("letter")) == rule
+}
+
+test "only a member deposits an item, and in their own name" {
+  rule = "only a member deposits an item, and in their own name"
+  anns = Item { original: file("wpd") }
+  expect broken_rule("ann", :library, state => state.items.put("new", anns)) is none
+  expect broken_rule("ann", :applicant, state => state.items.put("new", anns)) == rule
+  expect broken_rule("bo", :library, state => state.items.put("new", anns)) == rule
+}
+
+test "an original's format is in the catalog" {
+  expect broken_rule("ann", :library, state => state.items.put("new", Item { original: file("x") }))
+    == "an original's format is in the catalog"
 }
