@@ -21,3 +21,4 @@
 - An account's name can't have an @ in it, since no address is ever confirmed. Accounts are never deleted.
 - An empty file is refused. The service never looks inside a file, so its format is the uploader's word.
 - Uploading the same bytes twice makes two items, unless both requests have the same `idempotency-key` header.
+- A copy may name a converter that's unavailable or loses an essential feature. It needn't follow a proposed route.

@@ -1,5 +1,7 @@
 // Who may do what. A handler's first parameter is `Library`, `Staff` for a curator, or `Anyone`.
+import server/saved_state { Tx }
 import server/verbs
+import ./item { Item }
 
 // Each role may do all that the ones above it in this table may. `rank` is what an account stores.
 pub table Role | rank: Int {
@@ -24,3 +26,9 @@ pub fn Role.of_rank(rank: Int) -> Role {
 
 pub fn is_member(rank: Int) -> Bool { rank >= library_rank }
 pub fn is_curator(rank: Int) -> Bool { rank >= curator_rank }
+
+// Readers are served an item's copies, so no other library may add one. A curator may, as when the
+// item's library has left.
+pub fn may_add_copy(tx: Tx, item: Item) -> Bool {
+  is_curator(tx.role) or (is_member(tx.role) and item.library() == tx.user_id)
+}

@@ -9,12 +9,24 @@ pub data File {
   uploaded_at: Moment,
 }
 
-pub data Item { original: File }
+// A file that was made from the item's file number `parent`.
+pub data ConvertedCopy { parent: Size, converter: Text, file: File }
+
+// Files are numbered in the order that they came. The original is 0, and `copies[i]` is i + 1. A
+// parent always has a lower number, so every chain of parents ends at this item's original.
+pub data Item { original: File, copies: List<ConvertedCopy> = [] }
+  where every i in 0..copies.size { copies[i].parent <= i }
+
+// A change writes the whole item, so it mustn't grow without end.
+pub const max_copies = 200
 
 // The id of the account that deposited it.
 pub fn Item.library(self) -> Str { @original.uploaded_by }
 
-// The original is file 0.
-pub fn Item.file(self, number: Int) -> read File? {
-  if number == 0 { @original } else { none }
+pub fn Item.has_file(self, number: Int) -> Bool { 0 <= number <= @copies.size }
+
+pub fn Item.file(self, number: Int) -> read File {
+  require @has_file(number)
+
+  if number == 0 { @original } else { @copies[number - 1].file }
 }

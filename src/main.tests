@@ -83,6 +83,18 @@ fn deposit(library: TestClient, query: Str = "format=wpd") -> Text {
   "/items/{reply.text_at("id")}"
 }
 
+// The copy's bytes are "by" and the converter's name.
+fn convert(client: TestClient, item: Str, parent: Int, converter: Str) -> Reply {
+  upload(client, "{item}/files?name=copy&parent={parent}&converter={converter}", "by {converter}")
+}
+
+// Uploads a copy for each parent and converter, in order.
+fn convert_all(client: TestClient, item: Str, conversions: [(Int, Text)]) {
+  for (parent, converter) in conversions {
+    expect convert(client, item, parent, converter).status() == 201
+  }
+}
+
 // ## Roles
 
 test "a curator admits libraries and appoints curators, whom only the head curator can dismiss" {
@@ -223,6 +235,71 @@ test "whatever fails, an acknowledged original is kept, and a retry finds the sa
   })
 }
 
+// ## Copies
+
+test "a copy records what it was made from, and leaves the original alone" {
+  with_server(() => {
+    ann = admit(set_up_catalog(), "ann")
+    item = deposit(ann)
+    convert_all(ann, item, [(0, "lift")])
+    created = convert(ann, item, 1, "modernize")
+    expect created.int_at("number") == 2 and created.text_at("format") == "odt"
+    expect created.int_at("parent") == 1 and created.text_at("converter") == "modernize"
+
+    kill()
+    start([])
+    shown = anonymous().get(item)
+    expect shown.json_at("files.0.parent") == "null" and shown.json_at("files.2") == created.body
+    for number, contents in ["the original", "by lift", "by modernize"] {
+      expect anonymous().get("{item}/files/{number}").body == contents
+    }
+  })
+}
+
+test "a copy needs a parent in the same item, and a converter that reads it" {
+  with_server(() => {
+    ann = admit(set_up_catalog(), "ann")
+    item = deposit(ann)
+    expect convert(ann, "/items/none", 0, "lift").status() == 404
+    expect convert(ann, item, -1, "lift").status() == 400
+    expect convert(ann, item, 1, "dress").text_at("error") == "unknown_parent"
+    expect convert(ann, item, 0, "magic").text_at("error") == "unknown_converter"
+    expect convert(ann, item, 0, "dress").text_at("error") == "wrong_format"
+    expect upload(ann, "{item}/files?name=a&parent=0&converter=lift", "").text_at("error")
+      == "empty_file"
+    expect ann.get(item).int_at("files.size") == 1
+  })
+}
+
+test "only an item's library, while it's a member, or a curator adds a copy" {
+  with_server(() => {
+    cora = set_up_catalog()
+    ann = admit(cora, "ann")
+    item = deposit(ann)
+    expect convert(admit(cora, "bo"), item, 0, "lift").text_at("error") == "not_your_item"
+    expect set_role(cora, "ann", "applicant") == 200
+    expect convert(ann, item, 0, "lift").status() == 403
+    expect convert(cora, item, 0, "lift").int_at("number") == 1
+  })
+}
+
+test "copies that arrive together are all kept, each under its own number" {
+  with_server(() => {
+    cora = set_up_catalog()
+    ann = admit(cora, "ann")
+    item = deposit(ann)
+    senders = [(ann, "lift"), (cora, "strip"), (ann, "strip")]
+    numbers = simulate(only: [], () => {
+      tasks.map_index(3, i => convert(senders[i].0, item, 0, senders[i].1).int_at("number"))
+    })
+
+    expect numbers.sorted() == [1, 2, 3]
+    for i, number in numbers {
+      expect ann.get("{item}/files/{number}").body == "by {senders[i].1}"
+    }
+  })
+}
+
 // ## Every route
 // These two tests find the routes by themselves. If one of them can't make a request work, send
 // that route one here.
@@ -231,6 +308,7 @@ fn set_up_customer(name: Str) -> Customer {
   cora = set_up_catalog()
   (owner, spare) = (admit(cora, name), log_in(name))
   item = deposit(owner)
+  convert_all(owner, item, [(0, "lift")])
   expect owner.get("{item}/files/0").status() == 200
   expect cora.get("/accounts/{name}").status() == 200
   Customer {

@@ -18,7 +18,8 @@ fn show_item(_: Anyone, request: Request, id: Str) -> ItemReply {
 fn download(_: Anyone, edit out: http.Stream, request: Request, id: Str, number: Int) {
   (file, format) = database.read(request, state => {
     item = state.item(id)
-    found = copy (item.file(number) else fail error.not_found())
+    if not item.has_file(number) { fail error.not_found() }
+    found = copy item.file(number)
     (found, state.catalog.format(found.format))
   })
 

@@ -1,6 +1,6 @@
 // How items and their files are shown.
 import json { Json }
-import ./item { File, Item }
+import ./item { Item }
 
 pub data FileReply {
   number: Int,
@@ -10,6 +10,8 @@ pub data FileReply {
   sha256: Text,
   uploaded_by: Text,
   uploaded_at: Moment,
+  parent: Int?,
+  converter: Text?,
 }
 
 pub FileReply is Json { writes_null = true }
@@ -17,7 +19,9 @@ pub FileReply is Json { writes_null = true }
 pub data ItemReply { id: Text, library: Text, files: List<FileReply> }
 pub ItemReply is Json
 
-fn file(number: Int, stored: File) -> FileReply {
+pub fn file(item: Item, number: Int) -> FileReply {
+  stored = item.file(number)
+  conversion = item.copies.get(number - 1)
   FileReply {
     number,
     name: stored.name,
@@ -26,9 +30,12 @@ fn file(number: Int, stored: File) -> FileReply {
     sha256: stored.content.sha256,
     uploaded_by: stored.uploaded_by,
     uploaded_at: stored.uploaded_at,
+    parent: conversion?.parent,
+    converter: conversion?.converter,
   }
 }
 
 pub fn item(id: Str, stored: Item) -> ItemReply {
-  ItemReply { id, library: stored.library(), files: [file(0, stored.original)] }
+  files = List.filled_by(stored.copies.size + 1, number => file(stored, number))
+  ItemReply { id, library: stored.library(), files }
 }

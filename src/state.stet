@@ -77,5 +77,32 @@ pub State is saved_state.Stored {
     formats_are_known =
       items.all_new_values(before.items, item => item.original.format, name => formats.has(name))
     tx.guard_rule("an original's format is in the catalog", formats_are_known)
+
+    history_stays = items.all_changes(before.items, (_, old_row, new_row) => {
+      was = old_row else return true
+      new_row is some(now)
+        and now.copies.size >= was.copies.size
+        and now.copies[..was.copies.size] == was.copies[..]
+    })
+
+    kept_history_stays = tx.keeps_rule("a copy is never changed or removed", history_stays)
+    proved require kept_history_stays
+
+    own_copies = items.all_changes(before.items, (_, old_row, new_row) => {
+      item = new_row else return true
+      item.copies.size == (old_row?.copies.size else 0) or access.may_add_copy(tx, item)
+    })
+
+    tx.guard_rule("only an item's library or a curator adds a copy", own_copies)
+
+    conversions_fit = items.all_changes(before.items, (_, _, row) => {
+      item = row else return true
+      item.copies.all(made => {
+        converter = converters.get(made.converter) else return false
+        converter.from == item.file(made.parent).format and converter.to == made.file.format
+      })
+    })
+
+    tx.guard_rule("a copy's converter leads from its parent's format to its own", conversions_fit)
   }
 }

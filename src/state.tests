@@ -3,7 +3,7 @@
 import server/attachments
 import ./access { Role }
 import ./catalog { Converter, Feature, Format }
-import ./item { File }
+import ./item { ConvertedCopy, File }
 
 const safe_format = Format { media_type: "text/plain", risk: :safe }
 
@@ -16,6 +16,12 @@ fn file(format: Str, uploaded_by: Str = "ann", contents: Str = "text") -> File {
   File { name: "letter", format, content, uploaded_by, uploaded_at: Moment.epoch() }
 }
 
+fn stripped() -> ConvertedCopy {
+  ConvertedCopy { parent: 0, converter: "strip", file: file("txt") }
+}
+
+fn letter(take copies: List<ConvertedCopy>) -> Item { Item { original: file("wpd"), copies } }
+
 fn sample_state() -> State {
   var state = State {}
   for name in ["wpd", "odt", "txt"] { state.catalog.formats.put(name, safe_format) }
@@ -24,7 +30,7 @@ fn sample_state() -> State {
   }
 
   state.catalog.converters.put("strip", converter("wpd", "txt", ["layout"]))
-  state.items.put("letter", Item { original: file("wpd") })
+  state.items.put("letter", letter([stripped()]))
   state
 }
 
@@ -101,4 +107,30 @@ test "only a member deposits an item, and in their own name" {
 test "an original's format is in the catalog" {
   expect broken_rule("ann", :library, state => state.items.put("new", Item { original: file("x") }))
     == "an original's format is in the catalog"
+}
+
+test "a copy is never changed or removed" {
+  forged = ConvertedCopy { ..stripped(), file: file("txt", contents: "forged") }
+  changed = each(letter([]), letter([forged]), letter([forged, stripped()]))
+  expect broken_by_curator(state => state.items.put("letter", changed))
+    == "a copy is never changed or removed"
+}
+
+test "only an item's library or a curator adds a copy" {
+  rule = "only an item's library or a curator adds a copy"
+  longer = letter([stripped(), stripped()])
+  expect broken_rule("ann", :library, state => state.items.put("letter", longer)) is none
+  expect broken_by_curator(state => state.items.put("letter", longer)) is none
+  expect broken_rule("bo", :library, state => state.items.put("letter", longer)) == rule
+  expect broken_rule("ann", :applicant, state => state.items.put("letter", longer)) == rule
+}
+
+test "a copy's converter leads from its parent's format to its own" {
+  misfit = each(
+    ConvertedCopy { ..stripped(), converter: "x" },
+    ConvertedCopy { ..stripped(), parent: 1 },
+    ConvertedCopy { ..stripped(), file: file("odt") },
+  )
+  expect broken_by_curator(state => state.items.put("letter", letter([stripped(), misfit])))
+    == "a copy's converter leads from its parent's format to its own"
 }

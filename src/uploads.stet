@@ -7,9 +7,9 @@ import server/rules
 import server/saved_state { Tx }
 import server/verbs { Verbs }
 import ./access { Library }
-import ./item { File, Item }
+import ./item { ConvertedCopy, File, Item, max_copies }
 import ./replies
-import ./state { database }
+import ./state { State, database }
 
 const max_file_bytes = 1 << 30
 
@@ -22,6 +22,7 @@ pub const quota = attachments.Options {
 pub fn add_routes(edit router: http.Router<Text>) {
   router.with(http.Options { max_body: max_file_bytes, stream_body: true }, group => {
     group.write_stream("POST /items", add_original)
+    group.write_stream("POST /items/:id/files", add_copy)
   })
 }
 
@@ -56,6 +57,61 @@ fn add_original(library: Library, edit out: http.Stream, request: Request, new: 
       item = Item { original: new_file(tx, new.name, new.format, content) }
       state.items.insert(id, item)
       Created(replies.item(id, item)).respond()
+    },
+  )
+}
+
+// The copy's format is the one that its converter writes.
+data NewCopy is http.Query { name: FileName, parent: Size, converter: Text }
+
+// Fails unless this copy can be added to the item. Returns its format.
+fn check_copy(state: State, tx: Tx, item: Item, new: NewCopy) -> Text {
+  if not access.may_add_copy(tx, item) {
+    fail error.forbidden(
+      "Only the item's library or a curator can add a copy.",
+      code: "not_your_item",
+    )
+  }
+
+  if not item.has_file(new.parent) {
+    fail error.new(422, "The item has no file with that number.", code: "unknown_parent")
+  }
+
+  converter = state.catalog.converters.get(new.converter) else fail error.new(
+    422,
+    "A curator has to register that converter first.",
+    code: "unknown_converter",
+  )
+  if converter.from != item.file(new.parent).format {
+    fail error.new(422, "That converter doesn't read the parent's format.", code: "wrong_format")
+  }
+
+  if item.copies.size >= max_copies {
+    fail error.conflict("The item has as many copies as it may.", code: "too_many_copies")
+  }
+
+  converter.to
+}
+
+fn add_copy(library: Library, edit out: http.Stream, request: Request, id: Str, new: NewCopy) {
+  attachments.receive(
+    request,
+    rules.caller(library.caller),
+    database.upload_folder(),
+    max_file_bytes,
+    edit out,
+    database,
+    // This spares the caller from sending a file that would be refused.
+    (state, tx) => {
+      _ = check_copy(state, tx, state.item(id), new)
+      tx.user_id
+    },
+    (state, tx, content) => {
+      var item = state.item(id)
+      file = new_file(tx, new.name, check_copy(state, tx, item, new), content)
+      item.copies.push(ConvertedCopy { parent: new.parent, converter: new.converter, file })
+      state.items.put(id, item)
+      Created(replies.file(item, item.copies.size)).respond()
     },
   )
 }
