@@ -22,3 +22,5 @@
 - An empty file is refused. The service never looks inside a file, so its format is the uploader's word.
 - Uploading the same bytes twice makes two items, unless both requests have the same `idempotency-key` header.
 - A copy may name a converter that's unavailable or loses an essential feature. It needn't follow a proposed route.
+- When a curator adds a loss to a converter, it applies to the copies that were already made with it, and to their descendants.
+- An original whose features aren't listed is taken to have every registered feature, including those that are registered later.

@@ -57,6 +57,11 @@ pub fn Catalog.format(self, name: Str) -> Format {
   @formats.get(name) else panic("a stored name is in the catalog, which nothing leaves")
 }
 
+// For a name that's been stored.
+pub fn Catalog.converter(self, name: Str) -> Converter {
+  @converters.get(name) else panic("a stored name is in the catalog, which nothing leaves")
+}
+
 pub fn Catalog.check_format(self, name: Str) {
   if not @formats.has(name) {
     fail error.new(422, "A curator has to register that format first.", code: "unknown_format")

@@ -14,7 +14,10 @@ pub data ConvertedCopy { parent: Size, converter: Text, file: File }
 
 // Files are numbered in the order that they came. The original is 0, and `copies[i]` is i + 1. A
 // parent always has a lower number, so every chain of parents ends at this item's original.
-pub data Item { original: File, copies: List<ConvertedCopy> = [] }
+//
+// `features` are the original's. If nobody has said what they are, it's taken to have them all, so
+// that an oversight can't let a route lose one.
+pub data Item { original: File, copies: List<ConvertedCopy> = [], features: Set<Text>? = none }
   where every i in 0..copies.size { copies[i].parent <= i }
 
 // A change writes the whole item, so it mustn't grow without end.

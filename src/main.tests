@@ -300,6 +300,50 @@ test "copies that arrive together are all kept, each under its own number" {
   })
 }
 
+// ## What a copy preserves
+
+test "a lost feature stays lost, even after a lossless conversion to a richer format" {
+  with_server(() => {
+    ann = admit(set_up_catalog(), "ann")
+    item = deposit(ann, "format=wpd&feature=notes&feature=fonts")
+    convert_all(ann, item, [(0, "strip"), (1, "dress"), (0, "lift"), (3, "modernize")])
+    shown = ann.get(item)
+    for number, (preserves, lost) in [
+      (`["fonts","notes"]`, `[]`),
+      (`["fonts"]`, `["notes"]`),
+      (`["fonts"]`, `["notes"]`),
+      (`["fonts","notes"]`, `[]`),
+      (`["notes"]`, `["fonts"]`),
+    ] {
+      expect shown.json_at("files.{number}.preserves") == preserves
+      expect shown.json_at("files.{number}.lost") == lost
+    }
+  })
+}
+
+test "a loss that's discovered later shows in existing copies and their descendants" {
+  with_server(() => {
+    cora = set_up_catalog()
+    item = deposit(cora)
+    convert_all(cora, item, [(0, "lift"), (1, "modernize")])
+    expect cora.put("/converters/lift", converter_body("wpd", "rtf", ["notes"])).status() == 200
+    shown = cora.get(item)
+    expect shown.json_at("files.0.lost") == `[]` and shown.json_at("files.1.lost") == `["notes"]`
+    expect shown.json_at("files.2.lost") == `["fonts","notes"]`
+  })
+}
+
+test "an original whose features aren't listed is taken to have them all" {
+  with_server(() => {
+    cora = set_up_catalog()
+    item = deposit(cora)
+    expect cora.put("/features/macros", `{"essential":false}`).status() == 200
+    expect cora.get(item).json_at("features") == `["fonts","layout","macros","notes"]`
+    expect upload(cora, "/items?name=a&format=wpd&feature=smell", "x").text_at("error")
+      == "unknown_feature"
+  })
+}
+
 // ## Every route
 // These two tests find the routes by themselves. If one of them can't make a request work, send
 // that route one here.

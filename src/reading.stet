@@ -12,7 +12,7 @@ pub fn add_routes(edit router: http.Router<Text>) {
 }
 
 fn show_item(_: Anyone, request: Request, id: Str) -> ItemReply {
-  database.read(request, state => replies.item(id, state.item(id)))
+  database.read(request, state => replies.item(state.catalog, id, state.item(id)))
 }
 
 fn download(_: Anyone, edit out: http.Stream, request: Request, id: Str, number: Int) {

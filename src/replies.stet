@@ -1,6 +1,9 @@
 // How items and their files are shown.
 import json { Json }
+import ./catalog { Catalog }
+import ./features
 import ./item { Item }
+import ./lineage
 
 pub data FileReply {
   number: Int,
@@ -12,14 +15,16 @@ pub data FileReply {
   uploaded_at: Moment,
   parent: Int?,
   converter: Text?,
+  preserves: List<Text>,
+  lost: List<Text>,
 }
 
 pub FileReply is Json { writes_null = true }
 
-pub data ItemReply { id: Text, library: Text, files: List<FileReply> }
+pub data ItemReply { id: Text, library: Text, features: List<Text>, files: List<FileReply> }
 pub ItemReply is Json
 
-pub fn file(item: Item, number: Int) -> FileReply {
+fn traced_file(item: Item, number: Int, item_features: [Text], lost: Set<Text>) -> FileReply {
   stored = item.file(number)
   conversion = item.copies.get(number - 1)
   FileReply {
@@ -32,10 +37,21 @@ pub fn file(item: Item, number: Int) -> FileReply {
     uploaded_at: stored.uploaded_at,
     parent: conversion?.parent,
     converter: conversion?.converter,
+    preserves: item_features.filter(feature => not lost.has(feature)),
+    lost: item_features.filter(feature => lost.has(feature)),
   }
 }
 
-pub fn item(id: Str, stored: Item) -> ItemReply {
-  files = List.filled_by(stored.copies.size + 1, number => file(stored, number))
-  ItemReply { id, library: stored.library(), files }
+pub fn file(catalog: Catalog, item: Item, number: Int) -> FileReply {
+  traced_file(item, number, features.all_of(catalog, item), lineage.losses(catalog, item)[number])
+}
+
+pub fn item(catalog: Catalog, id: Str, stored: Item) -> ItemReply {
+  item_features = features.all_of(catalog, stored)
+  losses = lineage.losses(catalog, stored)
+  files = List.filled_by(
+    losses.size,
+    number => traced_file(stored, number, item_features, losses[number]),
+  )
+  ItemReply { id, library: stored.library(), features: item_features, files }
 }

@@ -38,9 +38,11 @@ fn new_file(tx: Tx, name: Str, format: Str, take content: attachments.File) -> F
   File { name, format, content, uploaded_by: tx.user_id, uploaded_at: tx.now }
 }
 
-data NewOriginal is http.Query { name: FileName, format: Text }
+data NewOriginal is http.Query { name: FileName, format: Text, feature: List<Text> = [] }
 
 fn add_original(library: Library, edit out: http.Stream, request: Request, new: NewOriginal) {
+  listed = Set.of(new.feature)
+  features = if listed.is_empty() { none } else { some(listed) }
   attachments.receive(
     request,
     rules.caller(library.caller),
@@ -50,13 +52,14 @@ fn add_original(library: Library, edit out: http.Stream, request: Request, new: 
     database,
     (state, tx) => {
       state.catalog.check_format(new.format)
+      state.catalog.check_features(listed)
       tx.user_id
     },
     (state, tx, content) => {
       id = tx.new_id()
-      item = Item { original: new_file(tx, new.name, new.format, content) }
+      item = Item { original: new_file(tx, new.name, new.format, content), features }
       state.items.insert(id, item)
-      Created(replies.item(id, item)).respond()
+      Created(replies.item(state.catalog, id, item)).respond()
     },
   )
 }
@@ -111,7 +114,7 @@ fn add_copy(library: Library, edit out: http.Stream, request: Request, id: Str, 
       file = new_file(tx, new.name, check_copy(state, tx, item, new), content)
       item.copies.push(ConvertedCopy { parent: new.parent, converter: new.converter, file })
       state.items.put(id, item)
-      Created(replies.file(item, item.copies.size)).respond()
+      Created(replies.file(state.catalog, item, item.copies.size)).respond()
     },
   )
 }

@@ -1,0 +1,70 @@
+// What each of an item's files has lost on its way from the original. Losses aren't stored, so one
+// that a curator discovers later shows in the copies that were already made.
+import ./catalog { Catalog }
+import ./item { Item }
+
+// Whether the conversion that made this file, or made any of its ancestors, loses the feature.
+pub spec fn has_lost(catalog: Catalog, item: Item, number: Int, feature: Text) -> Bool {
+  decreases max(number, 0)
+
+  made = item.copies.get(number - 1) else return false
+  (catalog.converters.row(made.converter) is some(converter) and converter.loses.has(feature))
+    or has_lost(catalog, item, made.parent, feature)
+}
+
+// Returns each file's losses, by its number. They may include features that the item never had.
+pub fn losses(catalog: Catalog, item: Item) -> List<Set<Text>> {
+  claim result.size == item.copies.size + 1
+  claim every number in 0..result.size {
+    every feature: Text {
+      result[number].has(feature) == has_lost(catalog, item, number, feature)
+    }
+  }
+
+  var lost: List<Set<Text>> = [Set()]
+  for at, made in item.copies {
+    invariant lost.size == at + 1
+    invariant every number in 0..lost.size {
+      every feature: Text {
+        lost[number].has(feature) == has_lost(catalog, item, number, feature)
+      }
+    }
+
+    lost.push(catalog.converter(made.converter).loses.union(lost[made.parent]))
+  }
+
+  lost
+}
+
+spec fn descends_from(item: Item, number: Int, ancestor: Int) -> Bool {
+  decreases max(number, 0)
+
+  number == ancestor
+    or (item.copies.get(number - 1) is some(made) and descends_from(item, made.parent, ancestor))
+}
+
+pub proof fn every_file_descends_from_the_original(item: Item, number: Int) {
+  require item.has_file(number)
+  claim descends_from(item, number, 0)
+  decreases number
+
+  if number > 0 {
+    every_file_descends_from_the_original(item, item.copies[number - 1].parent)
+  }
+}
+
+pub proof fn a_loss_is_inherited(
+  catalog: Catalog,
+  item: Item,
+  number: Int,
+  ancestor: Int,
+  feature: Text,
+) {
+  require descends_from(item, number, ancestor), has_lost(catalog, item, ancestor, feature)
+  claim has_lost(catalog, item, number, feature)
+  decreases max(number, 0)
+
+  if number != ancestor and item.copies.get(number - 1) is some(made) {
+    a_loss_is_inherited(catalog, item, made.parent, ancestor, feature)
+  }
+}
