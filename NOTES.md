@@ -24,3 +24,4 @@
 - A copy may name a converter that's unavailable or loses an essential feature. It needn't follow a proposed route.
 - When a curator adds a loss to a converter, it applies to the copies that were already made with it, and to their descendants.
 - An original whose features aren't listed is taken to have every registered feature, including those that are registered later.
+- A feature that's essential for the whole collection is essential only for the items that have it, and can't be waived for one of those.

@@ -1,4 +1,4 @@
-// Which features an item has.
+// Which features an item has, and which of them are essential.
 import ./catalog { Catalog }
 import ./item { Item }
 
@@ -14,4 +14,17 @@ pub fn all_of(catalog: Catalog, item: Item) -> List<Text> {
   claim every feature: Text { result.has(feature) == has_feature(catalog, item, feature) }
 
   if item.features is some(listed) { listed.keys().sorted() } else { catalog.features.all().keys() }
+}
+
+pub spec fn is_essential(catalog: Catalog, item: Item, feature: Text) -> Bool {
+  item.marked_essential.has(feature)
+    or (has_feature(catalog, item, feature) and catalog.features.row(feature)?.is_essential == true)
+}
+
+pub fn essential(catalog: Catalog, item: Item) -> Set<Text> {
+  claim every feature: Text { result.has(feature) == is_essential(catalog, item, feature) }
+
+  for_all_items =
+    all_of(catalog, item).filter(name => catalog.features.get(name)?.is_essential == true)
+  Set.of(for_all_items).union(item.marked_essential)
 }

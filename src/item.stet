@@ -17,8 +17,12 @@ pub data ConvertedCopy { parent: Size, converter: Text, file: File }
 //
 // `features` are the original's. If nobody has said what they are, it's taken to have them all, so
 // that an oversight can't let a route lose one.
-pub data Item { original: File, copies: List<ConvertedCopy> = [], features: Set<Text>? = none }
-  where every i in 0..copies.size { copies[i].parent <= i }
+pub data Item {
+  original: File,
+  copies: List<ConvertedCopy> = [],
+  features: Set<Text>? = none,
+  marked_essential: Set<Text> = Set(),  // for this item, besides what's essential for all
+} where every i in 0..copies.size { copies[i].parent <= i }
 
 // A change writes the whole item, so it mustn't grow without end.
 pub const max_copies = 200

@@ -12,6 +12,7 @@ import server/saved_state
 import ./access { Role }
 import ./accounts
 import ./catalog_routes
+import ./curation
 import ./reading
 import ./state { database }
 import ./uploads
@@ -21,6 +22,7 @@ fn add_routes(edit router: http.Router<Text>) {
   catalog_routes.add_routes(edit router)
   uploads.add_routes(edit router)
   reading.add_routes(edit router)
+  curation.add_routes(edit router)
   router.health("/healthz", () => true)
 }
 

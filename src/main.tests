@@ -95,6 +95,11 @@ fn convert_all(client: TestClient, item: Str, conversions: [(Int, Text)]) {
   }
 }
 
+fn mark_essential(curator: TestClient, item: Str, essential: [Text]) {
+  expect curator.put("{item}/features", json.object().put("essential", essential).finish()).status()
+    == 200
+}
+
 // ## Roles
 
 test "a curator admits libraries and appoints curators, whom only the head curator can dismiss" {
@@ -344,6 +349,42 @@ test "an original whose features aren't listed is taken to have them all" {
   })
 }
 
+// ## Essential features
+
+test "a feature is essential if it's marked for the item, or for all items that have it" {
+  with_server(() => {
+    cora = set_up_catalog()
+    (rich, plain) = (deposit(cora), deposit(cora, "format=wpd&feature=fonts"))
+    expect cora.put("/features/notes", `{"essential":true}`).status() == 200
+    mark_essential(cora, rich, ["layout"])
+    expect cora.get(rich).json_at("essential") == `["layout","notes"]`
+    expect cora.get(plain).json_at("essential") == `[]`
+
+    mark_essential(cora, rich, [])
+    expect cora.get(rich).json_at("essential") == `["notes"]`
+  })
+}
+
+test "a curator corrects an item's features, and its copies are traced again" {
+  with_server(() => {
+    cora = set_up_catalog()
+    ann = admit(cora, "ann")
+    item = deposit(ann, "format=wpd&feature=fonts")
+    expect convert(ann, item, 0, "strip").json_at("lost") == `[]`
+
+    (path, body) = ("{item}/features", `{"features":["fonts","notes"],"essential":["notes"]}`)
+    expect ann.put(path, body).status() == 403
+    expect cora.put(path, body).json_at("files.1.lost") == `["notes"]`
+    expect cora.put(path, `{"features":["fonts"],"essential":["notes"]}`).text_at("error")
+      == "not_a_feature"
+    expect cora.put(path, `{"features":["smell"],"essential":[]}`).text_at("error")
+      == "unknown_feature"
+    expect cora.put(path, `{"essential":["smell"]}`).text_at("error") == "unknown_feature"
+    expect cora.put(path, `{"features":[]}`).status() == 400
+    expect cora.get(item).json_at("essential") == `["notes"]`
+  })
+}
+
 // ## Every route
 // These two tests find the routes by themselves. If one of them can't make a request work, send
 // that route one here.
@@ -353,6 +394,7 @@ fn set_up_customer(name: Str) -> Customer {
   (owner, spare) = (admit(cora, name), log_in(name))
   item = deposit(owner)
   convert_all(owner, item, [(0, "lift")])
+  mark_essential(cora, item, ["fonts"])
   expect owner.get("{item}/files/0").status() == 200
   expect cora.get("/accounts/{name}").status() == 200
   Customer {
@@ -363,6 +405,7 @@ fn set_up_customer(name: Str) -> Customer {
       "PUT /formats/:name",
       "PUT /features/:name",
       "PUT /converters/:name",
+      "PUT /items/:id/features",
       "/accounts/*",
     ],
   }

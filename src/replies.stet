@@ -21,7 +21,14 @@ pub data FileReply {
 
 pub FileReply is Json { writes_null = true }
 
-pub data ItemReply { id: Text, library: Text, features: List<Text>, files: List<FileReply> }
+pub data ItemReply {
+  id: Text,
+  library: Text,
+  features: List<Text>,
+  essential: List<Text>,
+  files: List<FileReply>,
+}
+
 pub ItemReply is Json
 
 fn traced_file(item: Item, number: Int, item_features: [Text], lost: Set<Text>) -> FileReply {
@@ -48,10 +55,11 @@ pub fn file(catalog: Catalog, item: Item, number: Int) -> FileReply {
 
 pub fn item(catalog: Catalog, id: Str, stored: Item) -> ItemReply {
   item_features = features.all_of(catalog, stored)
+  essential = features.essential(catalog, stored).into_list().sorted()
   losses = lineage.losses(catalog, stored)
   files = List.filled_by(
     losses.size,
     number => traced_file(stored, number, item_features, losses[number]),
   )
-  ItemReply { id, library: stored.library(), features: item_features, files }
+  ItemReply { id, library: stored.library(), features: item_features, essential, files }
 }

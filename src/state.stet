@@ -104,5 +104,15 @@ pub State is saved_state.Stored {
     })
 
     tx.guard_rule("a copy's converter leads from its parent's format to its own", conversions_fit)
+
+    curated_features = items.all_changes(before.items, (_, old_row, new_row) => {
+      is_curator or match (old_row, new_row) {
+        (some(was), some(now)) =>
+          now.features == was.features and now.marked_essential == was.marked_essential
+        else => true
+      }
+    })
+
+    tx.guard_rule("only a curator changes an item's features", curated_features)
   }
 }

@@ -134,3 +134,13 @@ test "a copy's converter leads from its parent's format to its own" {
   expect broken_by_curator(state => state.items.put("letter", letter([stripped(), misfit])))
     == "a copy's converter leads from its parent's format to its own"
 }
+
+test "only a curator changes an item's features" {
+  changed = each(
+    Item { ..letter([stripped()]), features: Set.of(["notes"]) },
+    Item { ..letter([stripped()]), marked_essential: Set.of(["notes"]) },
+  )
+  expect broken_by_curator(state => state.items.put("letter", changed)) is none
+  expect broken_rule("ann", :library, state => state.items.put("letter", changed))
+    == "only a curator changes an item's features"
+}
