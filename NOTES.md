@@ -25,3 +25,4 @@
 - When a curator adds a loss to a converter, it applies to the copies that were already made with it, and to their descendants.
 - An original whose features aren't listed is taken to have every registered feature, including those that are registered later.
 - A feature that's essential for the whole collection is essential only for the items that have it, and can't be waived for one of those.
+- The most faithful file is the one that has lost the fewest essential features, then the fewest features of any kind, then has been through the fewest conversions, and then is the newest.

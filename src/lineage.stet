@@ -36,6 +36,22 @@ pub fn losses(catalog: Catalog, item: Item) -> List<Set<Text>> {
   lost
 }
 
+// How many conversions lie between the original and this file.
+pub fn conversions(item: Item, number: Size) -> Size {
+  require item.has_file(number)
+  claim (result == 0) == (number == 0)
+
+  var count: Size = 0, at = number
+  while at > 0 {
+    invariant (count == 0) == (at == number) and at <= number
+
+    at = item.copies[at - 1].parent
+    count += 1
+  }
+
+  count
+}
+
 spec fn descends_from(item: Item, number: Int, ancestor: Int) -> Bool {
   decreases max(number, 0)
 

@@ -385,6 +385,61 @@ test "a curator corrects an item's features, and its copies are traced again" {
   })
 }
 
+// ## Serving readers
+
+fn best_file(item: Str, query: Str) -> Int {
+  anonymous().get("{item}/best?{query}").int_at("number")
+}
+
+test "a reader is sent to the most faithful file that they can open" {
+  with_server(() => {
+    cora = set_up_catalog()
+    item = deposit(cora)
+    convert_all(cora, item, [
+      (0, "strip"),
+      (1, "dress"),
+      (0, "lift"),
+      (3, "modernize"),
+      (4, "flatten"),
+    ])
+    expect best_file(item, "opens=rtf&opens=wpd") == 0
+    expect best_file(item, "opens=odt&opens=rtf") == 3
+    expect best_file(item, "opens=txt&opens=odt&opens=unheard-of") == 4
+
+    // Both txt files have lost two features, and file 1 went through fewer conversions.
+    expect best_file(item, "opens=txt") == 1
+
+    var browser = anonymous().with_cookies()
+    expect browser.get("{item}/best?opens=odt").body == "by modernize"
+    expect anonymous().get("{item}/best?opens=pdf").status() == 406
+    expect anonymous().get("{item}/best").status() == 400
+    expect anonymous().get("/items/none/best?opens=txt").status() == 404
+  })
+}
+
+test "an essential feature outweighs the others, and a reader is told what's lost" {
+  with_server(() => {
+    cora = set_up_catalog()
+    item = deposit(cora)
+    convert_all(cora, item, [(0, "strip"), (0, "lift"), (2, "modernize")])
+    mark_essential(cora, item, ["fonts"])
+    expect best_file(item, "opens=odt&opens=txt") == 1
+
+    last_resort = anonymous().get("{item}/best?opens=odt")
+    expect last_resort.status() == 307 and last_resort.header("location") == "{item}/files/3"
+    expect last_resort.json_at("lost") == `["fonts"]`
+  })
+}
+
+test "uploading the same conversion again supersedes the earlier copy" {
+  with_server(() => {
+    cora = set_up_catalog()
+    item = deposit(cora)
+    convert_all(cora, item, [(0, "strip"), (0, "strip")])
+    expect best_file(item, "opens=txt") == 2
+  })
+}
+
 // ## Every route
 // These two tests find the routes by themselves. If one of them can't make a request work, send
 // that route one here.
@@ -395,6 +450,7 @@ fn set_up_customer(name: Str) -> Customer {
   item = deposit(owner)
   convert_all(owner, item, [(0, "lift")])
   mark_essential(cora, item, ["fonts"])
+  expect best_file(item, "opens=rtf") == 1
   expect owner.get("{item}/files/0").status() == 200
   expect cora.get("/accounts/{name}").status() == 200
   Customer {

@@ -1,14 +1,17 @@
 // The routes by which anyone looks at an item and downloads its files.
 import error
+import json
 import server/attachments
-import server/http { Anyone, Request }
+import server/http { Anyone, Request, Response }
 import server/verbs { Verbs }
+import ./fidelity
 import ./replies { ItemReply }
 import ./state { database }
 
 pub fn add_routes(edit router: http.Router<Text>) {
   router.read("GET /items/:id", show_item)
   router.stream("GET /items/:id/files/:number", download)
+  router.read("GET /items/:id/best", serve_best)
 }
 
 fn show_item(_: Anyone, request: Request, id: Str) -> ItemReply {
@@ -31,4 +34,21 @@ fn download(_: Anyone, edit out: http.Stream, request: Request, id: Str, number:
     file.name,
     edit out,
   )
+}
+
+// A reader may list formats that aren't registered, which match nothing.
+data Reader is http.Query { opens: List<Text> }
+
+// Redirects to the file, and describes it in the body. So a client that follows redirects gets the
+// bytes, and one that doesn't can see first what they've lost.
+fn serve_best(_: Anyone, request: Request, id: Str, reader: Reader) -> Response {
+  error.check(not reader.opens.is_empty(), "Name each format that you can open, as in ?opens=pdf.")
+  file = database.read(request, state => {
+    item = state.item(id)
+    number = fidelity.most_faithful(state.catalog, item, Set.of(reader.opens))
+      else fail error.new(406, "The item has no file in those formats.", code: "no_readable_file")
+    replies.file(state.catalog, item, number)
+  })
+
+  http.json(307, json.encode(file)).header("location", "/items/{id}/files/{file.number}")
 }

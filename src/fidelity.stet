@@ -1,0 +1,82 @@
+// How faithful each of an item's files is, and which one a reader gets.
+import ./catalog { Catalog }
+import ./features { is_essential }
+import ./item { Item }
+import ./lineage { has_lost }
+
+// `losses` counts only features that the item has, and includes the essential ones.
+pub data Grade { number: Size, essential_losses: Int, losses: Int, conversions: Int }
+
+// Lower is more faithful. The newest file wins a tie, so a new upload supersedes a botched one.
+pub fn Grade.rank(self) -> (Int, Int, Int, Int) {
+  (@essential_losses, @losses, @conversions, -@number)
+}
+
+spec fn count_lost(catalog: Catalog, item: Item, number: Int, among: [Text]) -> Int {
+  among.count(feature => has_lost(catalog, item, number, feature))
+}
+
+pub spec fn essential_losses(catalog: Catalog, item: Item, number: Int) -> Int {
+  count_lost(catalog, item, number, features.essential(catalog, item).keys())
+}
+
+pub spec fn all_losses(catalog: Catalog, item: Item, number: Int) -> Int {
+  count_lost(catalog, item, number, features.all_of(catalog, item))
+}
+
+pub spec fn keeps_essentials(catalog: Catalog, item: Item, number: Int) -> Bool {
+  every feature: Text {
+    not (is_essential(catalog, item, feature) and has_lost(catalog, item, number, feature))
+  }
+}
+
+// Returns each file's grade, by its number.
+pub fn grades(catalog: Catalog, item: Item) -> List<Grade> {
+  claim result.size == item.copies.size + 1
+  claim every number, grade in result {
+    grade.number == number
+      and grade.essential_losses == essential_losses(catalog, item, number)
+      and grade.losses == all_losses(catalog, item, number)
+      and (grade.essential_losses == 0) == keeps_essentials(catalog, item, number)
+      and (grade.conversions > 0) == (number > 0)
+      and grade.conversions >= 0
+  }
+
+  item_features = features.all_of(catalog, item)
+  essential = features.essential(catalog, item).keys()
+  losses = lineage.losses(catalog, item)
+  List.filled_by(losses.size, number => Grade {
+    number,
+    essential_losses: essential.count(feature => losses[number].has(feature)),
+    losses: item_features.count(feature => losses[number].has(feature)),
+    conversions: lineage.conversions(item, number),
+  })
+}
+
+spec fn can_open(item: Item, number: Int, formats: Set<Text>) -> Bool {
+  item.has_file(number) and formats.has(item.file(number).format)
+}
+
+// Returns the number of the most faithful file that's in one of these formats.
+pub fn most_faithful(catalog: Catalog, item: Item, formats: Set<Text>) -> Size? {
+  claim if result is some(chosen) { can_open(item, chosen, formats) }
+  claim every other in 0..=item.copies.size {
+    if can_open(item, other, formats) {
+      result is some(chosen)
+        and (essential_losses(catalog, item, chosen), all_losses(catalog, item, chosen))
+          <= (essential_losses(catalog, item, other), all_losses(catalog, item, other))
+    }
+  }
+
+  // Nobody gets a copy if they can open the original, or goes without an essential feature when
+  // they could have had them all.
+  claim if can_open(item, 0, formats) { result == 0 }
+  claim every other in 0..=item.copies.size {
+    if can_open(item, other, formats) and keeps_essentials(catalog, item, other) {
+      result is some(chosen) and keeps_essentials(catalog, item, chosen)
+    }
+  }
+
+  readable = grades(catalog, item).filter(grade => formats.has(item.file(grade.number).format))
+  readable.min_by(grade => grade.rank())?.number
+}
