@@ -3,24 +3,33 @@ import error
 import json { Json }
 import server/http { Request, Response, Staff }
 import server/verbs { Verbs }
+import ./access { Library }
+import ./catalog { Catalog }
+import ./features
+import ./item { Item }
+import ./lineage
+import ./planning
 import ./replies
 import ./state { database }
 
 pub fn add_routes(edit router: http.Router<Text>) {
   router.write("PUT /items/:id/features", set_features)
+  router.read("GET /items/:id/plan", show_plan)
 }
+
+// ## Features
 
 data FeaturesBody is Json { features: List<Text>?, essential: List<Text> }
 
 fn set_features(curator: Staff<Text>, request: Request, id: Str, body: FeaturesBody) -> Response {
-  features = body.features.map(names => Set.of(names))
+  listed = body.features.map(names => Set.of(names))
   essential = Set.of(body.essential)
   database.write(request, curator, (state, _) => {
     var item = state.item(id)
     state.catalog.check_features(essential)
-    if features is some(listed) {
-      state.catalog.check_features(listed)
-      if not listed.has_all(essential) {
+    if listed is some(names) {
+      state.catalog.check_features(names)
+      if not names.has_all(essential) {
         fail error.new(
           422,
           "An essential feature has to be one of the item's.",
@@ -29,9 +38,48 @@ fn set_features(curator: Staff<Text>, request: Request, id: Str, body: FeaturesB
       }
     }
 
-    item.features = features
+    item.features = listed
     item.marked_essential = essential
     state.items.put(id, item)
     http.json_of(200, replies.item(state.catalog, id, item))
   })
+}
+
+// ## Plans
+
+type PlanStatus = safe | planned | no_route
+
+data StepReply { converter: Text, from: Text, to: Text }
+
+// `preserves` and `lost` are those of the file that the route ends in.
+data RouteReply { start: Int, steps: List<StepReply>, preserves: List<Text>, lost: List<Text> }
+
+data PlanReply { status: PlanStatus, route: RouteReply? }
+PlanReply is Json { writes_null = true }
+
+fn plan_for(catalog: Catalog, item: Item) -> PlanReply {
+  route = planning.shortest_route(catalog, item)
+    else return PlanReply { status: :no_route, route: none }
+
+  var lost = copy lineage.losses(catalog, item)[route.start], steps = List<StepReply>()
+  for name in route.steps {
+    converter = catalog.converter(name)
+    lost.add_all(converter.loses)
+    steps.push(StepReply { converter: name, from: converter.from, to: converter.to })
+  }
+
+  item_features = features.all_of(catalog, item)
+  PlanReply {
+    status: if steps.is_empty() { :safe } else { :planned },
+    route: RouteReply {
+      start: route.start,
+      steps,
+      preserves: item_features.filter(feature => not lost.has(feature)),
+      lost: item_features.filter(feature => lost.has(feature)),
+    },
+  }
+}
+
+fn show_plan(_: Library, request: Request, id: Str) -> PlanReply {
+  database.read(request, state => plan_for(state.catalog, state.item(id)))
 }

@@ -440,6 +440,78 @@ test "uploading the same conversion again supersedes the earlier copy" {
   })
 }
 
+// ## Plans
+
+// The plan's status, and then its starting file and its converters.
+fn plan(client: TestClient, item: Str) -> Text {
+  reply = client.get("{item}/plan")
+  if reply.json_at("route") == "null" { return reply.text_at("status") }
+  var words = "{reply.text_at("status")} {reply.int_at("route.start")}"
+  for at in 0..reply.int_at("route.steps.size") {
+    words.add(" {reply.text_at("route.steps.{at}.converter")}")
+  }
+
+  words
+}
+
+test "the shortest route is proposed, unless it loses an essential feature" {
+  with_server(() => {
+    cora = set_up_catalog()
+    item = deposit(cora)
+    expect plan(cora, item) == "planned 0 strip"
+
+    mark_essential(cora, item, ["notes"])
+    expect cora.get("{item}/plan").json_at("route")
+      == `{"start":0,"steps":[{"converter":"lift","from":"wpd","to":"rtf"},`
+        + `{"converter":"modernize","from":"rtf","to":"odt"}],`
+        + `"preserves":["layout","notes"],"lost":["fonts"]}`
+
+    mark_essential(cora, item, ["notes", "fonts"])
+    expect cora.get("{item}/plan").body == `{"status":"no_route","route":null}`
+    expect sign_up("bo").get("{item}/plan").status() == 403
+  })
+}
+
+test "a route goes on from a copy, until the item is safe" {
+  with_server(() => {
+    cora = set_up_catalog()
+    item = deposit(cora)
+    mark_essential(cora, item, ["notes"])
+    convert_all(cora, item, [(0, "lift")])
+    expect plan(cora, item) == "planned 1 modernize"
+    convert_all(cora, item, [(1, "modernize")])
+    expect plan(cora, item) == "safe 2"
+
+    expect cora.put("/formats/odt", format_body("at_risk")).status() == 200
+    expect plan(cora, item) == "planned 2 flatten"
+    expect cora.get("{item}/plan").json_at("route.lost") == `["fonts","layout"]`
+  })
+}
+
+test "a route starts again from the original when the copies have lost something essential" {
+  with_server(() => {
+    cora = set_up_catalog()
+    item = deposit(cora)
+    convert_all(cora, item, [(0, "strip"), (1, "dress")])
+    expect plan(cora, item) == "safe 1"
+    expect cora.put("/features/layout", `{"essential":true}`).status() == 200
+    expect plan(cora, item) == "planned 0 lift modernize"
+  })
+}
+
+test "of two converters, the one that loses less is proposed while it's available" {
+  with_server(() => {
+    cora = set_up_catalog()
+    item = deposit(cora)
+    name = each("before", "zzz")
+    expect cora.put("/converters/{name}", converter_body("wpd", "odt", ["fonts"])).status() == 200
+    expect plan(cora, item) == "planned 0 {name}"
+    expect cora.put("/converters/{name}", converter_body("wpd", "odt", ["fonts"], false)).status()
+      == 200
+    expect plan(cora, item) == "planned 0 strip"
+  })
+}
+
 // ## Every route
 // These two tests find the routes by themselves. If one of them can't make a request work, send
 // that route one here.
