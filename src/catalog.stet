@@ -26,6 +26,7 @@ fn is_media_word(word: Str) -> Bool {
     and word.bytes.all(byte => byte is 'a'..='z' | 'A'..='Z' | '0'..='9' | '.' | '_' | '+' | '-')
 }
 
+// From best to worst.
 pub type Risk = safe | at_risk | obsolete
 
 pub data Format { media_type: MediaType, risk: Risk }

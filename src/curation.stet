@@ -4,10 +4,13 @@ import json { Json }
 import server/http { Request, Response, Staff }
 import server/verbs { Verbs }
 import ./access { Library }
-import ./catalog { Catalog }
+import ./catalog { Catalog, Risk }
 import ./features
+import ./fidelity
 import ./item { Item }
 import ./lineage
+import ./listing { WantedItems }
+import ./paging { Page }
 import ./planning
 import ./replies
 import ./state { database }
@@ -15,6 +18,7 @@ import ./state { database }
 pub fn add_routes(edit router: http.Router<Text>) {
   router.write("PUT /items/:id/features", set_features)
   router.read("GET /items/:id/plan", show_plan)
+  router.read("GET /endangered", list_endangered)
 }
 
 // ## Features
@@ -82,4 +86,19 @@ fn plan_for(catalog: Catalog, item: Item) -> PlanReply {
 
 fn show_plan(_: Library, request: Request, id: Str) -> PlanReply {
   database.read(request, state => plan_for(state.catalog, state.item(id)))
+}
+
+// ## Endangered items
+
+data Endangered is Json { id: Text, library: Text, name: Text, risk: Risk, plan: PlanReply }
+
+fn list_endangered(_: Library, request: Request, wanted: WantedItems) -> Page<Endangered> {
+  database.read(request, state => {
+    listing.page(state, wanted, (id, item) => {
+      risk = fidelity.risk(state.catalog, item)
+      if risk is :safe { return none }
+      plan = plan_for(state.catalog, item)
+      some(Endangered { id, library: item.library(), name: item.original.name, risk, plan })
+    })
+  })
 }

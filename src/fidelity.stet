@@ -1,5 +1,5 @@
 // How faithful each of an item's files is, and which one a reader gets.
-import ./catalog { Catalog }
+import ./catalog { Catalog, Risk }
 import ./features { is_essential }
 import ./item { Item }
 import ./lineage { has_lost }
@@ -51,6 +51,19 @@ pub fn grades(catalog: Catalog, item: Item) -> List<Grade> {
     losses: item_features.count(feature => losses[number].has(feature)),
     conversions: lineage.conversions(item, number),
   })
+}
+
+// An item's risk is that of the safest file that has all of its essential features. It's
+// endangered unless that's `safe`.
+pub fn risk(catalog: Catalog, item: Item) -> Risk {
+  claim (result is :safe) == any number in 0..=item.copies.size {
+    keeps_essentials(catalog, item, number)
+      and catalog.formats.row(item.file(number).format)?.risk == :safe
+  }
+
+  complete = grades(catalog, item).filter(grade => grade.essential_losses == 0)
+  risks = complete.map(grade => catalog.format(item.file(grade.number).format).risk)
+  risks.min_by(risk => Int(risk)) else panic("the original has all of its features")
 }
 
 spec fn can_open(item: Item, number: Int, formats: Set<Text>) -> Bool {

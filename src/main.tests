@@ -237,6 +237,8 @@ test "whatever fails, an acknowledged original is kept, and a retry finds the sa
       if reply.end is :status(201) { expect reply.text_at("id") == id }
       expect ann.get("/items/{id}/files/0").body == "file {i}"
     }
+
+    expect ann.get("/items").int_at("items.size") == 2
   })
 }
 
@@ -509,6 +511,45 @@ test "of two converters, the one that loses less is proposed while it's availabl
     expect cora.put("/converters/{name}", converter_body("wpd", "odt", ["fonts"], false)).status()
       == 200
     expect plan(cora, item) == "planned 0 strip"
+  })
+}
+
+// ## Lists
+
+test "items are listed in the order that they came, for all libraries or for one" {
+  with_server(() => {
+    cora = set_up_catalog()
+    (ann, bo) = (admit(cora, "ann"), admit(cora, "bo"))
+    items = [deposit(ann), deposit(bo), deposit(ann, "format=odt")]
+    first = anonymous().get("/items?limit=2")
+    expect "/items/{first.text_at("items.1.id")}" == items[1]
+    rest = anonymous().get("/items?from={first.text_at("next")}")
+    expect rest.int_at("items.size") == 1 and rest.json_at("next") == "null"
+
+    anns = anonymous().get("/items?library={cora.get("/accounts/ann").text_at("id")}")
+    expect anns.int_at("items.size") == 2 and "/items/{anns.text_at("items.1.id")}" == items[2]
+  })
+}
+
+test "an item is endangered until a safe file has all of its essential features" {
+  with_server(() => {
+    cora = set_up_catalog()
+    (_, item) = (deposit(cora, "format=odt"), deposit(cora))
+    mark_essential(cora, item, ["notes"])
+    convert_all(cora, item, [(0, "strip")])
+    listed = cora.get("/endangered")
+    expect listed.int_at("items.size") == 1 and "/items/{listed.text_at("items.0.id")}" == item
+    expect listed.text_at("items.0.risk") == "obsolete"
+    expect listed.json_at("items.0.plan") == cora.get("{item}/plan").body
+
+    convert_all(cora, item, [(0, "lift")])
+    expect cora.get("/endangered").text_at("items.0.risk") == "at_risk"
+    convert_all(cora, item, [(2, "modernize")])
+    expect cora.get("/endangered").int_at("items.size") == 0
+
+    mark_essential(cora, item, ["notes", "fonts"])
+    expect cora.get("/endangered").text_at("items.0.plan.status") == "no_route"
+    expect sign_up("bo").get("/endangered").status() == 403
   })
 }
 

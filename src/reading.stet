@@ -5,13 +5,30 @@ import server/attachments
 import server/http { Anyone, Request, Response }
 import server/verbs { Verbs }
 import ./fidelity
+import ./listing { WantedItems }
+import ./paging { Page }
 import ./replies { ItemReply }
 import ./state { database }
 
 pub fn add_routes(edit router: http.Router<Text>) {
+  router.read("GET /items", list_items)
   router.read("GET /items/:id", show_item)
   router.stream("GET /items/:id/files/:number", download)
   router.read("GET /items/:id/best", serve_best)
+}
+
+data ItemSummary is json.Json { id: Text, library: Text, name: Text, format: Text, copies: Int }
+
+fn list_items(_: Anyone, request: Request, wanted: WantedItems) -> Page<ItemSummary> {
+  database.read(request, state => {
+    listing.page(state, wanted, (id, item) => ItemSummary {
+      id,
+      library: item.library(),
+      name: item.original.name,
+      format: item.original.format,
+      copies: item.copies.size,
+    })
+  })
 }
 
 fn show_item(_: Anyone, request: Request, id: Str) -> ItemReply {

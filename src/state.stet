@@ -6,9 +6,15 @@ import ./access
 import ./catalog { Catalog }
 import ./item { Item }
 
+pub data ItemIndexes { library: store.Index<Text> }
+
+pub ItemIndexes is store.Indexes<Text, Item> {
+  fn add_keys(edit self, _id: Text, item: Item) { @library.add(item.library()) }
+}
+
 pub type State {
   pub catalog: Catalog = Catalog {},
-  pub items: store.Table<Text, Item> = store.Table(),
+  pub items: store.Table<Text, Item, store.InMemory, ItemIndexes> = store.Table(),
 }
 
 pub State is store.Tables

@@ -1,0 +1,41 @@
+// Pages of items, from the oldest to the newest.
+import server/http
+import ./item { Item }
+import ./paging { Page, PageSize }
+import ./state { State }
+
+pub data WantedItems is http.Query { library: Text?, from: Text = "", limit: PageSize = 50 }
+
+// A page ends once it has looked at this many files, so that a search for a few items in a large
+// collection can't run out of time. It may then be short, or empty, and still have a `next`.
+const files_per_page = 10_000
+
+// Returns the entries that `to_entry` makes. It returns none for an item to leave out.
+pub fn page<T: Owned + Copy>(
+  state: State,
+  wanted: WantedItems,
+  max_files: Size = files_per_page,
+  to_entry: fn(Str, Item) -> T?,
+) -> Page<T> {
+  // Each item has a file, so the last of these can only show that there's more.
+  ids = if wanted.library is some(library) {
+    state.items
+      .all_with_key(it => it.library, library)
+      .after(wanted.from)
+      .limit(max_files + 1)
+      .keys()
+  } else {
+    state.items.all().after(wanted.from).limit(max_files + 1).keys()
+  }
+
+  var items = List<T>(), files_seen = 0
+  for at, id in ids {
+    item = state.item(id)
+    if to_entry(id, item) is some(entry) { items.push(entry) }
+    files_seen += item.copies.size + 1
+    is_full = items.size == wanted.limit or files_seen >= max_files
+    if is_full and at + 1 < ids.size { return Page { items, next: id } }
+  }
+
+  Page { items, next: none }
+}
