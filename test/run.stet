@@ -34,11 +34,12 @@ fn main() {
   login = api.post_json<json.Tree>("/login", `{"name":"cora","password":"a long password"}`)
   api.auth = web.bearer_from_secret(login.at("token").text(), url)
   put(api, "/formats/txt", `{"media_type":"text/plain","risk":"safe"}`)
+  upload = web.Request { method: "POST", body: :bytes("text/plain", "Dear Ann") }
+  id = json.parse(api.request("/items?name=letter.txt&format=txt", upload).body).at("id").text()
 
   _ = exec.stop(server, :kill, 0s)
   server = start()
-  formats = api.get_json<json.Tree>("/formats")
-  if formats.at("items").item(0).at("name").text() != "txt" { panic("the format is lost") }
+  if api.get("/items/{id}/files/0").body != "Dear Ann".bytes { panic("the original is lost") }
 
   if exec.stop(server, :term, 10s) is not :exited(0) { panic("the server didn't stop cleanly") }
 }

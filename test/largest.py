@@ -1,0 +1,113 @@
+#!/usr/bin/env python3
+"""Runs the largest file, the fullest item and a long route through the built server."""
+import hashlib
+import http.client
+import json
+import os
+import subprocess
+import time
+
+MAX_FILE_BYTES = 1 << 30
+MAX_COPIES = 200
+FEATURES = [f"{n:064}" for n in range(950)]  # as many of the longest names as fit in a request
+CHAIN_LENGTH = 1000
+CURATOR = {"name": "cora", "password": "a long password"}
+
+connection = http.client.HTTPConnection("127.0.0.1", int(os.environ["PORT"]), timeout=120)
+headers = {}
+
+
+def send(method, path, status, body=None, extra_headers={}):
+    connection.request(method, path, body, {**headers, **extra_headers})
+    response = connection.getresponse()
+    assert response.status == status, (method, path, response.status, response.read(500))
+    return response
+
+
+def call(method, path, status=200, body=None):
+    if isinstance(body, dict):
+        return json.load(send(method, path, status, json.dumps(body), {"content-type": "application/json"}))
+    return json.load(send(method, path, status, body))
+
+
+def put_format(name, risk):
+    call("PUT", f"/formats/{name}", body={"media_type": "application/x-test", "risk": risk})
+
+
+def put_converter(name, source, target, loses):
+    call("PUT", f"/converters/{name}", body={"from": source, "to": target, "loses": loses})
+
+
+def largest_file():
+    put_format("raw", "safe")
+    block, sent = os.urandom(1 << 20), hashlib.sha256()
+
+    def blocks():
+        for _ in range(MAX_FILE_BYTES // len(block)):
+            sent.update(block)
+            yield block
+
+    path = "/items?name=scan&format=raw"
+    item = json.load(send("POST", path, 201, blocks(), {"content-length": MAX_FILE_BYTES}))
+    assert item["files"][0]["sha256"] == sent.hexdigest()
+
+    response, received = send("GET", f"/items/{item['id']}/files/0", 200), hashlib.sha256()
+    while chunk := response.read(1 << 20):
+        received.update(chunk)
+    assert received.digest() == sent.digest()
+
+    send("POST", path, 413, b"", {"content-length": MAX_FILE_BYTES + 1})
+    connection.close()
+
+
+def fullest_item():
+    for name in FEATURES:
+        call("PUT", f"/features/{name}", body={"essential": False})
+    put_format("old", "obsolete")
+    put_format("thin", "safe")
+    put_converter("strip", "old", "thin", FEATURES[1:])
+    put_converter("resave", "thin", "thin", FEATURES[:1])
+
+    item = "/items/" + call("POST", "/items?name=a&format=old", 201, b"x")["id"]
+    call("POST", f"{item}/files?name=a&parent=0&converter=strip", 201, b"x")
+    for parent in range(1, MAX_COPIES):
+        call("POST", f"{item}/files?name=a&parent={parent}&converter=resave", 201, b"x")
+    refusal = call("POST", f"{item}/files?name=a&parent=0&converter=strip", 409, b"x")
+    assert refusal["error"] == "too_many_copies"
+
+    shown = call("PUT", f"{item}/features", body={"essential": FEATURES})
+    assert shown["files"][MAX_COPIES]["lost"] == FEATURES
+    assert call("GET", item) == shown
+    assert call("GET", f"{item}/best?opens=thin", 307)["number"] == 1
+    assert call("GET", f"{item}/plan")["status"] == "no_route"
+
+
+def long_route():
+    # The names sort against the search, which then needs a pass for each step.
+    steps = [f"step-{n:04}" for n in range(CHAIN_LENGTH)]
+    for n in range(CHAIN_LENGTH + 1):
+        put_format(f"v{n}", "safe" if n == CHAIN_LENGTH else "obsolete")
+    for n, name in enumerate(steps):
+        put_converter(name, f"v{n}", f"v{n + 1}", [])
+
+    item = "/items/" + call("POST", "/items?name=a&format=v0", 201, b"x")["id"]
+    plan = call("GET", f"{item}/plan")
+    assert [step["converter"] for step in plan["route"]["steps"]] == steps
+    assert call("GET", "/endangered")["items"][-1]["plan"] == plan
+
+
+settings = {"CURATOR_NAME": CURATOR["name"], "CURATOR_PASSWORD": CURATOR["password"]}
+with open("server.log", "w") as log:
+    server = subprocess.Popen(
+        [os.environ["PROGRAM"]], env={**os.environ, **settings}, stdout=subprocess.PIPE, stderr=log
+    )
+try:
+    server.stdout.readline()  # It prints a line once it's ready.
+    headers["authorization"] = "Bearer " + call("POST", "/login", body=CURATOR)["token"]
+    for check in [largest_file, fullest_item, long_route]:
+        started = time.monotonic()
+        check()
+        print(f"{check.__name__}: {time.monotonic() - started:.1f} s")
+finally:
+    server.terminate()
+    server.wait()
