@@ -61,6 +61,12 @@ pub fn risk(catalog: Catalog, item: Item) -> Risk {
       and catalog.formats.row(item.file(number).format)?.risk == :safe
   }
 
+  // This spares a search of the whole collection from tracing most of it.
+  if catalog.format(item.original.format).risk is :safe {
+    prove keeps_essentials(catalog, item, 0)
+    return :safe
+  }
+
   complete = grades(catalog, item).filter(grade => grade.essential_losses == 0)
   risks = complete.map(grade => catalog.format(item.file(grade.number).format).risk)
   risks.min_by(risk => Int(risk)) else panic("the original has all of its features")
