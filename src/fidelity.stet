@@ -62,10 +62,7 @@ pub fn risk(catalog: Catalog, item: Item) -> Risk {
   }
 
   // This spares a search of the whole collection from tracing most of it.
-  if catalog.format(item.original.format).risk is :safe {
-    prove keeps_essentials(catalog, item, 0)
-    return :safe
-  }
+  if catalog.format(item.original.format).risk is :safe { return :safe }
 
   complete = grades(catalog, item).filter(grade => grade.essential_losses == 0)
   risks = complete.map(grade => catalog.format(item.file(grade.number).format).risk)

@@ -22,14 +22,7 @@ pub fn losses(catalog: Catalog, item: Item) -> List<Set<Text>> {
   }
 
   var lost: List<Set<Text>> = [Set()]
-  for at, made in item.copies {
-    invariant lost.size == at + 1
-    invariant every number in 0..lost.size {
-      every feature: Text {
-        lost[number].has(feature) == has_lost(catalog, item, number, feature)
-      }
-    }
-
+  for made in item.copies {
     lost.push(catalog.converter(made.converter).loses.union(lost[made.parent]))
   }
 

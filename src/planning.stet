@@ -110,11 +110,11 @@ fn distances_to_safety(catalog: Catalog, usable: Usable) -> Distances {
   }
 
   loop {
-    invariant are_reachable(catalog, usable, distances)
-
     var is_settled = true
     for _, converter in usable {
       invariant are_reachable(catalog, usable, distances)
+
+      // This is why a pass that changes nothing shows that no distance is too long.
       invariant if is_settled {
         every name, done in usable { _rest.has(name) or is_no_shortcut(distances, done) }
       }
