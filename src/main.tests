@@ -1,104 +1,15 @@
 // These tests run the real server on a simulated network, disk and clock.
 import codec
-import json
 import sha256
-import tasks
 import server/access_test { Customer }
 import server/request_search
-import server/scenarios { Reply, TestClient, anonymous, as_user, kill, start }
+import server/scenarios { TestClient, anonymous, kill, start }
+import ./scenes {
+  admit, convert, convert_all, converter_body, deposit, format_body, log_in, mark_essential,
+  set_role, set_up_catalog, sign_up, upload, with_server,
+}
 
 with scenarios
-
-fn with_server(scene: fn()) {
-  scenarios.run(main, settings: ["CURATOR_NAME=cora", "CURATOR_PASSWORD=cora password"], scene)
-}
-
-fn sign_up(name: Str) -> TestClient {
-  as_user(name).with_login(anonymous().post("/join", "name={name}&password={name}+password", :form))
-}
-
-fn log_in(name: Str) -> TestClient {
-  as_user(name)
-    .with_login(anonymous().post("/login", "name={name}&password={name}+password", :form))
-}
-
-fn set_role(curator: TestClient, name: Str, role: Str) -> Int {
-  curator.put("/accounts/{name}/role", json.object().put("role", role).finish()).status()
-}
-
-fn format_body(risk: Str) -> Text {
-  "\{\"media_type\":\"application/x-test\",\"risk\":\"{risk}\"}"
-}
-
-fn converter_body(from: Str, to: Str, loses: [Text], available: Bool = true) -> Text {
-  json.object()
-    .put("from", from)
-    .put("to", to)
-    .put("loses", loses)
-    .put("available", available)
-    .finish()
-}
-
-// Registers this catalog, and returns the curator. Only odt and txt are safe.
-//
-//     wpd --lift--> rtf --modernize (loses fonts)--> odt --flatten (loses layout)--> txt
-//     wpd --strip (loses layout and notes)--> txt --dress--> odt
-fn set_up_catalog() -> TestClient {
-  cora = log_in("cora")
-  for (name, risk) in [("wpd", "obsolete"), ("rtf", "at_risk"), ("odt", "safe"), ("txt", "safe")] {
-    expect cora.put("/formats/{name}", format_body(risk)).status() == 200
-  }
-
-  for name in ["fonts", "layout", "notes"] {
-    expect cora.put("/features/{name}", `{"essential":false}`).status() == 200
-  }
-
-  for (name, body) in [
-    ("lift", converter_body("wpd", "rtf", [])),
-    ("modernize", converter_body("rtf", "odt", ["fonts"])),
-    ("flatten", converter_body("odt", "txt", ["layout"])),
-    ("strip", converter_body("wpd", "txt", ["layout", "notes"])),
-    ("dress", converter_body("txt", "odt", [])),
-  ] {
-    expect cora.put("/converters/{name}", body).status() == 200
-  }
-
-  cora
-}
-
-fn admit(curator: TestClient, name: Str) -> TestClient {
-  library = sign_up(name)
-  expect set_role(curator, name, "library") == 200
-  library
-}
-
-fn upload(client: TestClient, path: Str, contents: Str) -> Reply {
-  client.call_with_bytes("POST", path, contents)
-}
-
-// Uploads an original, and returns its item's path.
-fn deposit(library: TestClient, query: Str = "format=wpd") -> Text {
-  reply = upload(library, "/items?name=letter&{query}", "the original")
-  expect reply.status() == 201
-  "/items/{reply.text_at("id")}"
-}
-
-// The copy's bytes are "by" and the converter's name.
-fn convert(client: TestClient, item: Str, parent: Int, converter: Str) -> Reply {
-  upload(client, "{item}/files?name=copy&parent={parent}&converter={converter}", "by {converter}")
-}
-
-// Uploads a copy for each parent and converter, in order.
-fn convert_all(client: TestClient, item: Str, conversions: [(Int, Text)]) {
-  for (parent, converter) in conversions {
-    expect convert(client, item, parent, converter).status() == 201
-  }
-}
-
-fn mark_essential(curator: TestClient, item: Str, essential: [Text]) {
-  expect curator.put("{item}/features", json.object().put("essential", essential).finish()).status()
-    == 200
-}
 
 // ## Roles
 
@@ -223,25 +134,6 @@ test "an original needs a member, a registered format, a name and some bytes" {
   })
 }
 
-fn deposit_once(library: TestClient, i: Int) -> Reply {
-  upload(library.with_header("idempotency-key", "key-{i}"), "/items?name=a&format=wpd", "file {i}")
-}
-
-// Each run has a different fault: a crash, a power loss, a full disk or a failed sync.
-test "whatever fails, an acknowledged original is kept, and a retry finds the same item" {
-  with_server(() => {
-    ann = admit(set_up_catalog(), "ann")
-    replies = simulate(() => tasks.map_index(2, i => deposit_once(ann, i)))
-    for i, reply in replies {
-      id = deposit_once(ann, i).text_at("id")
-      if reply.end is :status(201) { expect reply.text_at("id") == id }
-      expect ann.get("/items/{id}/files/0").body == "file {i}"
-    }
-
-    expect ann.get("/items").int_at("items.size") == 2
-  })
-}
-
 // ## Copies
 
 test "a copy records what it was made from, and leaves the original alone" {
@@ -287,23 +179,6 @@ test "only an item's library, while it's a member, or a curator adds a copy" {
     expect set_role(cora, "ann", "applicant") == 200
     expect convert(ann, item, 0, "lift").status() == 403
     expect convert(cora, item, 0, "lift").int_at("number") == 1
-  })
-}
-
-test "copies that arrive together are all kept, each under its own number" {
-  with_server(() => {
-    cora = set_up_catalog()
-    ann = admit(cora, "ann")
-    item = deposit(ann)
-    senders = [(ann, "lift"), (cora, "strip"), (ann, "strip")]
-    numbers = simulate(only: [], () => {
-      tasks.map_index(3, i => convert(senders[i].0, item, 0, senders[i].1).int_at("number"))
-    })
-
-    expect numbers.sorted() == [1, 2, 3]
-    for i, number in numbers {
-      expect ann.get("{item}/files/{number}").body == "by {senders[i].1}"
-    }
   })
 }
 

@@ -1,0 +1,95 @@
+// Helpers for the tests that run the real server on a simulated network, disk and clock.
+import json
+import server/scenarios { Reply, TestClient, anonymous, as_user }
+import ./main
+
+pub fn with_server(scene: fn()) {
+  scenarios.run(main.main, settings: ["CURATOR_NAME=cora", "CURATOR_PASSWORD=cora password"], scene)
+}
+
+pub fn sign_up(name: Str) -> TestClient {
+  as_user(name).with_login(anonymous().post("/join", "name={name}&password={name}+password", :form))
+}
+
+pub fn log_in(name: Str) -> TestClient {
+  as_user(name)
+    .with_login(anonymous().post("/login", "name={name}&password={name}+password", :form))
+}
+
+pub fn set_role(curator: TestClient, name: Str, role: Str) -> Int {
+  curator.put("/accounts/{name}/role", json.object().put("role", role).finish()).status()
+}
+
+pub fn format_body(risk: Str) -> Text {
+  "\{\"media_type\":\"application/x-test\",\"risk\":\"{risk}\"}"
+}
+
+pub fn converter_body(from: Str, to: Str, loses: [Text], available: Bool = true) -> Text {
+  json.object()
+    .put("from", from)
+    .put("to", to)
+    .put("loses", loses)
+    .put("available", available)
+    .finish()
+}
+
+// Registers this catalog, and returns the curator. Only odt and txt are safe.
+//
+//     wpd --lift--> rtf --modernize (loses fonts)--> odt --flatten (loses layout)--> txt
+//     wpd --strip (loses layout and notes)--> txt --dress--> odt
+pub fn set_up_catalog() -> TestClient {
+  cora = log_in("cora")
+  for (name, risk) in [("wpd", "obsolete"), ("rtf", "at_risk"), ("odt", "safe"), ("txt", "safe")] {
+    expect cora.put("/formats/{name}", format_body(risk)).status() == 200
+  }
+
+  for name in ["fonts", "layout", "notes"] {
+    expect cora.put("/features/{name}", `{"essential":false}`).status() == 200
+  }
+
+  for (name, body) in [
+    ("lift", converter_body("wpd", "rtf", [])),
+    ("modernize", converter_body("rtf", "odt", ["fonts"])),
+    ("flatten", converter_body("odt", "txt", ["layout"])),
+    ("strip", converter_body("wpd", "txt", ["layout", "notes"])),
+    ("dress", converter_body("txt", "odt", [])),
+  ] {
+    expect cora.put("/converters/{name}", body).status() == 200
+  }
+
+  cora
+}
+
+pub fn admit(curator: TestClient, name: Str) -> TestClient {
+  library = sign_up(name)
+  expect set_role(curator, name, "library") == 200
+  library
+}
+
+pub fn upload(client: TestClient, path: Str, contents: Str) -> Reply {
+  client.call_with_bytes("POST", path, contents)
+}
+
+// Uploads an original, and returns its item's path.
+pub fn deposit(library: TestClient, query: Str = "format=wpd") -> Text {
+  reply = upload(library, "/items?name=letter&{query}", "the original")
+  expect reply.status() == 201
+  "/items/{reply.text_at("id")}"
+}
+
+// The copy's bytes are "by" and the converter's name.
+pub fn convert(client: TestClient, item: Str, parent: Int, converter: Str) -> Reply {
+  upload(client, "{item}/files?name=copy&parent={parent}&converter={converter}", "by {converter}")
+}
+
+// Uploads a copy for each parent and converter, in order.
+pub fn convert_all(client: TestClient, item: Str, conversions: [(Int, Text)]) {
+  for (parent, converter) in conversions {
+    expect convert(client, item, parent, converter).status() == 201
+  }
+}
+
+pub fn mark_essential(curator: TestClient, item: Str, essential: [Text]) {
+  expect curator.put("{item}/features", json.object().put("essential", essential).finish()).status()
+    == 200
+}
