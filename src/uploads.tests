@@ -1,7 +1,7 @@
 // Uploads that meet a fault, a limit or another request.
 import tasks
-import server/scenarios { Reply, TestClient }
-import ./scenes { admit, convert, deposit, set_up_catalog, upload, with_server }
+import server/scenarios { Reply, TestClient, anonymous, power_loss, start }
+import ./scenes { admit, convert, convert_all, deposit, set_up_catalog, upload, with_server }
 
 with scenarios
 
@@ -24,6 +24,54 @@ test "whatever fails, an acknowledged original is kept, and a retry finds the sa
 
     expect ann.get("/items").int_at("items.size") == 2
   })
+}
+
+fn convert_once(library: TestClient, item: Str, i: Int) -> Reply {
+  path = "{item}/files?name=a&parent=1&converter=modernize"
+  upload(library.with_header("idempotency-key", "key-{i}"), path, "copy {i}")
+}
+
+// The contents of each of the item's files, by its number.
+fn download_all(item: Str) -> List<Text> {
+  List.filled_by(anonymous().get(item).int_at("files.size"), number => {
+    download = anonymous().get("{item}/files/{number}")
+    expect download.status() == 200
+    download.body
+  })
+}
+
+fn expect_copies_to_survive_faults(count: Size) {
+  ann = admit(set_up_catalog(), "ann")
+  item = deposit(ann)
+  convert_all(ann, item, [(0, "lift")])
+  replies = simulate(() => tasks.map_index(count, i => convert_once(ann, item, i)))
+
+  // This comes before the retries, which would put back a copy that had been lost.
+  kept = download_all(item)
+  expect kept[..2] == ["the original", "by lift"]
+  for i, reply in replies {
+    if reply.end is :status(201) { expect kept.get(reply.int_at("number")) == "copy {i}" }
+  }
+
+  retries = List.filled_by(count, i => convert_once(ann, item, i))
+  power_loss()
+  start([])
+  (shown, files) = (ann.get(item), download_all(item))
+  expect files.size == 2 + count and files[..kept.size] == kept[..]
+  for i, retry in retries {
+    number = retry.int_at("number")
+    expect files[number] == "copy {i}" and shown.json_at("files.{number}") == retry.body
+    expect retry.int_at("parent") == 1 and retry.text_at("converter") == "modernize"
+  }
+}
+
+// One upload is short enough for the gate to try nearly every fault on it.
+test "whatever fails, an acknowledged copy is kept, and a retry adds no other" {
+  with_server(() => expect_copies_to_survive_faults(1))
+}
+
+test "whatever fails, so are two copies that arrive together" {
+  with_server(() => expect_copies_to_survive_faults(2))
 }
 
 // ## While an upload is under way
