@@ -1,6 +1,6 @@
 // Helpers for the tests that run the real server on a simulated network, disk and clock.
 import json
-import server/scenarios { Reply, TestClient, anonymous, as_user }
+import server/scenarios { Reply, TestClient, anonymous, as_user, main_host }
 import ./main
 
 pub fn with_server(scene: fn()) {
@@ -92,4 +92,12 @@ pub fn convert_all(client: TestClient, item: Str, conversions: [(Int, Text)]) {
 pub fn mark_essential(curator: TestClient, item: Str, essential: [Text]) {
   expect curator.put("{item}/features", json.object().put("essential", essential).finish()).status()
     == 200
+}
+
+// The paths of the uploads on the server's disk, including those that are still arriving.
+pub fn uploads_on_disk() -> List<Text> {
+  paths = main_host().edit_disk(disk => disk.files.keys())
+
+  // The names that begin with a dash are the store's own bookkeeping.
+  paths.filter(path => path.starts_with("data/blobs/") and not path.starts_with("data/blobs/-"))
 }

@@ -1,7 +1,10 @@
 // Uploads that meet a fault, a limit or another request.
 import tasks
-import server/scenarios { Reply, TestClient, anonymous, power_loss, start }
-import ./scenes { admit, convert, convert_all, deposit, set_up_catalog, upload, with_server }
+import server/scenarios { Reply, TestClient, anonymous, power_loss, start, wait }
+import ./scenes {
+  admit, convert, convert_all, converter_body, deposit, mark_essential, set_role, set_up_catalog,
+  sign_up, upload, uploads_on_disk, with_server,
+}
 
 with scenarios
 
@@ -90,5 +93,81 @@ test "copies that arrive together are all kept, each under its own number" {
     for i, number in numbers {
       expect ann.get("{item}/files/{number}").body == "by {senders[i].1}"
     }
+  })
+}
+
+// Runs `interrupt` after the server has begun to store the upload, and before it has all of it.
+fn interrupted_upload(client: TestClient, path: Str, interrupt: concurrent fn()) -> Reply {
+  stored = uploads_on_disk().size
+  (reply, _) = tasks.all(
+    () => upload(client.with_slow_body(4s), path, "a slow upload"),
+    () => {
+      wait(1s)
+      expect uploads_on_disk().size == stored + 1
+      interrupt()
+    },
+  )
+
+  reply
+}
+
+test "a library that's dismissed during an upload stores nothing" {
+  with_server(() => {
+    cora = set_up_catalog()
+    ann = admit(cora, "ann")
+    item = deposit(ann)
+    path = each("/items?name=a&format=wpd", "{item}/files?name=a&parent=0&converter=lift")
+    refused =
+      interrupted_upload(ann, path, () => { expect set_role(cora, "ann", "applicant") == 200 })
+
+    expect refused.status() == 403
+    expect cora.get("/items").int_at("items.size") == 1 and download_all(item) == ["the original"]
+    expect uploads_on_disk().size == 1
+  })
+}
+
+test "a curator who becomes a library during an upload adds nothing to another's item" {
+  with_server(() => {
+    cora = set_up_catalog()
+    (item, carl) = (deposit(admit(cora, "ann")), sign_up("carl"))
+    expect set_role(cora, "carl", "curator") == 200
+    refused = interrupted_upload(carl, "{item}/files?name=a&parent=0&converter=lift", () => {
+      expect set_role(cora, "carl", "library") == 200
+    })
+
+    expect refused.status() == 403
+    expect download_all(item) == ["the original"] and uploads_on_disk().size == 1
+  })
+}
+
+test "an upload is refused if another becomes the item's 200th copy first" {
+  with_server(() => {
+    ann = admit(set_up_catalog(), "ann")
+    item = deposit(ann)
+    convert_all(ann, item, List.filled(199, (0, "lift")))
+    refused = interrupted_upload(ann, "{item}/files?name=a&parent=0&converter=lift", () => {
+      expect convert(ann, item, 0, "strip").int_at("number") == 200
+    })
+
+    expect refused.status() == 409 and refused.text_at("error") == "too_many_copies"
+    expect ann.get(item).int_at("files.size") == 201 and uploads_on_disk().size == 201
+    expect ann.get("{item}/files/200").body == "by strip"
+  })
+}
+
+test "an upload undoes nothing that was done to its item meanwhile" {
+  with_server(() => {
+    cora = set_up_catalog()
+    ann = admit(cora, "ann")
+    item = deposit(ann)
+    created = interrupted_upload(ann, "{item}/files?name=a&parent=0&converter=lift", () => {
+      convert_all(cora, item, [(0, "strip")])
+      mark_essential(cora, item, ["notes"])
+      expect cora.put("/converters/lift", converter_body("wpd", "rtf", ["fonts"])).status() == 200
+    })
+
+    expect created.int_at("number") == 2 and created.json_at("lost") == `["fonts"]`
+    expect download_all(item) == ["the original", "by strip", "a slow upload"]
+    expect ann.get(item).json_at("essential") == `["notes"]`
   })
 }
