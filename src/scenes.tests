@@ -1,10 +1,20 @@
 // Helpers for the tests that run the real server on a simulated network, disk and clock.
 import json
+import server/attachments
 import server/scenarios { Reply, TestClient, anonymous, as_user, main_host }
 import ./main
 
-pub fn with_server(scene: fn()) {
-  scenarios.run(main.main, settings: ["CURATOR_NAME=cora", "CURATOR_PASSWORD=cora password"], scene)
+const head_curator = ["CURATOR_NAME=cora", "CURATOR_PASSWORD=cora password"]
+
+pub fn with_server(scene: fn()) { scenarios.run(main.main, settings: head_curator, scene) }
+
+pub fn with_quota(quota: attachments.Options, scene: fn()) {
+  scenarios.run(() => exit_code_of_server(quota), settings: head_curator, scene)
+}
+
+fn exit_code_of_server(quota: attachments.Options) -> u8 {
+  main.serve(quota) catch _ { return 1 }
+  0
 }
 
 pub fn sign_up(name: Str) -> TestClient {

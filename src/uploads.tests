@@ -3,15 +3,19 @@ import tasks
 import server/scenarios { Reply, TestClient, anonymous, power_loss, start, wait }
 import ./scenes {
   admit, convert, convert_all, converter_body, deposit, mark_essential, set_role, set_up_catalog,
-  sign_up, upload, uploads_on_disk, with_server,
+  sign_up, upload, uploads_on_disk, with_quota, with_server,
 }
 
 with scenarios
 
+const new_item = "/items?name=a&format=wpd"
+
+fn new_copy(item: Str) -> Text { "{item}/files?name=a&parent=0&converter=lift" }
+
 // ## Faults
 
 fn deposit_once(library: TestClient, i: Int) -> Reply {
-  upload(library.with_header("idempotency-key", "key-{i}"), "/items?name=a&format=wpd", "file {i}")
+  upload(library.with_header("idempotency-key", "key-{i}"), new_item, "file {i}")
 }
 
 // Each run has a different fault: a crash, a power loss, a full disk or a failed sync.
@@ -116,7 +120,7 @@ test "a library that's dismissed during an upload stores nothing" {
     cora = set_up_catalog()
     ann = admit(cora, "ann")
     item = deposit(ann)
-    path = each("/items?name=a&format=wpd", "{item}/files?name=a&parent=0&converter=lift")
+    path = each(new_item, new_copy(item))
     refused =
       interrupted_upload(ann, path, () => { expect set_role(cora, "ann", "applicant") == 200 })
 
@@ -131,7 +135,7 @@ test "a curator who becomes a library during an upload adds nothing to another's
     cora = set_up_catalog()
     (item, carl) = (deposit(admit(cora, "ann")), sign_up("carl"))
     expect set_role(cora, "carl", "curator") == 200
-    refused = interrupted_upload(carl, "{item}/files?name=a&parent=0&converter=lift", () => {
+    refused = interrupted_upload(carl, new_copy(item), () => {
       expect set_role(cora, "carl", "library") == 200
     })
 
@@ -145,7 +149,7 @@ test "an upload is refused if another becomes the item's 200th copy first" {
     ann = admit(set_up_catalog(), "ann")
     item = deposit(ann)
     convert_all(ann, item, List.filled(199, (0, "lift")))
-    refused = interrupted_upload(ann, "{item}/files?name=a&parent=0&converter=lift", () => {
+    refused = interrupted_upload(ann, new_copy(item), () => {
       expect convert(ann, item, 0, "strip").int_at("number") == 200
     })
 
@@ -160,7 +164,7 @@ test "an upload undoes nothing that was done to its item meanwhile" {
     cora = set_up_catalog()
     ann = admit(cora, "ann")
     item = deposit(ann)
-    created = interrupted_upload(ann, "{item}/files?name=a&parent=0&converter=lift", () => {
+    created = interrupted_upload(ann, new_copy(item), () => {
       convert_all(cora, item, [(0, "strip")])
       mark_essential(cora, item, ["notes"])
       expect cora.put("/converters/lift", converter_body("wpd", "rtf", ["fonts"])).status() == 200
@@ -169,5 +173,56 @@ test "an upload undoes nothing that was done to its item meanwhile" {
     expect created.int_at("number") == 2 and created.json_at("lost") == `["fonts"]`
     expect download_all(item) == ["the original", "by strip", "a slow upload"]
     expect ann.get(item).json_at("essential") == `["notes"]`
+  })
+}
+
+// ## Quotas
+
+test "an account's quota is 1 TiB, in a million files" {
+  expect quota.max_bytes_per_owner == 1024.pow(4) and quota.max_files_per_owner == 1000.pow(2)
+}
+
+test "originals and copies fill their uploader's quota to the byte, and nobody else's" {
+  with_quota(attachments.Options { ..quota, max_bytes_per_owner: "the original".size + 3 }, () => {
+    cora = set_up_catalog()
+    ann = admit(cora, "ann")
+    item = deposit(ann)
+    path = each(new_item, new_copy(item))
+    expect upload(cora, new_copy(item), "123").status() == 201
+    expect upload(ann, path, "1234").text_at("error") == "over_quota"
+    expect upload(ann, path, "123").status() == 201
+
+    power_loss()
+    start([])
+    refused = upload(ann, path, "1")
+    expect refused.status() == 403 and refused.text_at("error") == "over_quota"
+    expect uploads_on_disk().size == 3 and download_all(item)[0] == "the original"
+    expect upload(admit(cora, "bo"), new_item, "1").status() == 201
+  })
+}
+
+test "an account that has all the files that it may adds no more" {
+  with_quota(attachments.Options { ..quota, max_files_per_owner: 2 }, () => {
+    cora = set_up_catalog()
+    ann = admit(cora, "ann")
+    item = deposit(ann)
+    convert_all(ann, item, [(0, "lift")])
+    refused = upload(ann, each(new_item, new_copy(item)), "1")
+    expect refused.status() == 507 and refused.text_at("error") == "too_many_files"
+    expect uploads_on_disk().size == 2 and download_all(item) == ["the original", "by lift"]
+    expect upload(cora, new_copy(item), "1").status() == 201
+  })
+}
+
+test "of two uploads that each fit the quota alone, only the first to finish is kept" {
+  with_quota(attachments.Options { ..quota, max_bytes_per_owner: 30 }, () => {
+    ann = admit(set_up_catalog(), "ann")
+    item = deposit(ann)
+    refused = interrupted_upload(ann, each(new_item, new_copy(item)), () => {
+      convert_all(ann, item, [(0, "lift")])
+    })
+
+    expect refused.text_at("error") == "over_quota"
+    expect uploads_on_disk().size == 2 and download_all(item) == ["the original", "by lift"]
   })
 }
