@@ -120,5 +120,37 @@ pub State is saved_state.Stored {
     })
 
     tx.guard_rule("only a curator changes an item's features", curated_features)
+
+    features_are_known = items.all_new_values(
+      before.items,
+      item => item.features,
+      listed => {
+        names = listed else return true
+        names.all(name => features.has(name))
+      },
+    )
+
+    marks_are_known = items.all_new_values(
+      before.items,
+      item => item.marked_essential,
+      names => { names.all(name => features.has(name)) },
+    )
+
+    kept_features_are_known =
+      tx.keeps_rule("an item's features are in the catalog", features_are_known and marks_are_known)
+    proved require kept_features_are_known
+
+    marks_fit = items.all_new_values(
+      before.items,
+      item => (copy item.features, copy item.marked_essential),
+      ((listed, marked)) => {
+        names = listed else return true
+        marked.all(name => names.has(name))
+      },
+    )
+
+    kept_marks_fit =
+      tx.keeps_rule("an item has each feature that's marked essential for it", marks_fit)
+    proved require kept_marks_fit
   }
 }

@@ -31,6 +31,7 @@ fn sample_state() -> State {
 
   state.catalog.converters.put("strip", converter("wpd", "txt", ["layout"]))
   state.items.put("letter", letter([stripped()]))
+  state.items.put("marked", Item { ..letter([stripped()]), marked_essential: Set.of(["notes"]) })
   state
 }
 
@@ -143,4 +144,27 @@ test "only a curator changes an item's features" {
   expect broken_by_curator(state => state.items.put("letter", changed)) is none
   expect broken_rule("ann", :library, state => state.items.put("letter", changed))
     == "only a curator changes an item's features"
+}
+
+// Returns the rule that's broken by giving these features to the sample's item, or to a new one.
+fn broken_by_features(id: Str, take features: Set<Text>?, marked: [Text]) -> Text? {
+  item = Item { ..letter([stripped()]), features, marked_essential: Set.of(marked) }
+  broken_rule("ann", :curator, state => state.items.put(id, item))
+}
+
+test "an item's features are in the catalog" {
+  (rule, id) = ("an item's features are in the catalog", each("letter", "new"))
+  expect broken_by_features(id, Set.of(["notes", "smell"]), []) == rule
+  expect broken_by_features(id, none, ["notes", "smell"]) == rule
+  expect broken_by_features(id, none, ["notes", "layout"]) is none
+}
+
+test "an item has each feature that's marked essential for it" {
+  (rule, id) = ("an item has each feature that's marked essential for it", each("letter", "new"))
+  expect broken_by_features(id, Set.of(["notes"]), ["notes", "layout"]) == rule
+  expect broken_by_features(id, Set(), ["notes"]) == rule
+  expect broken_by_features(id, Set.of(["notes", "layout"]), ["notes"]) is none
+
+  // This leaves the mark as it was, and takes its feature away.
+  expect broken_by_features("marked", Set.of(["layout"]), ["notes"]) == rule
 }

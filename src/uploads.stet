@@ -40,9 +40,15 @@ fn new_file(tx: Tx, name: Str, format: Str, take content: attachments.File) -> F
 
 data NewOriginal is http.Query { name: FileName, format: Text, feature: List<Text> = [] }
 
-fn add_original(library: Library, edit out: http.Stream, request: Request, new: NewOriginal) {
+// Fails unless this original can be deposited. Returns its features, if any are listed.
+fn check_original(state: State, new: NewOriginal) -> Set<Text>? {
   listed = Set.of(new.feature)
-  features = if listed.is_empty() { none } else { some(listed) }
+  state.catalog.check_format(new.format)
+  state.catalog.check_features(listed)
+  if listed.is_empty() { none } else { some(listed) }
+}
+
+fn add_original(library: Library, edit out: http.Stream, request: Request, new: NewOriginal) {
   attachments.receive(
     request,
     rules.caller(library.caller),
@@ -50,12 +56,13 @@ fn add_original(library: Library, edit out: http.Stream, request: Request, new: 
     max_file_bytes,
     edit out,
     database,
+    // This spares the caller from sending a file that would be refused.
     (state, tx) => {
-      state.catalog.check_format(new.format)
-      state.catalog.check_features(listed)
+      _ = check_original(state, new)
       tx.user_id
     },
     (state, tx, content) => {
+      features = check_original(state, new)
       id = tx.new_id()
       item = Item { original: new_file(tx, new.name, new.format, content), features }
       state.items.insert(id, item)
