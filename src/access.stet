@@ -1,4 +1,5 @@
 // Who may do what. A handler's first parameter is `Library`, `Staff` for a curator, or `Anyone`.
+import error
 import server/saved_state { Tx }
 import server/verbs
 import ./item { Item }
@@ -26,6 +27,18 @@ pub fn Role.of_rank(rank: Int) -> Role {
 
 pub fn is_member(rank: Int) -> Bool { rank >= library_rank }
 pub fn is_curator(rank: Int) -> Bool { rank >= curator_rank }
+
+claim every role: Role { is_member(role.rank) == (role is not :applicant) }
+claim every role: Role { is_curator(role.rank) == (role is :curator | :head_curator) }
+
+// A proof of `State.rules` can't see a handler's first parameter, so its change calls one of these.
+pub fn check_member(tx: Tx) {
+  if not is_member(tx.role) { fail error.forbidden() }
+}
+
+pub fn check_curator(tx: Tx) {
+  if not is_curator(tx.role) { fail error.forbidden() }
+}
 
 // Readers are served an item's copies, so no other library may add one. A curator may, as when the
 // item's library has left.

@@ -3,6 +3,7 @@ import error
 import json { Json }
 import server/http { Anyone, Request, Response, Staff }
 import server/verbs { Verbs }
+import ./access
 import ./catalog { Converter, Feature, Format, MediaType, Name, Risk }
 import ./paging { Page, Wanted }
 import ./state { database }
@@ -33,7 +34,8 @@ fn list_formats(_: Anyone, request: Request, wanted: Wanted) -> Page<FormatReply
 }
 
 fn put_format(curator: Staff<Text>, request: Request, name: Name, body: FormatBody) -> Response {
-  database.write(request, curator, (state, _) => {
+  database.write(request, curator, (state, tx) => {
+    access.check_curator(tx)
     format = Format { media_type: body.media_type, risk: body.risk }
     state.catalog.formats.put(name, format)
     http.json_of(200, format_reply(name, format))
@@ -54,7 +56,8 @@ fn list_features(_: Anyone, request: Request, wanted: Wanted) -> Page<FeatureRep
 }
 
 fn put_feature(curator: Staff<Text>, request: Request, name: Name, body: FeatureBody) -> Response {
-  database.write(request, curator, (state, _) => {
+  database.write(request, curator, (state, tx) => {
+    access.check_curator(tx)
     state.catalog.features.put(name, Feature { is_essential: body.essential })
     http.json_of(200, FeatureReply { name, essential: body.essential })
   })
@@ -96,7 +99,8 @@ fn put_converter(
     is_available: body.available,
   }
 
-  database.write(request, curator, (state, _) => {
+  database.write(request, curator, (state, tx) => {
+    access.check_curator(tx)
     state.catalog.check_format(converter.from)
     state.catalog.check_format(converter.to)
     state.catalog.check_features(converter.loses)

@@ -28,7 +28,8 @@ data FeaturesBody is Json { features: List<Text>?, essential: List<Text> }
 fn set_features(curator: Staff<Text>, request: Request, id: Str, body: FeaturesBody) -> Response {
   listed = body.features.map(names => Set.of(names))
   essential = Set.of(body.essential)
-  database.write(request, curator, (state, _) => {
+  database.write(request, curator, (state, tx) => {
+    access.check_curator(tx)
     var item = state.item(id)
     state.catalog.check_features(essential)
     if listed is some(names) {

@@ -36,7 +36,8 @@ pub State is saved_state.Stored {
     only_curators = formats.all_changes(before.catalog.formats, (_, _, _) => is_curator)
       and features.all_changes(before.catalog.features, (_, _, _) => is_curator)
       and converters.all_changes(before.catalog.converters, (_, _, _) => is_curator)
-    tx.guard_rule("only a curator changes the catalog", only_curators)
+    kept_only_curators = tx.keeps_rule("only a curator changes the catalog", only_curators)
+    proved require kept_only_curators
 
     nothing_removed = formats.all_changes(before.catalog.formats, (_, _, row) => row is not none)
       and features.all_changes(before.catalog.features, (_, _, row) => row is not none)
@@ -75,10 +76,12 @@ pub State is saved_state.Stored {
 
     own_deposits = items.all_changes(before.items, (_, old_row, new_row) => {
       item = new_row else return true
-      old_row is not none or (access.is_member(tx.role) and item.library() == tx.user_id)
+      old_row is not none or (access.is_member(tx.role) and item.original.uploaded_by == tx.user_id)
     })
 
-    tx.guard_rule("only a member deposits an item, and in their own name", own_deposits)
+    kept_own_deposits =
+      tx.keeps_rule("only a member deposits an item, and in their own name", own_deposits)
+    proved require kept_own_deposits
 
     formats_are_known =
       items.all_new_values(before.items, item => item.original.format, name => formats.has(name))
@@ -94,12 +97,27 @@ pub State is saved_state.Stored {
     kept_history_stays = tx.keeps_rule("a copy is never changed or removed", history_stays)
     proved require kept_history_stays
 
+    // This doesn't call `access.may_add_copy`, or it would share that function's mistakes.
     own_copies = items.all_changes(before.items, (_, old_row, new_row) => {
       item = new_row else return true
-      item.copies.size == (old_row?.copies.size else 0) or access.may_add_copy(tx, item)
+      item.copies.size == (old_row?.copies.size else 0)
+        or is_curator
+        or (access.is_member(tx.role) and item.original.uploaded_by == tx.user_id)
     })
 
-    tx.guard_rule("only an item's library or a curator adds a copy", own_copies)
+    kept_own_copies = tx.keeps_rule("only an item's library or a curator adds a copy", own_copies)
+    proved require kept_own_copies
+
+    copies_are_signed = items.all_changes(before.items, (_, old_row, new_row) => {
+      item = new_row else return true
+      every at in (old_row?.copies.size else 0)..item.copies.size {
+        item.copies[at].file.uploaded_by == tx.user_id
+      }
+    })
+
+    kept_copies_are_signed =
+      tx.keeps_rule("a copy names the account that added it", copies_are_signed)
+    proved require kept_copies_are_signed
 
     conversions_fit = items.all_changes(before.items, (_, _, row) => {
       item = row else return true
@@ -115,11 +133,14 @@ pub State is saved_state.Stored {
       is_curator or match (old_row, new_row) {
         (some(was), some(now)) =>
           now.features == was.features and now.marked_essential == was.marked_essential
-        else => true
+        (none, some(now)) => now.marked_essential.is_empty()
+        (_, none) => true
       }
     })
 
-    tx.guard_rule("only a curator changes an item's features", curated_features)
+    kept_curated_features =
+      tx.keeps_rule("only a curator changes an item's features", curated_features)
+    proved require kept_curated_features
 
     features_are_known = items.all_new_values(
       before.items,

@@ -117,13 +117,23 @@ test "a copy is never changed or removed" {
     == "a copy is never changed or removed"
 }
 
+fn add_copy(edit state: State, uploaded_by: Str) {
+  added = ConvertedCopy { ..stripped(), file: file("txt", uploaded_by) }
+  state.items.put("letter", letter([stripped(), added]))
+}
+
 test "only an item's library or a curator adds a copy" {
   rule = "only an item's library or a curator adds a copy"
-  longer = letter([stripped(), stripped()])
-  expect broken_rule("ann", :library, state => state.items.put("letter", longer)) is none
-  expect broken_by_curator(state => state.items.put("letter", longer)) is none
-  expect broken_rule("bo", :library, state => state.items.put("letter", longer)) == rule
-  expect broken_rule("ann", :applicant, state => state.items.put("letter", longer)) == rule
+  expect broken_rule("ann", :library, state => add_copy(edit state, "ann")) is none
+  expect broken_by_curator(state => add_copy(edit state, "cora")) is none
+  expect broken_rule("bo", :library, state => add_copy(edit state, "bo")) == rule
+  expect broken_rule("bo", :library, state => add_copy(edit state, "ann")) == rule
+  expect broken_rule("ann", :applicant, state => add_copy(edit state, "ann")) == rule
+}
+
+test "a copy names the account that added it" {
+  expect broken_by_curator(state => add_copy(edit state, "ann"))
+    == "a copy names the account that added it"
 }
 
 test "a copy's converter leads from its parent's format to its own" {
@@ -132,8 +142,10 @@ test "a copy's converter leads from its parent's format to its own" {
     ConvertedCopy { ..stripped(), parent: 1 },
     ConvertedCopy { ..stripped(), file: file("odt") },
   )
-  expect broken_by_curator(state => state.items.put("letter", letter([stripped(), misfit])))
-    == "a copy's converter leads from its parent's format to its own"
+  expect broken_rule("ann", :curator, state => state.items.put("letter", letter([
+    stripped(),
+    misfit,
+  ]))) == "a copy's converter leads from its parent's format to its own"
 }
 
 test "only a curator changes an item's features" {
@@ -143,6 +155,13 @@ test "only a curator changes an item's features" {
   )
   expect broken_by_curator(state => state.items.put("letter", changed)) is none
   expect broken_rule("ann", :library, state => state.items.put("letter", changed))
+    == "only a curator changes an item's features"
+}
+
+test "a library can't mark a feature essential as it deposits an item" {
+  marked = Item { original: file("wpd"), marked_essential: Set.of(["notes"]) }
+  expect broken_rule("ann", :curator, state => state.items.put("new", marked)) is none
+  expect broken_rule("ann", :library, state => state.items.put("new", marked))
     == "only a curator changes an item's features"
 }
 

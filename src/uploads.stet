@@ -41,7 +41,8 @@ fn new_file(tx: Tx, name: Str, format: Str, take content: attachments.File) -> F
 data NewOriginal is http.Query { name: FileName, format: Text, feature: List<Text> = [] }
 
 // Fails unless this original can be deposited. Returns its features, if any are listed.
-fn check_original(state: State, new: NewOriginal) -> Set<Text>? {
+fn check_original(state: State, tx: Tx, new: NewOriginal) -> Set<Text>? {
+  access.check_member(tx)
   listed = Set.of(new.feature)
   state.catalog.check_format(new.format)
   state.catalog.check_features(listed)
@@ -58,11 +59,11 @@ fn add_original(library: Library, edit out: http.Stream, request: Request, new: 
     database,
     // This spares the caller from sending a file that would be refused.
     (state, tx) => {
-      _ = check_original(state, new)
+      _ = check_original(state, tx, new)
       tx.user_id
     },
     (state, tx, content) => {
-      features = check_original(state, new)
+      features = check_original(state, tx, new)
       id = tx.new_id()
       item = Item { original: new_file(tx, new.name, new.format, content), features }
       state.items.insert(id, item)
