@@ -64,7 +64,9 @@ pub State is saved_state.Stored {
         and converter.loses.all(feature => features.has(feature))
     })
 
-    tx.guard_rule("a converter names only what's in the catalog", names_are_known)
+    kept_names_are_known =
+      tx.keeps_rule("a converter names only what's in the catalog", names_are_known)
+    proved require kept_names_are_known
 
     originals_stay = items.all_changes(before.items, (_, old_row, new_row) => {
       was = old_row else return true
@@ -85,7 +87,9 @@ pub State is saved_state.Stored {
 
     formats_are_known =
       items.all_new_values(before.items, item => item.original.format, name => formats.has(name))
-    tx.guard_rule("an original's format is in the catalog", formats_are_known)
+    kept_formats_are_known =
+      tx.keeps_rule("an original's format is in the catalog", formats_are_known)
+    proved require kept_formats_are_known
 
     history_stays = items.all_changes(before.items, (_, old_row, new_row) => {
       was = old_row else return true
@@ -119,15 +123,19 @@ pub State is saved_state.Stored {
       tx.keeps_rule("a copy names the account that added it", copies_are_signed)
     proved require kept_copies_are_signed
 
-    conversions_fit = items.all_changes(before.items, (_, _, row) => {
-      item = row else return true
-      item.copies.all(made => {
-        converter = converters.get(made.converter) else return false
-        converter.from == item.file(made.parent).format and converter.to == made.file.format
-      })
+    // The earlier copies still fit, since the rules above fix them and their converters' formats.
+    conversions_fit = items.all_changes(before.items, (_, old_row, new_row) => {
+      item = new_row else return true
+      every at in (old_row?.copies.size else 0)..item.copies.size {
+        converters.get(item.copies[at].converter) is some(converter)
+          and converter.from == item.file(item.copies[at].parent).format
+          and converter.to == item.copies[at].file.format
+      }
     })
 
-    tx.guard_rule("a copy's converter leads from its parent's format to its own", conversions_fit)
+    kept_conversions_fit =
+      tx.keeps_rule("a copy's converter leads from its parent's format to its own", conversions_fit)
+    proved require kept_conversions_fit
 
     curated_features = items.all_changes(before.items, (_, old_row, new_row) => {
       is_curator or match (old_row, new_row) {

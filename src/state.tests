@@ -137,15 +137,15 @@ test "a copy names the account that added it" {
 }
 
 test "a copy's converter leads from its parent's format to its own" {
+  id = each("letter", "new")
   misfit = each(
     ConvertedCopy { ..stripped(), converter: "x" },
     ConvertedCopy { ..stripped(), parent: 1 },
     ConvertedCopy { ..stripped(), file: file("odt") },
   )
-  expect broken_rule("ann", :curator, state => state.items.put("letter", letter([
-    stripped(),
-    misfit,
-  ]))) == "a copy's converter leads from its parent's format to its own"
+  item = letter([stripped(), misfit])
+  expect broken_rule("ann", :library, state => state.items.put(id, item))
+    == "a copy's converter leads from its parent's format to its own"
 }
 
 test "only a curator changes an item's features" {
