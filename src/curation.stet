@@ -5,13 +5,13 @@ import server/http { Request, Response, Staff }
 import server/verbs { Verbs }
 import ./access { Library }
 import ./catalog { Catalog, Risk }
-import ./features
+import ./features { has_feature, is_essential }
 import ./fidelity
 import ./item { Item }
-import ./lineage
+import ./lineage { has_lost }
 import ./listing { WantedItems }
 import ./paging { Page }
-import ./planning
+import ./planning { Route }
 import ./replies
 import ./state { database }
 
@@ -62,12 +62,72 @@ data RouteReply { start: Int, steps: List<StepReply>, preserves: List<Text>, los
 data PlanReply { status: PlanStatus, route: RouteReply? }
 PlanReply is Json { writes_null = true }
 
+spec fn any_loses(catalog: Catalog, converters: [Text], feature: Text) -> Bool {
+  any name in converters {
+    catalog.converters.row(name) is some(converter) and converter.loses.has(feature)
+  }
+}
+
+spec fn would_lose(catalog: Catalog, item: Item, route: Route, feature: Text) -> Bool {
+  has_lost(catalog, item, route.start, feature) or any_loses(catalog, route.steps, feature)
+}
+
+spec fn describes_step(reply: StepReply, catalog: Catalog, name: Text) -> Bool {
+  catalog.converters.row(name) is some(converter)
+    and reply.converter == name
+    and reply.from == converter.from
+    and reply.to == converter.to
+}
+
+spec fn describes_route(reply: RouteReply, catalog: Catalog, item: Item, route: Route) -> Bool {
+  reply.start == route.start
+    and reply.steps.size == route.steps.size
+    and (every at, step in reply.steps { describes_step(step, catalog, route.steps[at]) })
+    and every feature: Text {
+      reply.lost.has(feature)
+          == (has_feature(catalog, item, feature) and would_lose(catalog, item, route, feature))
+        and reply.preserves.has(feature)
+          == (has_feature(catalog, item, feature) and not would_lose(catalog, item, route, feature))
+    }
+}
+
 fn plan_for(catalog: Catalog, item: Item) -> PlanReply {
+  claim if planning.shortest_route(catalog, item) is some(route) {
+    result.route is some(shown) and describes_route(shown, catalog, item, route)
+  } else {
+    result.route is none
+  }
+
+  claim (result.status is :no_route) == (result.route is none)
+  claim (result.status is :safe) == any number in 0..=item.copies.size {
+    fidelity.keeps_essentials(catalog, item, number)
+      and catalog.formats.row(item.file(number).format)?.risk == :safe
+  }
+
+  // Nobody is told to give up while there's a way, or to lose something essential.
+  claim every route: Route {
+    if planning.is_acceptable(catalog, item, route) { result.status is not :no_route }
+  }
+
+  claim every feature: Text {
+    if result.route is some(shown) and is_essential(catalog, item, feature) {
+      not shown.lost.has(feature)
+    }
+  }
+
   route = planning.shortest_route(catalog, item)
     else return PlanReply { status: :no_route, route: none }
 
   var lost = copy lineage.losses(catalog, item)[route.start], steps = List<StepReply>()
-  for name in route.steps {
+  for done, name in route.steps {
+    invariant steps.size == done
+    invariant every at, step in steps { describes_step(step, catalog, route.steps[at]) }
+    invariant every feature: Text {
+      lost.has(feature)
+        == (has_lost(catalog, item, route.start, feature)
+          or any_loses(catalog, route.steps[..done], feature))
+    }
+
     converter = catalog.converter(name)
     lost.add_all(converter.loses)
     steps.push(StepReply { converter: name, from: converter.from, to: converter.to })

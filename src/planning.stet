@@ -41,7 +41,7 @@ spec fn leads_to_safety(catalog: Catalog, item: Item, first: Text, steps: [Text]
     and is_safe(catalog, format_after(catalog, first, steps, steps.size))
 }
 
-spec fn is_acceptable(catalog: Catalog, item: Item, route: Route) -> Bool {
+pub spec fn is_acceptable(catalog: Catalog, item: Item, route: Route) -> Bool {
   item.has_file(route.start)
     and keeps_essentials(catalog, item, route.start)
     and leads_to_safety(catalog, item, item.file(route.start).format, route.steps)

@@ -1,9 +1,9 @@
 // How items and their files are shown.
 import json { Json }
 import ./catalog { Catalog }
-import ./features
+import ./features { has_feature, is_essential }
 import ./item { Item }
-import ./lineage
+import ./lineage { has_lost }
 
 pub data FileReply {
   number: Int,
@@ -31,6 +31,19 @@ pub data ItemReply {
 
 pub ItemReply is Json
 
+// The reply says where the file came from, and puts each of the item's features in the right list.
+spec fn describes(reply: FileReply, catalog: Catalog, item: Item, number: Int) -> Bool {
+  reply.number == number
+    and reply.parent == item.copies.get(number - 1)?.parent
+    and reply.converter == item.copies.get(number - 1)?.converter
+    and every feature: Text {
+      reply.lost.has(feature)
+          == (has_feature(catalog, item, feature) and has_lost(catalog, item, number, feature))
+        and reply.preserves.has(feature)
+          == (has_feature(catalog, item, feature) and not has_lost(catalog, item, number, feature))
+    }
+}
+
 fn traced_file(item: Item, number: Int, item_features: [Text], lost: Set<Text>) -> FileReply {
   stored = item.file(number)
   conversion = item.copies.get(number - 1)
@@ -50,10 +63,29 @@ fn traced_file(item: Item, number: Int, item_features: [Text], lost: Set<Text>) 
 }
 
 pub fn file(catalog: Catalog, item: Item, number: Int) -> FileReply {
+  claim describes(result, catalog, item, number)
+
   traced_file(item, number, features.all_of(catalog, item), lineage.losses(catalog, item)[number])
 }
 
 pub fn item(catalog: Catalog, id: Str, stored: Item) -> ItemReply {
+  claim every feature: Text {
+    result.features.has(feature) == has_feature(catalog, stored, feature)
+      and result.essential.has(feature) == is_essential(catalog, stored, feature)
+  }
+
+  claim result.files.size == stored.copies.size + 1
+  claim every number, shown in result.files { describes(shown, catalog, stored, number) }
+
+  // Nobody is told that a copy preserves something that its parent doesn't.
+  claim every at, made in stored.copies {
+    every feature: Text {
+      if result.files[at + 1].preserves.has(feature) {
+        result.files[made.parent].preserves.has(feature)
+      }
+    }
+  }
+
   item_features = features.all_of(catalog, stored)
   essential = features.essential(catalog, stored).into_list().sorted()
   losses = lineage.losses(catalog, stored)
