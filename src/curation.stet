@@ -99,10 +99,7 @@ fn plan_for(catalog: Catalog, item: Item) -> PlanReply {
   }
 
   claim (result.status is :no_route) == (result.route is none)
-  claim (result.status is :safe) == any number in 0..=item.copies.size {
-    fidelity.keeps_essentials(catalog, item, number)
-      and catalog.formats.row(item.file(number).format)?.risk == :safe
-  }
+  claim (result.status is :safe) == fidelity.has_complete_file(catalog, item, :safe)
 
   // Nobody is told to give up while there's a way, or to lose something essential.
   claim every route: Route {

@@ -2,7 +2,7 @@
 import ./catalog { Catalog, Risk }
 import ./features { is_essential }
 import ./item { Item }
-import ./lineage { has_lost }
+import ./lineage { generation, has_lost }
 
 // `losses` counts only features that the item has, and includes the essential ones.
 pub data Grade { number: Size, essential_losses: Int, losses: Int, conversions: Int }
@@ -30,6 +30,19 @@ pub spec fn keeps_essentials(catalog: Catalog, item: Item, number: Int) -> Bool 
   }
 }
 
+// The order in NOTES.md. It's spelled out apart from `Grade.rank`, which is checked against it.
+pub spec fn is_as_faithful(catalog: Catalog, item: Item, number: Int, other: Int) -> Bool {
+  if essential_losses(catalog, item, number) != essential_losses(catalog, item, other) {
+    essential_losses(catalog, item, number) < essential_losses(catalog, item, other)
+  } else if all_losses(catalog, item, number) != all_losses(catalog, item, other) {
+    all_losses(catalog, item, number) < all_losses(catalog, item, other)
+  } else if generation(item, number) != generation(item, other) {
+    generation(item, number) < generation(item, other)
+  } else {
+    number >= other
+  }
+}
+
 // Returns each file's grade, by its number.
 pub fn grades(catalog: Catalog, item: Item) -> List<Grade> {
   claim result.size == item.copies.size + 1
@@ -38,6 +51,7 @@ pub fn grades(catalog: Catalog, item: Item) -> List<Grade> {
       and grade.essential_losses == essential_losses(catalog, item, number)
       and grade.losses == all_losses(catalog, item, number)
       and (grade.essential_losses == 0) == keeps_essentials(catalog, item, number)
+      and grade.conversions == generation(item, number)
       and (grade.conversions > 0) == (number > 0)
       and grade.conversions >= 0
   }
@@ -53,13 +67,20 @@ pub fn grades(catalog: Catalog, item: Item) -> List<Grade> {
   })
 }
 
+// Whether a file that has every essential feature is in a format with this risk.
+pub spec fn has_complete_file(catalog: Catalog, item: Item, level: Risk) -> Bool {
+  any number in 0..=item.copies.size {
+    keeps_essentials(catalog, item, number)
+      and catalog.formats.row(item.file(number).format)?.risk == level
+  }
+}
+
 // An item's risk is that of the safest file that has all of its essential features. It's
 // endangered unless that's `safe`.
 pub fn risk(catalog: Catalog, item: Item) -> Risk {
-  claim (result is :safe) == any number in 0..=item.copies.size {
-    keeps_essentials(catalog, item, number)
-      and catalog.formats.row(item.file(number).format)?.risk == :safe
-  }
+  claim (result is :safe) == has_complete_file(catalog, item, :safe)
+  claim (result is :at_risk)
+    == (has_complete_file(catalog, item, :at_risk) and not has_complete_file(catalog, item, :safe))
 
   // This spares a search of the whole collection from tracing most of it.
   if catalog.format(item.original.format).risk is :safe { return :safe }
@@ -67,6 +88,13 @@ pub fn risk(catalog: Catalog, item: Item) -> Risk {
   complete = grades(catalog, item).filter(grade => grade.essential_losses == 0)
   risks = complete.map(grade => catalog.format(item.file(grade.number).format).risk)
   risks.min_by(risk => Int(risk)) else panic("the original has all of its features")
+}
+
+proof fn no_copy_is_as_faithful_as_the_original(catalog: Catalog, item: Item) {
+  claim every number in 1..=item.copies.size { not is_as_faithful(catalog, item, number, 0) }
+
+  prove essential_losses(catalog, item, 0) == 0
+  prove all_losses(catalog, item, 0) == 0
 }
 
 spec fn can_open(item: Item, number: Int, formats: Set<Text>) -> Bool {
@@ -78,9 +106,7 @@ pub fn most_faithful(catalog: Catalog, item: Item, formats: Set<Text>) -> Size? 
   claim if result is some(chosen) { can_open(item, chosen, formats) }
   claim every other in 0..=item.copies.size {
     if can_open(item, other, formats) {
-      result is some(chosen)
-        and (essential_losses(catalog, item, chosen), all_losses(catalog, item, chosen))
-          <= (essential_losses(catalog, item, other), all_losses(catalog, item, other))
+      result is some(chosen) and is_as_faithful(catalog, item, chosen, other)
     }
   }
 
@@ -93,6 +119,7 @@ pub fn most_faithful(catalog: Catalog, item: Item, formats: Set<Text>) -> Size? 
     }
   }
 
+  proof no_copy_is_as_faithful_as_the_original(catalog, item)
   readable = grades(catalog, item).filter(grade => formats.has(item.file(grade.number).format))
   readable.min_by(grade => grade.rank())?.number
 }

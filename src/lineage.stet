@@ -30,13 +30,23 @@ pub fn losses(catalog: Catalog, item: Item) -> List<Set<Text>> {
 }
 
 // How many conversions lie between the original and this file.
+pub spec fn generation(item: Item, number: Int) -> Int {
+  claim result >= 0
+  decreases max(number, 0)
+
+  made = item.copies.get(number - 1) else return 0
+  generation(item, made.parent) + 1
+}
+
 pub fn conversions(item: Item, number: Size) -> Size {
   require item.has_file(number)
+  claim result == generation(item, number)
   claim (result == 0) == (number == 0)
 
   var count: Size = 0, at = number
   while at > 0 {
     invariant (count == 0) == (at == number) and at <= number
+    invariant count + generation(item, at) == generation(item, number)
 
     at = item.copies[at - 1].parent
     count += 1

@@ -1,7 +1,7 @@
 // Finds the shortest route that takes an item to a safe format with all of its essential features.
 import ./catalog { Catalog, Converter }
 import ./features { is_essential }
-import ./fidelity { keeps_essentials }
+import ./fidelity { is_as_faithful, keeps_essentials }
 import ./item { Item }
 import ./lineage
 
@@ -201,6 +201,14 @@ pub fn shortest_route(catalog: Catalog, item: Item) -> Route? {
   claim every rival: Route {
     if is_acceptable(catalog, item, rival) {
       result is some(route) and route.steps.size <= rival.steps.size
+    }
+  }
+
+  claim every rival: Route {
+    if is_acceptable(catalog, item, rival)
+        and result is some(route)
+        and rival.steps.size == route.steps.size {
+      is_as_faithful(catalog, item, route.start, rival.start)
     }
   }
 
