@@ -8,7 +8,7 @@ import ./catalog { Catalog, Risk }
 import ./features { has_feature, is_essential }
 import ./fidelity
 import ./item { Item }
-import ./lineage { has_lost }
+import ./lineage { would_lose }
 import ./listing { WantedItems }
 import ./paging { Page }
 import ./planning { Route }
@@ -62,16 +62,6 @@ data RouteReply { start: Int, steps: List<StepReply>, preserves: List<Text>, los
 data PlanReply { status: PlanStatus, route: RouteReply? }
 PlanReply is Json { writes_null = true }
 
-spec fn any_loses(catalog: Catalog, converters: [Text], feature: Text) -> Bool {
-  any name in converters {
-    catalog.converters.row(name) is some(converter) and converter.loses.has(feature)
-  }
-}
-
-spec fn would_lose(catalog: Catalog, item: Item, route: Route, feature: Text) -> Bool {
-  has_lost(catalog, item, route.start, feature) or any_loses(catalog, route.steps, feature)
-}
-
 spec fn describes_step(reply: StepReply, catalog: Catalog, name: Text) -> Bool {
   catalog.converters.row(name) is some(converter)
     and reply.converter == name
@@ -85,9 +75,11 @@ spec fn describes_route(reply: RouteReply, catalog: Catalog, item: Item, route: 
     and (every at, step in reply.steps { describes_step(step, catalog, route.steps[at]) })
     and every feature: Text {
       reply.lost.has(feature)
-          == (has_feature(catalog, item, feature) and would_lose(catalog, item, route, feature))
+          == (has_feature(catalog, item, feature)
+            and would_lose(catalog, item, route.start, route.steps, feature))
         and reply.preserves.has(feature)
-          == (has_feature(catalog, item, feature) and not would_lose(catalog, item, route, feature))
+          == (has_feature(catalog, item, feature)
+            and not would_lose(catalog, item, route.start, route.steps, feature))
     }
 }
 
@@ -120,9 +112,7 @@ fn plan_for(catalog: Catalog, item: Item) -> PlanReply {
     invariant steps.size == done
     invariant every at, step in steps { describes_step(step, catalog, route.steps[at]) }
     invariant every feature: Text {
-      lost.has(feature)
-        == (has_lost(catalog, item, route.start, feature)
-          or any_loses(catalog, route.steps[..done], feature))
+      lost.has(feature) == would_lose(catalog, item, route.start, route.steps[..done], feature)
     }
 
     converter = catalog.converter(name)

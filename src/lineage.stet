@@ -3,13 +3,27 @@
 import ./catalog { Catalog }
 import ./item { Item }
 
+pub spec fn loses(catalog: Catalog, converter: Text, feature: Text) -> Bool {
+  catalog.converters.row(converter) is some(found) and found.loses.has(feature)
+}
+
 // Whether the conversion that made this file, or made any of its ancestors, loses the feature.
 pub spec fn has_lost(catalog: Catalog, item: Item, number: Int, feature: Text) -> Bool {
   decreases max(number, 0)
 
   made = item.copies.get(number - 1) else return false
-  (catalog.converters.row(made.converter) is some(converter) and converter.loses.has(feature))
-    or has_lost(catalog, item, made.parent, feature)
+  loses(catalog, made.converter, feature) or has_lost(catalog, item, made.parent, feature)
+}
+
+// Whether the feature would be lost after taking the file `start` through these converters.
+pub spec fn would_lose(
+  catalog: Catalog,
+  item: Item,
+  start: Int,
+  steps: [Text],
+  feature: Text,
+) -> Bool {
+  has_lost(catalog, item, start, feature) or any name in steps { loses(catalog, name, feature) }
 }
 
 // Returns each file's losses, by its number. They may include features that the item never had.

@@ -3,7 +3,7 @@ import ./catalog { Catalog, Converter }
 import ./features { is_essential }
 import ./fidelity { is_as_faithful, keeps_essentials }
 import ./item { Item }
-import ./lineage
+import ./lineage { has_lost, loses }
 
 // Take the file numbered `start` through the converters named in `steps`. With no steps, that file
 // is already safe.
@@ -45,6 +45,37 @@ pub spec fn is_acceptable(catalog: Catalog, item: Item, route: Route) -> Bool {
   item.has_file(route.start)
     and keeps_essentials(catalog, item, route.start)
     and leads_to_safety(catalog, item, item.file(route.start).format, route.steps)
+}
+
+// ## Ties between steps
+
+// The item's features that are left after taking the file `start` through `steps`.
+spec fn remaining(catalog: Catalog, item: Item, start: Int, steps: [Text]) -> [Text] {
+  decreases steps.size
+
+  last = steps.last() else return features.all_of(catalog, item)
+    .filter(feature => not has_lost(catalog, item, start, feature))
+
+  remaining(catalog, item, start, steps[..steps.size - 1])
+    .filter(feature => not loses(catalog, last, feature))
+}
+
+spec fn count_lost_by(catalog: Catalog, converter: Text, among: [Text]) -> Int {
+  among.count(feature => loses(catalog, converter, feature))
+}
+
+// The step at `at` loses no more of the remaining features than the converter `other` would.
+spec fn loses_no_more(
+  catalog: Catalog,
+  item: Item,
+  start: Int,
+  steps: [Text],
+  at: Int,
+  other: Text,
+) -> Bool {
+  name = steps.get(at) else return false
+  left = remaining(catalog, item, start, steps[..at])
+  count_lost_by(catalog, name, left) <= count_lost_by(catalog, other, left)
 }
 
 // ## The search
@@ -134,6 +165,12 @@ fn distances_to_safety(catalog: Catalog, usable: Usable) -> Distances {
 fn next_step(usable: Usable, distances: Distances, format: Str, preserved: [Text]) -> Text {
   proved require any _, converter in usable { gets_closer(distances, converter, format) }
   claim usable.get(result) is some(converter) and gets_closer(distances, converter, format)
+  claim every name, other in usable {
+    if gets_closer(distances, other, format) {
+      preserved.count(feature => usable[result].loses.has(feature))
+        <= preserved.count(feature => usable[name].loses.has(feature))
+    }
+  }
 
   closer = usable.keys().filter(name => gets_closer(distances, usable[name], format))
   closer.min_by(name => preserved.count(feature => usable[name].loses.has(feature)))
@@ -152,6 +189,18 @@ fn steps_from(
   proved require lists_usable(catalog, item, usable) and are_reachable(catalog, usable, distances)
   claim leads_to_safety(catalog, item, item.file(start).format, result)
   claim result.size <= distances[item.file(start).format]
+  claim every at in 0..result.size {
+    distances.get(format_after(catalog, item.file(start).format, result, at)) is some(distance)
+      and distance >= result.size - at
+  }
+
+  claim every at in 0..result.size {
+    every name, other in usable {
+      if gets_closer(distances, other, format_after(catalog, item.file(start).format, result, at)) {
+        loses_no_more(catalog, item, start, result, at, name)
+      }
+    }
+  }
 
   first = item.file(start).format
   lost = lineage.losses(catalog, item)[start]
@@ -161,12 +210,47 @@ fn steps_from(
     invariant is_chain(catalog, item, first, steps)
     invariant format == format_after(catalog, first, steps, steps.size)
     invariant distances.has(format) and steps.size + distances[format] <= distances[first]
+    invariant preserved == remaining(catalog, item, start, steps)
+    invariant every at in 0..steps.size {
+      distances.get(format_after(catalog, first, steps, at)) is some(distance)
+        and distance >= distances[format] + steps.size - at
+    }
+
+    invariant every at in 0..steps.size {
+      every rival, other in usable {
+        if gets_closer(distances, other, format_after(catalog, first, steps, at)) {
+          loses_no_more(catalog, item, start, steps, at, rival)
+        }
+      }
+    }
 
     name = next_step(usable, distances, format, preserved)
+    prove every rival, _ in usable {
+      count_lost_by(catalog, rival, preserved)
+        == preserved.count(feature => usable[rival].loses.has(feature))
+    } by {
+      count_same(
+        preserved,
+        feature => loses(catalog, rival, feature),
+        feature => usable[rival].loses.has(feature),
+      )
+    }
+
+    prove every rival, other in usable {
+      if gets_closer(distances, other, format) {
+        count_lost_by(catalog, name, preserved) <= count_lost_by(catalog, rival, preserved)
+      }
+    }
+
+    spec earlier = steps
     converter = usable[name]
     preserved.retain(feature => not converter.loses.has(feature))
     format = converter.to
     steps.push(name)
+    prove every at in 0..=earlier.size { identical(steps[..at], earlier[..at]) }
+    prove every at in 0..=earlier.size {
+      format_after(catalog, first, steps, at) == format_after(catalog, first, earlier, at)
+    }
   }
 
   steps
@@ -194,6 +278,28 @@ proof fn no_route_beats_a_distance(
   }
 }
 
+// A route with no step to spare has to get closer with this one.
+proof fn a_tight_step_gets_closer(
+  catalog: Catalog,
+  item: Item,
+  usable: Usable,
+  distances: Distances,
+  first: Text,
+  steps: [Text],
+  at: Int,
+) {
+  require lists_usable(catalog, item, usable), are_reachable(catalog, usable, distances)
+  require every _, converter in usable { is_no_shortcut(distances, converter) }
+  require leads_to_safety(catalog, item, first, steps), 0 <= at < steps.size
+  claim if distances.get(format_after(catalog, first, steps, at)) is some(distance)
+      and distance >= steps.size - at {
+    usable.get(steps[at]) is some(converter)
+      and gets_closer(distances, converter, format_after(catalog, first, steps, at))
+  }
+
+  no_route_beats_a_distance(catalog, item, usable, distances, first, steps, at + 1)
+}
+
 // Returns none if there's no acceptable route. Of the files that are equally close to safety, it
 // starts from the most faithful.
 pub fn shortest_route(catalog: Catalog, item: Item) -> Route? {
@@ -209,6 +315,20 @@ pub fn shortest_route(catalog: Catalog, item: Item) -> Route? {
         and result is some(route)
         and rival.steps.size == route.steps.size {
       is_as_faithful(catalog, item, route.start, rival.start)
+    }
+  }
+
+  // Where a route that's just as short branches off, its step doesn't lose less.
+  claim every rival: Route {
+    if is_acceptable(catalog, item, rival)
+        and result is some(route)
+        and rival.start == route.start
+        and rival.steps.size == route.steps.size {
+      every at, other in rival.steps {
+        if rival.steps[..at] == route.steps[..at] {
+          loses_no_more(catalog, item, route.start, route.steps, at, other)
+        }
+      }
     }
   }
 
@@ -237,5 +357,20 @@ pub fn shortest_route(catalog: Catalog, item: Item) -> Route? {
 
   start =
     try starts.min_by(grade => (distances[item.file(grade.number).format], grade.rank()))?.number
-  Route { start, steps: steps_from(catalog, item, start, usable, distances) }
+  steps = steps_from(catalog, item, start, usable, distances)
+  spec first = item.file(start).format
+  prove every rival: Route {
+    every at, other in rival.steps {
+      if leads_to_safety(catalog, item, first, rival.steps)
+          and rival.steps.size == steps.size
+          and rival.steps[..at] == steps[..at] {
+        loses_no_more(catalog, item, start, steps, at, other)
+      }
+    }
+  } by {
+    prove format_after(catalog, first, rival.steps, at) == format_after(catalog, first, steps, at)
+    a_tight_step_gets_closer(catalog, item, usable, distances, first, rival.steps, at)
+  }
+
+  Route { start, steps }
 }
