@@ -43,6 +43,20 @@ pub spec fn is_as_faithful(catalog: Catalog, item: Item, number: Int, other: Int
   }
 }
 
+proof fn no_essential_losses_means_all_are_kept(
+  catalog: Catalog,
+  item: Item,
+  essential: [Text],
+  number: Int,
+) {
+  require every feature: Text {
+    essential.has(feature) == is_essential(catalog, item, feature)
+  }
+
+  claim (count_lost(catalog, item, number, essential) == 0)
+    == keeps_essentials(catalog, item, number)
+}
+
 // Returns each file's grade, by its number.
 pub fn grades(catalog: Catalog, item: Item) -> List<Grade> {
   claim result.size == item.copies.size + 1
@@ -58,6 +72,12 @@ pub fn grades(catalog: Catalog, item: Item) -> List<Grade> {
 
   item_features = features.all_of(catalog, item)
   essential = features.essential(catalog, item).keys()
+  prove every number in 0..=item.copies.size {
+    (count_lost(catalog, item, number, essential) == 0) == keeps_essentials(catalog, item, number)
+  } by {
+    no_essential_losses_means_all_are_kept(catalog, item, essential, number)
+  }
+
   losses = lineage.losses(catalog, item)
   List.filled_by(losses.size, number => Grade {
     number,

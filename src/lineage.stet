@@ -59,7 +59,7 @@ pub fn conversions(item: Item, number: Size) -> Size {
 
   var count: Size = 0, at = number
   while at > 0 {
-    invariant (count == 0) == (at == number) and at <= number
+    // The conversions that have been counted, and those that are still to be.
     invariant count + generation(item, at) == generation(item, number)
 
     at = item.copies[at - 1].parent

@@ -143,6 +143,7 @@ fn distances_to_safety(catalog: Catalog, usable: Usable) -> Distances {
   loop {
     var is_settled = true
     for _, converter in usable {
+      // A distance is only ever set by a converter that leads down from it.
       invariant are_reachable(catalog, usable, distances)
 
       // This is why a pass that changes nothing shows that no distance is too long.
