@@ -1,68 +1,8 @@
-// Compares routes and readers' files with a slow model, on small generated collections. The model
-// calls none of the code that it checks.
+// Compares routes and readers' files with a slow model, on small generated collections.
 import server/attachments
 import ./catalog { Feature, Format, Risk }
 import ./item { ConvertedCopy, File }
-
-// Formats and features are numbers, and a set of features is a mask of three bits.
-type FormatId = Int where 0 <= it < 6
-type Mask = Int where 0 <= it < 8
-
-data ModelConverter { from: FormatId, to: FormatId, loses: Mask, is_retired: Bool }
-
-// The original is in format 0. Each of `uploads` picks a parent and a converter that reads it.
-data World {
-  risks: [Risk; 6],
-  converters: List<ModelConverter>,
-  has: Mask?,
-  essential_for_all: Mask,
-  marked: Mask,
-  uploads: List<(u8, u8)>,
-}
-
-data ModelFile { format: Int, lost: Int, parent: Size = 0, converter: Size = 0 }
-
-fn World.features(self) -> Int { @has else 7 }
-fn World.essential(self) -> Int { (@essential_for_all | @marked) & @features() }
-
-fn World.files(self) -> List<ModelFile> {
-  var files: List<ModelFile> = [ModelFile { format: 0, lost: 0 }]
-  for (parent_pick, converter_pick) in @uploads.first_items(8) {
-    parent = Int(parent_pick) % files.size
-    fitting = List
-      .filled_by(@converters.size, at => at)
-      .filter(at => @converters[at].from == files[parent].format)
-    if fitting.is_empty() { continue }
-    at = fitting[Int(converter_pick) % fitting.size]
-    lost = files[parent].lost | @converters[at].loses
-    files.push(ModelFile { format: @converters[at].to, lost, parent, converter: at })
-  }
-
-  files
-}
-
-// Applies every converter to every file that could exist, round after round, until one is good.
-fn World.fewest_steps(self) -> Int? {
-  var possible = Set.of(@files().map(file => (file.format, file.lost)))
-  for steps in 0..6 {
-    if possible.any(((format, lost)) => @risks[format] is :safe and (lost & @essential()) == 0) {
-      return steps
-    }
-
-    for (format, lost) in possible.keys() {
-      for converter in @converters {
-        if converter.from == format and not converter.is_retired {
-          possible.add((converter.to, lost | converter.loses))
-        }
-      }
-    }
-  }
-
-  none
-}
-
-fn bits(mask: Int) -> List<Int> { [0, 1, 2].filter(bit => ((mask >> bit) & 1) == 1) }
-fn names(mask: Int) -> Set<Text> { Set.of(bits(mask).map(bit => "{bit}")) }
+import ./model { FormatId, ModelConverter, World, names }
 
 fn World.catalog(self) -> Catalog {
   var built = Catalog {}
@@ -108,17 +48,8 @@ fn World.item(self) -> Item {
 
 fn expect_shortest_route(world: World) {
   found = shortest_route(world.catalog(), world.item())
-  expect found?.steps.size == world.fewest_steps()
-
-  route = found else return
-  var file = world.files()[route.start]
-  for name in route.steps {
-    converter = world.converters[name.to_int() else panic("a converter's name is its number")]
-    expect converter.from == file.format and not converter.is_retired
-    file = ModelFile { format: converter.to, lost: file.lost | converter.loses }
-  }
-
-  expect world.risks[file.format] is :safe and (file.lost & world.essential()) == 0
+  expect (found is not none) == world.has_route()
+  if found is some(route) { _ = world.expect_best_route(route.start, route.steps) }
 }
 
 test "a route is acceptable, and as short as the model's" (world: World) {
@@ -134,20 +65,16 @@ test "so is a long route" (world: World) {
   expect_shortest_route(World { ..world, risks, converters: world.converters + chain })
 }
 
-test "a reader's file has lost as little as any that they can open" (
-  world: World,
+test "so is a route that has many ties to break" (world: World) {
+  expect_shortest_route(world.with_ties())
+}
+
+test "a reader's file is the most faithful that they can open" (
+  generated: World,
   opens: List<FormatId>,
 ) {
-  files = world.files()
-  harms = files.map(
-    file => (bits(file.lost & world.essential()).size, bits(file.lost & world.features()).size)
-  )
-  readable =
-    List.filled_by(files.size, number => number).filter(number => opens.has(files[number].format))
-
-  chosen = fidelity.most_faithful(world.catalog(), world.item(), Set.of(opens.map(id => "{id}")))
-  expect (chosen is none) == readable.is_empty()
-  if chosen is some(number) {
-    expect readable.has(number) and readable.all(other => harms[number] <= harms[other])
+  for world in [generated, generated.with_ties()] {
+    chosen = fidelity.most_faithful(world.catalog(), world.item(), Set.of(opens.map(id => "{id}")))
+    expect chosen == world.most_faithful(file => opens.any(format => format == file.format))
   }
 }
