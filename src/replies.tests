@@ -1,0 +1,125 @@
+// Sets up a generated collection through the real server's routes, and compares what they reply
+// with the slow model.
+import json
+import server/scenarios { Reply, TestClient, anonymous }
+import ./model { ModelFile, World, names }
+import ./scenes { convert, converter_body, deposit, format_body, log_in, with_server }
+
+with scenarios
+
+fn sorted_names(mask: Int) -> List<Text> { names(mask).keys().sorted() }
+
+fn register_catalog(curator: TestClient, world: World) {
+  for id, risk in world.risks {
+    expect curator.put("/formats/{id}", format_body(risk.name)).status() == 200
+  }
+
+  for name in names(7) {
+    body = json.object().put("essential", names(world.essential_for_all).has(name)).finish()
+    expect curator.put("/features/{name}", body).status() == 200
+  }
+
+  for id, converter in world.converters {
+    loses = sorted_names(converter.loses)
+    body = converter_body("{converter.from}", "{converter.to}", loses, not converter.is_retired)
+    expect curator.put("/converters/{id}", body).status() == 200
+  }
+}
+
+// Returns the item's path.
+fn upload_item(curator: TestClient, world: World) -> Text {
+  item = deposit(curator, "format=0")
+  var body = json.object().put("essential", sorted_names(world.marked & world.features()))
+  if world.has is some(mask) { body = body.put("features", sorted_names(mask)) }
+  expect curator.put("{item}/features", body.finish()).status() == 200
+
+  for at, file in world.files()[1..] {
+    expect_file(convert(curator, item, file.parent, "{file.converter}"), "", world, at + 1)
+  }
+
+  item
+}
+
+// `prefix` is the path to a file or a route in the reply's JSON.
+fn expect_features(reply: Reply, prefix: Str, world: World, file: ModelFile) {
+  (preserves, lost) = (world.features() & ~file.lost, world.features() & file.lost)
+  expect reply.json_at("{prefix}preserves") == json.encode(sorted_names(preserves))
+  expect reply.json_at("{prefix}lost") == json.encode(sorted_names(lost))
+}
+
+fn expect_file(reply: Reply, prefix: Str, world: World, number: Int) {
+  file = world.files()[number]
+  expect reply.int_at("{prefix}number") == number
+  expect reply.text_at("{prefix}format") == "{file.format}"
+  expect reply.json_at("{prefix}parent") == if number == 0 { "null" } else { "{file.parent}" }
+  expect_features(reply, prefix, world, file)
+}
+
+fn expect_item(reply: Reply, world: World) {
+  expect reply.json_at("features") == json.encode(sorted_names(world.features()))
+  expect reply.json_at("essential") == json.encode(sorted_names(world.essential()))
+  expect reply.int_at("files.size") == world.files().size
+  for number in 0..world.files().size { expect_file(reply, "files.{number}.", world, number) }
+}
+
+fn expect_plan(reply: Reply, world: World) {
+  if not world.has_route() {
+    expect reply.body == `{"status":"no_route","route":null}`
+    return
+  }
+
+  expect reply.text_at("status") == if world.risk() is :safe { "safe" } else { "planned" }
+  steps = List.filled_by(
+    reply.int_at("route.steps.size"),
+    at => reply.text_at("route.steps.{at}.converter"),
+  )
+  for at, name in steps {
+    expect reply.text_at("route.steps.{at}.from") == "{world.converter(name).from}"
+    expect reply.text_at("route.steps.{at}.to") == "{world.converter(name).to}"
+  }
+
+  last_file = world.expect_best_route(reply.int_at("route.start"), steps)
+  expect_features(reply, "route.", world, last_file)
+}
+
+fn expect_endangered(reply: Reply, world: World, plan: Reply) {
+  if world.risk() is :safe {
+    expect reply.int_at("items.size") == 0
+  } else {
+    expect reply.text_at("items.0.risk") == world.risk().name
+    expect reply.json_at("items.0.plan") == plan.body
+  }
+}
+
+fn expect_best_file(item: Str, world: World, opens: [Int]) {
+  query = opens.map(format => "opens={format}").join("&")
+  reply = anonymous().get("{item}/best?{query}")
+  if world.most_faithful(file => opens.has(file.format)) is some(number) {
+    expect reply.status() == 307 and reply.header("location") == "{item}/files/{number}"
+    expect_file(reply, "", world, number)
+  } else {
+    expect reply.status() == 406
+  }
+}
+
+fn expect_replies(world: World) {
+  cora = log_in("cora")
+  register_catalog(cora, world)
+  item = upload_item(cora, world)
+  expect_item(anonymous().get(item), world)
+
+  plan = cora.get("{item}/plan")
+  expect_plan(plan, world)
+  expect_endangered(cora.get("/endangered"), world, plan)
+
+  for format in 0..6 { expect_best_file(item, world, [format]) }
+  expect_best_file(item, world, [1, 2, 3, 4, 5])
+}
+
+test "the server's replies agree with the model" (world: World) {
+  with_server(() => expect_replies(world))
+}
+
+test "they also agree where there are many ties to break" (world: World) {
+  with_server(() => expect_replies(world.with_ties()))
+}
