@@ -13,6 +13,9 @@ pub spec fn has_feature(catalog: Catalog, item: Item, feature: Text) -> Bool {
 pub fn all_of(catalog: Catalog, item: Item) -> List<Text> {
   claim every feature: Text { result.has(feature) == has_feature(catalog, item, feature) }
 
+  // Other claims count losses over this list, so a feature that came twice would weigh double.
+  claim every at, feature in result { not result[..at].has(feature) }
+
   if item.features is some(listed) { listed.keys().sorted() } else { catalog.features.all().keys() }
 }
 
