@@ -14,6 +14,8 @@
 5. If there's an acceptable route, I'm offered one, and no acceptable route is shorter.
 6. A reader gets a file that they can open, and no other that they can open is more faithful.
 7. Only curators say what formats, converters and features are, and no other library can add to my items.
+8. An item's features are all registered, and those that are marked essential for it are among them.
+9. A stored file that's damaged or missing is never sent as if it were whole.
 
 ## Other rules
 - Nothing leaves the catalog. A converter's formats are fixed, and its losses can only grow, so one that was registered wrongly, or has been improved, is made unavailable and registered again under a new name.
@@ -21,6 +23,9 @@
 - An account's name can't have an @ in it, since no address is ever confirmed. Accounts are never deleted.
 - An empty file is refused. The service never looks inside a file, so its format is the uploader's word.
 - Uploading the same bytes twice makes two items, unless both requests have the same `idempotency-key` header.
+- A file counts against the quota of whoever uploads it, even a curator's copy of a library's item. Too many bytes get 403 `over_quota`, and too many files get 507 `too_many_files`.
+- An upload is judged again when it ends, so it's refused if its uploader's role was lowered or a limit was reached meanwhile.
+- A download of a damaged or missing file gets 503, or breaks off if it has begun. The file is still listed, chosen for readers and counted in plans.
 - A copy may name a converter that's unavailable or loses an essential feature. It needn't follow a proposed route.
 - When a curator adds a loss to a converter, it applies to the copies that were already made with it, and to their descendants.
 - An original whose features aren't listed is taken to have every registered feature, including those that are registered later.

@@ -73,14 +73,30 @@ Names in the catalog are up to 64 of a-z, 0-9, `.`, `_` and `-`. A file may be 1
 
 These are about the calls that return, and take the store library's word for what it does.
 
-- No request replaces or removes the record of an original or of a copy, and every copy's parents lead back to its own item's original (src/state.stet, src/lineage.stet).
-- A file is traced as having lost just what the conversions between it and the original lose, so a loss is in all of its descendants. No request takes a loss off a converter.
+**Of every change to the saved data** (src/state.stet). These are also checked as each change is made.
+
+- No request replaces or removes the record of an original or of a copy. Nothing leaves the catalog, and a converter keeps its formats and its losses.
+- Only a curator changes the catalog, marks a feature essential or changes an item's features. Only a library or a curator deposits an item, and only that item's library or a curator adds a copy. Each file names the account that added it.
+- Every format, feature and converter that's saved in an item or a converter is registered. What's marked essential for an item is among its features, and a copy's converter leads from its parent's format to its own.
+
+These proofs start from the account and the role that a change is made for. Signing in and giving out roles are only tested, and so is accepting a valid request and saving what it asked for.
+
+**Of the answers.**
+
+- Every copy's parents lead back to its own item's original. A file has lost just what the conversions between it and the original lose, so a loss is in all of its descendants (src/lineage.stet). That a parent is an earlier file is checked at run time.
+- A file's `lost` has just those of the item's features, and its `preserves` has the rest (src/replies.stet). The same goes for the file that a plan ends in (src/curation.stet).
 - A proposed route starts from a file that has every essential feature, uses available converters that fit together and lose none, and ends in a safe format. If there's such a route, one is proposed, and none is shorter (src/planning.stet).
-- An item counts as safe exactly when one of its files is in a safe format and has every essential feature (src/fidelity.stet).
-- If a reader can open any file, one that they can open is chosen. No other that they can open has lost fewer essential features, or as few of those and fewer in all. If they can open the original, that's the one.
+- No route of that length starts from a more faithful file, or branches off by a step that loses fewer of the remaining features.
+- An item's risk is that of its safest file that has every essential feature (src/fidelity.stet). A plan's `status` is `safe` exactly when that risk is, and `no_route` exactly when there's no acceptable route.
+- If a reader can open any file, the most faithful of those is chosen, by the whole order in NOTES.md, ties included. If they can open the original, that's the one.
 
-**Checked on every change,** and tested: who may change the catalog, deposit an item, add a copy or change an item's features, and that a copy's parent is an earlier file whose format its converter reads.
+These proofs stop at the records that a reply is made from. That a route uses the right item and file, and sends that record as JSON, is tested by comparing the server's replies with a slow model on generated collections (src/replies.tests).
 
-**Only tested:** that the replies show those answers, and that downloads are the bytes that were uploaded; ties between files or routes; telling `at_risk` items from `obsolete` ones; paging; accounts and roles; uploads at the same time; and that an acknowledged original survives a crash, a power loss or a full disk. Routes and readers' files are also compared with a slow model.
+## What's only tested
 
-Nothing checks that a file is what its uploader says, or rereads stored files to look for decay.
+- A download is the bytes that were uploaded. A stored file that's damaged or missing is never sent as if it were whole, which rests on the checksums that the store tests as it sends (src/reading.tests).
+- An acknowledged original or copy survives a crash, a power loss or a full disk, and a retry with the same `idempotency-key` adds no other (src/uploads.tests).
+- Uploads at the same time are all kept. One that's under way is refused if its uploader is dismissed, its item gets a 200th copy or its account's quota is used up. Quotas are tested at a few bytes and files, and not at their real size.
+- Paging, the order of lists, and the codes of refusals.
+
+Nothing checks that a file is what its uploader says, or looks for decay in a file that nobody downloads.
