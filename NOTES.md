@@ -5,6 +5,7 @@
 - **What is "essential" marked on?** Here a curator can mark a feature for the whole collection, or for one item, and both count.
 - **What if a reader can only open copies that have lost an essential feature?** They get the best of those, and are told what it has lost, rather than nothing.
 - **May anything be taken down?** The spec only says that originals are never replaced. Here no item or copy is ever removed. A bad upload is superseded by uploading the same conversion again.
+- **Should a damaged file still count?** The spec doesn't mention decay. Here damage is noticed only when a file is downloaded, and is only logged. So that file is still chosen for readers, and can still keep its item off the endangered list.
 
 ## Rules that must always hold
 1. My original is never replaced or removed, and I get back the bytes that I uploaded.
@@ -25,7 +26,7 @@
 - Uploading the same bytes twice makes two items, unless both requests have the same `idempotency-key` header.
 - A file counts against the quota of whoever uploads it, even a curator's copy of a library's item. Too many bytes get 403 `over_quota`, and too many files get 507 `too_many_files`.
 - An upload is judged again when it ends, so it's refused if its uploader's role was lowered or a limit was reached meanwhile.
-- A download of a damaged or missing file gets 503, or breaks off if it has begun. The file is still listed, chosen for readers and counted in plans.
+- A download of a damaged or missing file gets 503, or breaks off if it has begun.
 - A copy may name a converter that's unavailable or loses an essential feature. It needn't follow a proposed route.
 - When a curator adds a loss to a converter, it applies to the copies that were already made with it, and to their descendants.
 - An original whose features aren't listed is taken to have every registered feature, including those that are registered later.
