@@ -134,6 +134,15 @@ test "an original needs a member, a registered format, a name and some bytes" {
   })
 }
 
+test "an original is refused if part of what's said about it would be ignored" {
+  with_server(() => {
+    cora = set_up_catalog()
+    slip = each("feature=layout&features=notes", "essential=notes", "parent=0&converter=strip")
+    expect upload(cora, "/items?name=a&format=wpd&{slip}", "x").status() == 400
+    expect cora.get("/items").int_at("items.size") == 0
+  })
+}
+
 // ## Copies
 
 test "a copy records what it was made from, and leaves the original alone" {
