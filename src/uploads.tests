@@ -1,4 +1,4 @@
-// Uploads that meet a fault, a limit or another request.
+// Uploads that have a slip in their query, or meet a fault, a limit or another request.
 import tasks
 import server/scenarios { Reply, TestClient, anonymous, power_loss, start, wait }
 import ./scenes {
@@ -11,6 +11,27 @@ with scenarios
 const new_item = "/items?name=a&format=wpd"
 
 fn new_copy(item: Str) -> Text { "{item}/files?name=a&parent=0&converter=lift" }
+
+// ## Queries
+
+test "an upload with any field that its route doesn't read stores nothing" (drawn: Text) {
+  with_server(() => {
+    cora = set_up_catalog()
+    item = deposit(cora)
+    fields = [drawn, "format", "feature", "features", "essential", "parent", "converter"]
+    for (path, own_fields) in [
+      (new_item, ["name", "format", "feature"]),
+      (new_copy(item), ["name", "parent", "converter"]),
+    ] {
+      for field in fields {
+        if own_fields.has(field) { continue }
+        expect upload(cora, "{path}&{field.percent_encode()}=notes", "x").status() == 400
+      }
+    }
+
+    expect uploads_on_disk().size == 1
+  })
+}
 
 // ## Faults
 
