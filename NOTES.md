@@ -22,6 +22,7 @@
 - Nothing leaves the catalog. A converter's formats are fixed, and its losses can only grow, so one that was registered wrongly, or has been improved, is made unavailable and registered again under a new name.
 - A curator can change the role only of someone below them, and give roles up to their own. So only a head curator can dismiss a curator.
 - An account's name can't have an @ in it, since no address is ever confirmed. Accounts are never deleted.
+- An upload gets 400 `unknown_field` if its query has a field that the route doesn't take.
 - An empty file is refused. The service never looks inside a file, so its format is the uploader's word.
 - Uploading the same bytes twice makes two items, unless both requests have the same `idempotency-key` header.
 - A file counts against the quota of whoever uploads it, even a curator's copy of a library's item. Too many bytes get 403 `over_quota`, and too many files get 507 `too_many_files`.

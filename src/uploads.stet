@@ -1,6 +1,7 @@
 // The routes by which libraries upload files. A request's body is the file, and its query says what
 // the file is.
 import error
+import url
 import server/attachments
 import server/http { Created, Request }
 import server/rules
@@ -38,6 +39,17 @@ fn new_file(tx: Tx, name: Str, format: Str, take content: attachments.File) -> F
   File { name, format, content, uploaded_by: tx.user_id, uploaded_at: tx.now }
 }
 
+// The server skips a query's unknown fields. But an upload can't be taken back, and one that's
+// stored without a misspelled `feature` could be given a route that loses it.
+fn check_query_has_only(request: Request, fields: [Str]) {
+  query = request.target().cut('?').1 else ""
+  error.check(
+    url.parse_query(query).all(param => fields.has(param.name)),
+    "The query has a field that this route doesn't take.",
+    code: "unknown_field",
+  )
+}
+
 data NewOriginal is http.Query { name: FileName, format: Text, feature: List<Text> = [] }
 
 // Fails unless this original can be deposited. Returns its features, if any are listed.
@@ -50,6 +62,7 @@ fn check_original(state: State, tx: Tx, new: NewOriginal) -> Set<Text>? {
 }
 
 fn add_original(library: Library, edit out: http.Stream, request: Request, new: NewOriginal) {
+  check_query_has_only(request, ["name", "format", "feature"])
   attachments.receive(
     request,
     rules.caller(library.caller),
@@ -105,6 +118,7 @@ fn check_copy(state: State, tx: Tx, item: Item, new: NewCopy) -> Text {
 }
 
 fn add_copy(library: Library, edit out: http.Stream, request: Request, id: Str, new: NewCopy) {
+  check_query_has_only(request, ["name", "parent", "converter"])
   attachments.receive(
     request,
     rules.caller(library.caller),
