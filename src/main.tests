@@ -437,6 +437,14 @@ test "an item is endangered until a safe file has all of its essential features"
   })
 }
 
+test "a library that gives its name for its id isn't told that nothing is endangered" {
+  with_server(() => {
+    ann = admit(set_up_catalog(), "ann")
+    _ = deposit(ann)
+    expect ann.get("/endangered?library=ann").status() == 422
+  })
+}
+
 // ## Every route
 // These two tests find the routes by themselves. If one of them can't make a request work, send
 // that route one here.
