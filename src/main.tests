@@ -445,6 +445,39 @@ test "a library that gives its name for its id isn't told that nothing is endang
   })
 }
 
+// The path of each item on the list, which is read a page at a time.
+fn listed_items(client: TestClient, list: Str) -> List<Text> {
+  var paths = List<Text>(), from = ""
+  loop {
+    page = client.get("{list}&limit=1&from={from}")
+    for at in 0..page.int_at("items.size") { paths.push("/items/{page.text_at("items.{at}.id")}") }
+    if page.json_at("next") == "null" { return paths }
+    from = page.text_at("next")
+  }
+}
+
+test "a library's list is complete, and one for anything but an account's id is refused" (
+  drawn: Text,
+) {
+  with_server(() => {
+    cora = set_up_catalog()
+    (ann, bo) = (admit(cora, "ann"), admit(cora, "bo"))
+    (obsolete, safe) = (deposit(ann), deposit(ann, "format=odt"))
+    (_, at_risk) = (deposit(bo), deposit(ann, "format=rtf"))
+    (anns_id, coras_id) =
+      (cora.get("/accounts/ann").text_at("id"), cora.get("/accounts/cora").text_at("id"))
+    expect listed_items(ann, "/items?library={anns_id}") == [obsolete, safe, at_risk]
+    expect listed_items(ann, "/endangered?library={anns_id}") == [obsolete, at_risk]
+
+    for list in ["/items", "/endangered"] {
+      expect listed_items(ann, "{list}?library={coras_id}").is_empty()
+      for slip in ["ann{drawn}", "{anns_id}0{drawn}", "{anns_id[1..]}"] {
+        expect ann.get("{list}?library={slip.percent_encode()}").status() == 422
+      }
+    }
+  })
+}
+
 // ## Every route
 // These two tests find the routes by themselves. If one of them can't make a request work, send
 // that route one here.
