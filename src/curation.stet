@@ -141,6 +141,7 @@ fn show_plan(_: Library, request: Request, id: Str) -> PlanReply {
 data Endangered is Json { id: Text, library: Text, name: Text, risk: Risk, plan: PlanReply }
 
 fn list_endangered(_: Library, request: Request, wanted: WantedItems) -> Page<Endangered> {
+  wanted.check_library()
   database.read(request, state => {
     listing.page(state, wanted, (id, item) => {
       risk = fidelity.risk(state.catalog, item)

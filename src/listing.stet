@@ -1,10 +1,18 @@
 // Pages of items, from the oldest to the newest.
+import error
 import server/http
 import ./item { Item }
 import ./paging { Page, PageSize }
-import ./state { State }
+import ./state { State, database }
 
 pub data WantedItems is http.Query { library: Text?, from: Text = "", limit: PageSize = 50 }
+
+// An empty list for a mistyped id would tell a library that nothing of theirs is endangered.
+pub fn WantedItems.check_library(self) {
+  if @library is some(id) and database.members().get(id) is none {
+    fail error.new(422, "`library` has to be an account's id.", code: "unknown_library")
+  }
+}
 
 // A page ends once it has looked at this many files, so that a search for a few items in a large
 // collection can't run out of time. It may then be short, or empty, and still have a `next`.

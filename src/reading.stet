@@ -20,6 +20,7 @@ pub fn add_routes(edit router: http.Router<Text>) {
 data ItemSummary is json.Json { id: Text, library: Text, name: Text, format: Text, copies: Int }
 
 fn list_items(_: Anyone, request: Request, wanted: WantedItems) -> Page<ItemSummary> {
+  wanted.check_library()
   database.read(request, state => {
     listing.page(state, wanted, (id, item) => ItemSummary {
       id,
