@@ -95,6 +95,13 @@ def long_route():
     assert [step["converter"] for step in plan["route"]["steps"]] == steps
     assert call("GET", "/endangered")["items"][-1]["plan"] == plan
 
+    # Each of these plans takes about 50 ms, so a page of 200 runs out of time on a busy server.
+    for _ in range(200):
+        call("POST", "/items?name=a&format=v0", 201, b"x")
+    page = call("GET", "/endangered?limit=200")
+    assert 1 <= len(page["items"]) <= 50, len(page["items"])
+    assert page["next"] == page["items"][-1]["id"]
+
 
 settings = {"CURATOR_NAME": CURATOR["name"], "CURATOR_PASSWORD": CURATOR["password"]}
 with open("server.log", "w") as log:
