@@ -13,7 +13,7 @@ import ./listing { WantedItems }
 import ./paging { Page }
 import ./planning { Route }
 import ./replies
-import ./state { database }
+import ./state { State, database }
 
 pub fn add_routes(edit router: http.Router<Text>) {
   router.write("PUT /items/:id/features", set_features)
@@ -140,14 +140,16 @@ fn show_plan(_: Library, request: Request, id: Str) -> PlanReply {
 
 data Endangered is Json { id: Text, library: Text, name: Text, risk: Risk, plan: PlanReply }
 
+fn endangered_page(state: State, wanted: WantedItems) -> Page<Endangered> {
+  listing.page(state, wanted, (id, item) => {
+    risk = fidelity.risk(state.catalog, item)
+    if risk is :safe { return none }
+    plan = plan_for(state.catalog, item)
+    some(Endangered { id, library: item.library(), name: item.original.name, risk, plan })
+  })
+}
+
 fn list_endangered(_: Library, request: Request, wanted: WantedItems) -> Page<Endangered> {
   wanted.check_library()
-  database.read(request, state => {
-    listing.page(state, wanted, (id, item) => {
-      risk = fidelity.risk(state.catalog, item)
-      if risk is :safe { return none }
-      plan = plan_for(state.catalog, item)
-      some(Endangered { id, library: item.library(), name: item.original.name, risk, plan })
-    })
-  })
+  database.read(request, state => endangered_page(state, wanted))
 }

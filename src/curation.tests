@@ -1,0 +1,51 @@
+// How much work goes into one page of endangered items.
+import server/attachments
+import ./catalog { Converter, Feature, Format }
+import ./item { ConvertedCopy, File }
+
+// Each of the catalog's tables has from 1 to 4,096 rows, which is 4 to this power.
+type Scale = Int where 0 <= it <= 6
+data Shape { formats: Scale, features: Scale, converters: Scale, has_copies: Bool }
+
+// A collection of 200 endangered items.
+fn Shape.state(self) -> State {
+  var state = State {}
+  for n in 0..4.pow(@formats) {
+    state.catalog.formats.put("{n}", Format { media_type: "a/b", risk: :obsolete })
+  }
+
+  for n in 0..4.pow(@features) {
+    state.catalog.features.put("{n}", Feature { is_essential: false })
+  }
+
+  resave = Converter { from: "0", to: "0", loses: Set(), is_available: true }
+  for n in 0..4.pow(@converters) { state.catalog.converters.put("{n}", resave) }
+
+  content = attachments.fake_file("x")
+  file = File { name: "a", format: "0", content, uploaded_by: "ann", uploaded_at: Moment.epoch() }
+  copies = List.filled(@files_per_item() - 1, ConvertedCopy { parent: 0, converter: "0", file })
+  for n in 0..200 {
+    state.items.put(n.zero_pad(3), Item { original: file, copies })
+  }
+
+  state
+}
+
+fn Shape.files_per_item(self) -> Int {
+  if @has_copies { 20 } else { 1 }
+}
+
+test "a page's work is bounded whatever the catalog, and a small catalog gets a full page" (
+  shape: Shape,
+) {
+  state = shape.state()
+  page = endangered_page(state, WantedItems { library: none, limit: 200 })
+  plans = page.items.size
+  expect plans >= 1 and page.next == if plans < 200 { some((plans - 1).zero_pad(3)) } else { none }
+
+  feature_count = 4.pow(shape.features)
+  catalog_rows = 4.pow(shape.formats) + feature_count + 4.pow(shape.converters)
+  expect plans * catalog_rows <= 100_000
+  expect (plans - 1) * shape.files_per_item() * feature_count <= 1_000_000
+  if catalog_rows <= 250 { expect plans == 200 }
+}
