@@ -35,4 +35,5 @@
 - The most faithful file is the one that has lost the fewest essential features, then the fewest features of any kind, then has been through the fewest conversions, and then is the newest.
 - A route's length is the number of conversions still to be made. It may start from any file that has all the essential features, and may pass through obsolete formats, but has to end in a safe one.
 - Among routes of the same length, the one from the most faithful file is proposed, and each step takes the converter that loses the fewest of the remaining features. So another route of that length may lose fewer inessential features in all.
+- A page of endangered items ends early if the catalog is large: it has at most 100,000 divided by the number of formats, features and converters.
 - An item's risk is that of its safest file that has all the essential features. So a safe copy that has lost one doesn't take the item off the endangered list.

@@ -65,7 +65,7 @@ Whoever joins is an `applicant`, until a curator makes them a `library` or a `cu
 | `GET /endangered` | library | Each item that has no safe file with all of its essential features, and its plan |
 | `GET /healthz` | anyone | Whether the server is ready |
 
-A list is `{items, next}`, and takes a `limit` of up to 200. Pass `next` as `from` until it's null, even after an empty page. `/items` and `/endangered` also take `library`, which has to be an account's id, as a login returns it. An error is `{error, message}`.
+A list is `{items, next}`, and takes a `limit` of up to 200. Pass `next` as `from` until it's null, even after a short or empty page. `/items` and `/endangered` also take `library`, which has to be an account's id, as a login returns it. An error is `{error, message}`.
 
 Names in the catalog are up to 64 of a-z, 0-9, `.`, `_` and `-`. A file may be 1 GiB, an item may have 200 copies, and an account may store 1 TiB in a million files.
 

@@ -140,8 +140,17 @@ fn show_plan(_: Library, request: Request, id: Str) -> PlanReply {
 
 data Endangered is Json { id: Text, library: Text, name: Text, risk: Risk, plan: PlanReply }
 
+// A plan searches the whole catalog, and tracing a file goes over every feature. So pages get
+// shorter as the catalog grows, or they'd run out of time.
+const rows_searched_per_page = 100_000
+const features_traced_per_page = 1_000_000
+
 fn endangered_page(state: State, wanted: WantedItems) -> Page<Endangered> {
-  listing.page(state, wanted, (id, item) => {
+  feature_count = max(state.catalog.features.size(), 1)
+  catalog_rows = state.catalog.formats.size() + state.catalog.converters.size() + feature_count
+  limit = (rows_searched_per_page / catalog_rows).clamp(1, wanted.limit)
+  max_files = (features_traced_per_page / feature_count).clamp(1, listing.files_per_page)
+  listing.page(state, WantedItems { ..wanted, limit }, max_files, (id, item) => {
     risk = fidelity.risk(state.catalog, item)
     if risk is :safe { return none }
     plan = plan_for(state.catalog, item)

@@ -16,7 +16,7 @@ pub fn WantedItems.check_library(self) {
 
 // A page ends once it has looked at this many files, so that a search for a few items in a large
 // collection can't run out of time. It may then be short, or empty, and still have a `next`.
-const files_per_page = 10_000
+pub const files_per_page = 10_000
 
 // Returns the entries that `to_entry` makes. It returns none for an item to leave out.
 pub fn page<T: Owned + Copy>(
