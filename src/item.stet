@@ -35,5 +35,11 @@ pub fn Item.has_file(self, number: Int) -> Bool { 0 <= number <= @copies.size }
 pub fn Item.file(self, number: Int) -> read File {
   require @has_file(number)
 
+  // The claims about routes and readers call this too, so they'd share any mistake in it.
+  claim if number == 0 { identical(result, @original) }
+  claim every at, made in @copies {
+    if number == at + 1 { identical(result, made.file) }
+  }
+
   if number == 0 { @original } else { @copies[number - 1].file }
 }

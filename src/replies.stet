@@ -2,7 +2,7 @@
 import json { Json }
 import ./catalog { Catalog }
 import ./features { has_feature, is_essential }
-import ./item { Item }
+import ./item { File, Item }
 import ./lineage { has_lost }
 
 pub data FileReply {
@@ -31,9 +31,21 @@ pub data ItemReply {
 
 pub ItemReply is Json
 
-// The reply says where the file came from, and puts each of the item's features in the right list.
+spec fn identifies(reply: FileReply, stored: File) -> Bool {
+  reply.name == stored.name
+    and reply.format == stored.format
+    and reply.size == stored.content.blob.size
+    and reply.sha256 == stored.content.sha256
+    and reply.uploaded_by == stored.uploaded_by
+    and reply.uploaded_at == stored.uploaded_at
+}
+
+// The reply says what the file is and where it came from, and puts each of the item's features in
+// the right list.
 spec fn describes(reply: FileReply, catalog: Catalog, item: Item, number: Int) -> Bool {
   reply.number == number
+    and item.has_file(number)
+    and identifies(reply, item.file(number))
     and reply.parent == item.copies.get(number - 1)?.parent
     and reply.converter == item.copies.get(number - 1)?.converter
     and every feature: Text {
