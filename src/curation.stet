@@ -140,6 +140,21 @@ fn show_plan(_: Library, request: Request, id: Str) -> PlanReply {
 
 data Endangered is Json { id: Text, library: Text, name: Text, risk: Risk, plan: PlanReply }
 
+fn endangered_entry(catalog: Catalog, id: Str, item: Item) -> Endangered? {
+  // An item is left off the list only if it's safe, and not because nothing can be done for it.
+  claim (result is none) == fidelity.has_complete_file(catalog, item, :safe)
+  claim if result is some(entry) {
+    entry.id == id
+      and entry.risk is not :safe
+      and (entry.risk is :at_risk) == fidelity.has_complete_file(catalog, item, :at_risk)
+  }
+
+  risk = fidelity.risk(catalog, item)
+  if risk is :safe { return none }
+  plan = plan_for(catalog, item)
+  Endangered { id, library: item.library(), name: item.original.name, risk, plan }
+}
+
 // A plan searches the whole catalog, and tracing a file goes over every feature. So pages get
 // shorter as the catalog grows, or they'd run out of time.
 const rows_searched_per_page = 100_000
@@ -151,10 +166,7 @@ fn endangered_page(state: State, wanted: WantedItems) -> Page<Endangered> {
   limit = (rows_searched_per_page / catalog_rows).clamp(1, wanted.limit)
   max_files = (features_traced_per_page / feature_count).clamp(1, listing.files_per_page)
   listing.page(state, WantedItems { ..wanted, limit }, max_files, (id, item) => {
-    risk = fidelity.risk(state.catalog, item)
-    if risk is :safe { return none }
-    plan = plan_for(state.catalog, item)
-    some(Endangered { id, library: item.library(), name: item.original.name, risk, plan })
+    endangered_entry(state.catalog, id, item)
   })
 }
 
