@@ -164,6 +164,23 @@ test "a copy records what it was made from, and leaves the original alone" {
   })
 }
 
+test "a copy is shown and sent as itself, and not as its original" {
+  with_server(() => {
+    cora = set_up_catalog()
+    expect cora.put("/formats/rtf", `{"media_type":"application/rtf","risk":"safe"}`).status()
+      == 200
+    item = deposit(admit(cora, "ann"))
+    created = convert(cora, item, 0, "lift")
+    expect created.text_at("name") == "copy" and created.int_at("size") == "by lift".size
+    expect created.text_at("sha256") == codec.hex(sha256.sha256("by lift"))
+    expect created.text_at("uploaded_by") == cora.get("/accounts/cora").text_at("id")
+
+    download = anonymous().get("{item}/files/1")
+    expect download.header("content-type") == "application/rtf"
+    expect download.header("content-disposition").starts_with(`attachment; filename="copy"`)
+  })
+}
+
 test "a copy needs a parent in the same item, and a converter that reads it" {
   with_server(() => {
     ann = admit(set_up_catalog(), "ann")
