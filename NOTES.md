@@ -4,8 +4,14 @@
 - **Is the collection public?** The spec doesn't say who a reader is. Here anyone may read any item, with no account, so nothing restricted should be uploaded.
 - **What is "essential" marked on?** Here a curator can mark a feature for the whole collection, or for one item, and both count.
 - **What if a reader can only open copies that have lost an essential feature?** They get the best of those, and are told what it has lost, rather than nothing.
-- **May anything be taken down?** The spec only says that originals are never replaced. Here no item or copy is ever removed. A bad upload is superseded by uploading the same conversion again.
-- **Should a damaged file still count?** The spec doesn't mention decay. Here damage is noticed only when a file is downloaded, and is only logged. So that file is still chosen for readers, and can still keep its item off the endangered list.
+- **May anything be taken down?** The spec only says that originals are never replaced. Here no item or copy is ever removed. A botched copy is superseded by uploading the same conversion again, but each copy that was made from it has to be too. A copy that names the wrong converter, or an original in the wrong format, can't be corrected, and may keep its item off the endangered list. A curator could be allowed to withdraw a copy without deleting it.
+- **Should a damaged file still count?** The spec doesn't mention decay. Here damage is noticed only when a file is downloaded, and is only logged. So that file is still chosen for readers, and can still keep its item off the endangered list. The alternative is a regular check of every file, which records those to pass over.
+- **Is a library's list of features complete?** Here it is, even for a feature that's registered later, which the library couldn't have listed. So if that one is made essential, the item's route may lose it, until a curator corrects the list. Such items could instead be taken to have it.
+- **Should marking a feature keep the item's list?** Here `PUT /items/:id/features` with only `essential` discards the list that the library gave, and the item then has every feature. It could instead keep that list.
+- **What if an endangered item has 200 copies?** Here it's still offered a route, but nobody can upload the result, so its original has to be deposited again. Curators could be let past the limit.
+- **Is a move from `obsolete` to `at_risk` worth proposing?** Here a route has to end in a safe format, so an item that can get no further has `no_route`.
+- **How large will the collection be?** Here all items' records are in memory. One library can fill it while inside its quota, and then every library's uploads get 507 until the server has more. The alternatives are a smaller quota, or the store's tables on disk, which are experimental and hard to go back from.
+- **How is a stolen account recovered?** Here no password can be changed, and no head curator can be dismissed. A curator can appoint another, who can reinstate them, and only the log lists such accounts. The alternative is to add those routes, and let only a head curator appoint.
 
 ## Rules that must always hold
 1. My original is never replaced or removed, and I get back the bytes that I uploaded.
@@ -27,6 +33,7 @@
 - Uploading the same bytes twice makes two items, unless both requests have the same `idempotency-key` header.
 - A file counts against the quota of whoever uploads it, even a curator's copy of a library's item. Too many bytes get 403 `over_quota`, and too many files get 507 `too_many_files`.
 - An upload is judged again when it ends, so it's refused if its uploader's role was lowered or a limit was reached meanwhile.
+- A download has its format's media type, except that one that a browser could run, such as HTML, is sent as text/plain. A `range` is honored only along with `if-range`.
 - A download of a damaged or missing file gets 503, or breaks off if it has begun.
 - A copy may name a converter that's unavailable or loses an essential feature. It needn't follow a proposed route.
 - When a curator adds a loss to a converter, it applies to the copies that were already made with it, and to their descendants.

@@ -67,7 +67,7 @@ Whoever joins is an `applicant`, until a curator makes them a `library` or a `cu
 
 A list is `{items, next}`, and takes a `limit` of up to 200. Pass `next` as `from` until it's null, even after a short or empty page. `/items` and `/endangered` also take `library`, which has to be an account's id, as a login returns it. An error is `{error, message}`.
 
-Names in the catalog are up to 64 of a-z, 0-9, `.`, `_` and `-`. A file may be 1 GiB, an item may have 200 copies, and an account may store 1 TiB in a million files.
+Names in the catalog are up to 64 of a-z, 0-9, `.`, `_` and `-`. A file may be 1 GiB, an item may have 200 copies, and an account may store 1 TiB in a million files. Items' records are kept in memory, at about 4 KB for one that lists 40 features, and uploads get 507 once three quarters of it (or of `STET_MEMORY`) is in use.
 
 ## What's proved
 
@@ -84,19 +84,21 @@ These proofs start from the account and the role that a change is made for. Sign
 **Of the answers.**
 
 - Every copy's parents lead back to its own item's original. A file has lost just what the conversions between it and the original lose, so a loss is in all of its descendants (src/lineage.stet). That a parent is an earlier file is checked at run time.
+- A reply gives each file its own name, format, size, SHA-256, uploader, parent and converter, as they were saved (src/replies.stet).
 - A file's `lost` has just those of the item's features, and its `preserves` has the rest (src/replies.stet). The same goes for the file that a plan ends in (src/curation.stet).
 - A proposed route starts from a file that has every essential feature, uses available converters that fit together and lose none, and ends in a safe format. If there's such a route, one is proposed, and none is shorter (src/planning.stet).
 - No route of that length starts from a more faithful file, or branches off by a step that loses fewer of the remaining features.
 - An item's risk is that of its safest file that has every essential feature (src/fidelity.stet). A plan's `status` is `safe` exactly when that risk is, and `no_route` exactly when there's no acceptable route.
+- Of the items that a page of `/endangered` looks at, it leaves out just those whose risk is `safe` (src/curation.stet). That the pages reach every item and keep each entry is only tested.
 - If a reader can open any file, the most faithful of those is chosen, by the whole order in NOTES.md, ties included. If they can open the original, that's the one.
 
 These proofs stop at the records that a reply is made from. That a route uses the right item and file, and sends that record as JSON, is tested by comparing the server's replies with a slow model on generated collections (src/replies.tests).
 
 ## What's only tested
 
-- A download is the bytes that were uploaded. A stored file that's damaged or missing is never sent as if it were whole, which rests on the checksums that the store tests as it sends (src/reading.tests).
+- A download is the bytes that were uploaded, with that file's name and media type. A stored file that's damaged or missing is never sent as if it were whole, which rests on the checksums that the store tests as it sends (src/reading.tests).
 - An acknowledged original or copy survives a crash, a power loss or a full disk, and a retry with the same `idempotency-key` adds no other (src/uploads.tests).
 - Uploads at the same time are all kept. One that's under way is refused if its uploader is dismissed, its item gets a 200th copy or its account's quota is used up. Quotas are tested at a few bytes and files, and not at their real size.
-- Paging, the order of lists, and the codes of refusals.
+- Paging, the work that goes into a page, the order of lists, and the codes of refusals.
 
 Nothing checks that a file is what its uploader says, or looks for decay in a file that nobody downloads.
