@@ -5,7 +5,7 @@ import server/access_test { Customer }
 import server/request_search
 import server/scenarios { TestClient, anonymous, kill, start }
 import ./scenes {
-  admit, convert, convert_all, converter_body, deposit, format_body, log_in, mark_essential,
+  admit, convert, convert_all, converter_body, deposit, format_body, log_in, mark_essential, plan,
   set_role, set_up_catalog, sign_up, upload, with_server,
 }
 
@@ -344,18 +344,6 @@ test "uploading the same conversion again supersedes the earlier copy" {
 }
 
 // ## Plans
-
-// The plan's status, and then its starting file and its converters.
-fn plan(client: TestClient, item: Str) -> Text {
-  reply = client.get("{item}/plan")
-  if reply.json_at("route") == "null" { return reply.text_at("status") }
-  var words = "{reply.text_at("status")} {reply.int_at("route.start")}"
-  for at in 0..reply.int_at("route.steps.size") {
-    words.add(" {reply.text_at("route.steps.{at}.converter")}")
-  }
-
-  words
-}
 
 test "the shortest route is proposed, unless it loses an essential feature" {
   with_server(() => {

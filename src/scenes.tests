@@ -104,6 +104,18 @@ pub fn mark_essential(curator: TestClient, item: Str, essential: [Text]) {
     == 200
 }
 
+// The plan's status, and then its starting file and its converters.
+pub fn plan(client: TestClient, item: Str) -> Text {
+  reply = client.get("{item}/plan")
+  if reply.json_at("route") == "null" { return reply.text_at("status") }
+  var words = "{reply.text_at("status")} {reply.int_at("route.start")}"
+  for at in 0..reply.int_at("route.steps.size") {
+    words.add(" {reply.text_at("route.steps.{at}.converter")}")
+  }
+
+  words
+}
+
 // The paths of the uploads on the server's disk, including those that are still arriving.
 pub fn uploads_on_disk() -> List<Text> {
   paths = main_host().edit_disk(disk => disk.files.keys())
