@@ -1,14 +1,12 @@
 // Which features an item has, as the catalog grows and curators edit the item.
+import json
+import random { Rng }
 import server/scenarios { TestClient, anonymous, kill, start }
 import ./scenes {
-  admit, convert_all, converter_body, deposit, format_body, log_in, plan, with_server,
+  admit, convert_all, converter_body, deposit, format_body, log_in, plan, put_feature, with_server,
 }
 
 with scenarios
-
-fn put_feature(curator: TestClient, name: Str, essential: Bool) {
-  expect curator.put("/features/{name}", "\{\"essential\":{essential}}").status() == 200
-}
 
 fn features_of(item: Str) -> Text { anonymous().get(item).json_at("features") }
 
@@ -64,5 +62,63 @@ test "a list speaks for the features that were registered by then, even if they'
     expect plan(cora, earlier) == "safe 1"
     put_feature(cora, "macros", essential: false)
     for item in [earlier, later] { expect features_of(item) == `["layout","macros"]` }
+  })
+}
+
+// ## Any history
+
+// What the server should say. Unlike the server, this edits every item when a feature is
+// registered.
+data History { registered: List<Text> = [], items: List<ExpectedItem> = [] }
+data ExpectedItem { path: Text, has: List<Text> }
+
+fn some_of(names: [Text], edit rng: Rng) -> List<Text> {
+  rng.sample(names, rng.below(names.size + 1))
+}
+
+fn History.register_or_change(edit self, curator: TestClient, edit rng: Rng) {
+  name = "{rng.below(12)}"
+  put_feature(curator, name, essential: rng.chance(0.5))
+  if @registered.has(name) { return }
+  @registered.push(name)
+  for at in 0..@items.size { @items[at].has.push(name) }
+}
+
+fn History.add_item(edit self, curator: TestClient, edit rng: Rng) {
+  listed = some_of(@registered, edit rng)
+  query = listed.map(name => "&feature={name}").join("")
+  has = if listed.is_empty() { copy @registered } else { listed }
+  @items.push(ExpectedItem { path: deposit(curator, "format=wpd{query}"), has })
+}
+
+fn History.save_list(edit self, curator: TestClient, edit rng: Rng) {
+  at = rng.below(@items.size)
+  listed = some_of(@registered, edit rng)
+  body = json.object().put("features", listed).put("essential", List<Text>()).finish()
+  expect curator.put("{@items[at].path}/features", body).status() == 200
+  @items[at].has = listed
+}
+
+test "an item has what its last list gave it, and all that's been registered since" (seed: u32) {
+  with_server(() => {
+    cora = log_in("cora")
+    expect cora.put("/formats/wpd", format_body("obsolete")).status() == 200
+    var history = History {}, rng = random.new(i128(seed))
+    history.add_item(cora, edit rng)
+    for _ in 0..40 {
+      match rng.below(10) {
+        0 => {
+          kill()
+          start([])
+        }
+        1 | 2 => history.add_item(cora, edit rng)
+        3 | 4 => history.save_list(cora, edit rng)
+        else => history.register_or_change(cora, edit rng)
+      }
+
+      for item in history.items {
+        expect features_of(item.path) == json.encode(item.has.sorted())
+      }
+    }
   })
 }

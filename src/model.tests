@@ -7,11 +7,13 @@ pub type Mask = Int where 0 <= it < 8
 
 pub data ModelConverter { from: FormatId, to: FormatId, loses: Mask, is_retired: Bool }
 
-// The original is in format 0. Each of `uploads` picks a parent and a converter that reads it.
+// The original is in format 0. Each of `uploads` picks a parent and a converter that reads it. The
+// features in `later` are registered after the item's list is saved.
 pub data World {
   risks: [Risk; 6],
   converters: List<ModelConverter>,
   has: Mask?,
+  later: Mask,
   essential_for_all: Mask,
   marked: Mask,
   uploads: List<(u8, u8)>,
@@ -19,8 +21,10 @@ pub data World {
 
 pub data ModelFile { format: Int, lost: Int, parent: Size = 0, converter: Size = 0 }
 
-pub fn World.features(self) -> Int { @has else 7 }
-pub fn World.essential(self) -> Int { (@essential_for_all | @marked) & @features() }
+pub fn World.listed(self) -> Int? { @has.map(mask => mask & ~@later) }
+pub fn World.features(self) -> Int { (@has else 7) | @later }
+pub fn World.marks(self) -> Int { @marked & @features() & ~@later }
+pub fn World.essential(self) -> Int { (@essential_for_all & @features()) | @marks() }
 
 pub fn World.files(self) -> List<ModelFile> {
   var files: List<ModelFile> = [ModelFile { format: 0, lost: 0 }]

@@ -41,8 +41,8 @@ fn World.item(self) -> Item {
         file: file_in(file.format),
       }
     }),
-    features: @has.map(mask => names(mask)),
-    marked_essential: names(@marked & @features()),
+    features: @listed().map(mask => names(mask)),
+    marked_essential: names(@marks()),
   }
 }
 

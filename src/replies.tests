@@ -3,35 +3,37 @@
 import json
 import server/scenarios { Reply, TestClient, anonymous }
 import ./model { ModelFile, World, names }
-import ./scenes { convert, converter_body, deposit, format_body, log_in, with_server }
+import ./scenes { convert, converter_body, deposit, format_body, log_in, put_feature, with_server }
 
 with scenarios
 
 fn sorted_names(mask: Int) -> List<Text> { names(mask).keys().sorted() }
 
-fn register_catalog(curator: TestClient, world: World) {
-  for id, risk in world.risks {
-    expect curator.put("/formats/{id}", format_body(risk.name)).status() == 200
-  }
-
-  for name in names(7) {
-    body = json.object().put("essential", names(world.essential_for_all).has(name)).finish()
-    expect curator.put("/features/{name}", body).status() == 200
-  }
-
-  for id, converter in world.converters {
-    loses = sorted_names(converter.loses)
-    body = converter_body("{converter.from}", "{converter.to}", loses, not converter.is_retired)
-    expect curator.put("/converters/{id}", body).status() == 200
+fn register_features(curator: TestClient, world: World, mask: Int) {
+  for name in names(mask) {
+    put_feature(curator, name, essential: names(world.essential_for_all).has(name))
   }
 }
 
 // Returns the item's path.
-fn upload_item(curator: TestClient, world: World) -> Text {
+fn set_up(curator: TestClient, world: World) -> Text {
+  for id, risk in world.risks {
+    expect curator.put("/formats/{id}", format_body(risk.name)).status() == 200
+  }
+
+  register_features(curator, world, 7 & ~world.later)
   item = deposit(curator, "format=0")
-  var body = json.object().put("essential", sorted_names(world.marked & world.features()))
-  if world.has is some(mask) { body = body.put("features", sorted_names(mask)) }
+  var body = json.object().put("essential", sorted_names(world.marks()))
+  if world.listed() is some(mask) { body = body.put("features", sorted_names(mask)) }
   expect curator.put("{item}/features", body.finish()).status() == 200
+  register_features(curator, world, world.later)
+
+  for id, converter in world.converters {
+    loses = sorted_names(converter.loses)
+    described =
+      converter_body("{converter.from}", "{converter.to}", loses, not converter.is_retired)
+    expect curator.put("/converters/{id}", described).status() == 200
+  }
 
   for at, file in world.files()[1..] {
     expect_file(convert(curator, item, file.parent, "{file.converter}"), "", world, at + 1)
@@ -104,8 +106,7 @@ fn expect_best_file(item: Str, world: World, opens: [Int]) {
 
 fn expect_replies(world: World) {
   cora = log_in("cora")
-  register_catalog(cora, world)
-  item = upload_item(cora, world)
+  item = set_up(cora, world)
   expect_item(anonymous().get(item), world)
 
   plan = cora.get("{item}/plan")

@@ -43,6 +43,10 @@ pub fn converter_body(from: Str, to: Str, loses: [Text], available: Bool = true)
     .finish()
 }
 
+pub fn put_feature(curator: TestClient, name: Str, essential: Bool) {
+  expect curator.put("/features/{name}", "\{\"essential\":{essential}}").status() == 200
+}
+
 // Registers this catalog, and returns the curator. Only odt and txt are safe.
 //
 //     wpd --lift--> rtf --modernize (loses fonts)--> odt --flatten (loses layout)--> txt
