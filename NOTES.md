@@ -6,7 +6,6 @@
 - **What if a reader can only open copies that have lost an essential feature?** They get the best of those, and are told what it has lost, rather than nothing.
 - **May anything be taken down?** The spec only says that originals are never replaced. Here no item or copy is ever removed. A botched copy is superseded by uploading the same conversion again, but each copy that was made from it has to be too. A copy that names the wrong converter, or an original in the wrong format, can't be corrected, and may keep its item off the endangered list. A curator could be allowed to withdraw a copy without deleting it.
 - **Should a damaged file still count?** The spec doesn't mention decay. Here damage is noticed only when a file is downloaded, and is only logged. So that file is still chosen for readers, and can still keep its item off the endangered list. The alternative is a regular check of every file, which records those to pass over.
-- **Is a library's list of features complete?** Here it is, even for a feature that's registered later, which the library couldn't have listed. So if that one is made essential, the item's route may lose it, until a curator corrects the list. Such items could instead be taken to have it.
 - **Should marking a feature keep the item's list?** Here `PUT /items/:id/features` with only `essential` discards the list that the library gave, and the item then has every feature. It could instead keep that list.
 - **What if an endangered item has 200 copies?** Here it's still offered a route, but nobody can upload the result, so its original has to be deposited again. Curators could be let past the limit.
 - **Is a move from `obsolete` to `at_risk` worth proposing?** Here a route has to end in a safe format, so an item that can get no further has `no_route`.
@@ -23,6 +22,7 @@
 7. Only curators say what formats, converters and features are, and no other library can add to my items.
 8. An item's features are all registered, and those that are marked essential for it are among them.
 9. A stored file that's damaged or missing is never sent as if it were whole.
+10. An item never counts as lacking a feature that was registered after its list was saved.
 
 ## Other rules
 - Nothing leaves the catalog. A converter's formats are fixed, and its losses can only grow, so one that was registered wrongly, or has been improved, is made unavailable and registered again under a new name.
@@ -38,6 +38,8 @@
 - A copy may name a converter that's unavailable or loses an essential feature. It needn't follow a proposed route.
 - When a curator adds a loss to a converter, it applies to the copies that were already made with it, and to their descendants.
 - An original whose features aren't listed is taken to have every registered feature, including those that are registered later.
+- An item's list speaks only for the features that were registered when it was saved, which for an upload is when the upload ends. The item has every later one, until a curator saves a list without it. Changing a feature isn't registering it.
+- In data from before features were numbered, each list speaks for every feature in that data.
 - A feature that's essential for the whole collection is essential only for the items that have it, and can't be waived for one of those.
 - The most faithful file is the one that has lost the fewest essential features, then the fewest features of any kind, then has been through the fewest conversions, and then is the newest.
 - A route's length is the number of conversions still to be made. It may start from any file that has all the essential features, and may pass through obsolete formats, but has to end in a safe one.

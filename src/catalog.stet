@@ -33,7 +33,16 @@ pub data Format { media_type: MediaType, risk: Risk }
 
 // Something that a file can have and a conversion can lose, such as layout or embedded notes. If
 // it's essential, it is so for every item that has it.
-pub data Feature { is_essential: Bool }
+//
+// `number` is how many features there were once this one was registered. It's 0 in data from before
+// features were numbered, so every list speaks for those.
+pub data Feature { is_essential: Bool, number: Int = 0 }
+
+pub data FeatureIndexes { number: store.Index<Int> }
+
+pub FeatureIndexes is store.Indexes<Text, Feature> {
+  fn add_keys(edit self, _name: Text, feature: Feature) { @number.add(feature.number) }
+}
 
 // One that's no longer available isn't proposed, but still explains the copies that it made.
 pub data Converter { from: Text, to: Text, loses: Set<Text>, is_available: Bool }
@@ -41,11 +50,17 @@ pub data Converter { from: Text, to: Text, loses: Set<Text>, is_available: Bool 
 // Each table is by name.
 pub data Catalog {
   formats: store.Table<Text, Format> = store.Table(),
-  features: store.Table<Text, Feature> = store.Table(),
+  features: store.Table<Text, Feature, store.InMemory, FeatureIndexes> = store.Table(),
   converters: store.Table<Text, Converter> = store.Table(),
 }
 
 pub Catalog is store.Tables
+
+// Registers the feature, or changes it if it's registered already.
+pub fn Catalog.put_feature(edit self, name: Str, is_essential: Bool) {
+  number = @features.get(name)?.number else @features.size() + 1
+  @features.put(name, Feature { is_essential, number })
+}
 
 // Copies that were made with a converter are traced through it. So it can turn out to lose more,
 // but never less, and its formats are fixed.

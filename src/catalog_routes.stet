@@ -58,7 +58,7 @@ fn list_features(_: Anyone, request: Request, wanted: Wanted) -> Page<FeatureRep
 fn put_feature(curator: Staff<Text>, request: Request, name: Name, body: FeatureBody) -> Response {
   database.write(request, curator, (state, tx) => {
     access.check_curator(tx)
-    state.catalog.features.put(name, Feature { is_essential: body.essential })
+    state.catalog.put_feature(name, is_essential: body.essential)
     http.json_of(200, FeatureReply { name, essential: body.essential })
   })
 }

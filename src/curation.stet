@@ -44,6 +44,7 @@ fn set_features(curator: Staff<Text>, request: Request, id: Str, body: FeaturesB
     }
 
     item.features = listed
+    item.listed_through = state.catalog.features.size()
     item.marked_essential = essential
     state.items.put(id, item)
     http.json_of(200, replies.item(state.catalog, id, item))

@@ -5,6 +5,7 @@ import ./item { Item }
 pub spec fn has_feature(catalog: Catalog, item: Item, feature: Text) -> Bool {
   if item.features is some(listed) {
     listed.has(feature)
+      or (catalog.features.row(feature) is some(row) and row.number > item.listed_through)
   } else {
     catalog.features.row(feature) is not none
   }
@@ -16,7 +17,14 @@ pub fn all_of(catalog: Catalog, item: Item) -> List<Text> {
   // Other claims count losses over this list, so a feature that came twice would weigh double.
   claim every at, feature in result { not result[..at].has(feature) }
 
-  if item.features is some(listed) { listed.keys().sorted() } else { catalog.features.all().keys() }
+  listed = item.features else return catalog.features.all().keys()
+  later = catalog.features.all_by(it => it.number).after(item.listed_through).to_map()
+  prove every feature: Text {
+    later.has(feature)
+      == (catalog.features.row(feature) is some(row) and row.number > item.listed_through)
+  }
+
+  Set.of(later.keys()).union(listed).keys().sorted()
 }
 
 pub spec fn is_essential(catalog: Catalog, item: Item, feature: Text) -> Bool {

@@ -16,12 +16,14 @@ pub data ConvertedCopy { parent: Size, converter: Text, file: File }
 // parent always has a lower number, so every chain of parents ends at this item's original.
 //
 // `features` are the original's. If nobody has said what they are, it's taken to have them all, so
-// that an oversight can't let a route lose one.
+// that an oversight can't let a route lose one. For the same reason, a list speaks only for the
+// features that are numbered up to `listed_through`, and the item has every later one.
 pub data Item {
   original: File,
   copies: List<ConvertedCopy> = [],
   features: Set<Text>? = none,
   marked_essential: Set<Text> = Set(),  // for this item, besides what's essential for all
+  listed_through: Int = 0,              // how many features were registered when the list was saved
 } where every i in 0..copies.size { copies[i].parent <= i }
 
 // A change writes the whole item, so it mustn't grow without end.

@@ -1,6 +1,6 @@
 // Compares routes and readers' files with a slow model, on small generated collections.
 import server/attachments
-import ./catalog { Feature, Format, Risk }
+import ./catalog { Format, Risk }
 import ./item { ConvertedCopy, File }
 import ./model { FormatId, ModelConverter, World, names }
 
@@ -10,8 +10,8 @@ fn World.catalog(self) -> Catalog {
     built.formats.put("{id}", Format { media_type: "a/b", risk })
   }
 
-  for name in names(7) {
-    built.features.put(name, Feature { is_essential: names(@essential_for_all).has(name) })
+  for name in names(7 & ~@later).keys() + names(@later).keys() {
+    built.put_feature(name, is_essential: names(@essential_for_all).has(name))
   }
 
   for id, converter in @converters {
@@ -43,6 +43,7 @@ fn World.item(self) -> Item {
     }),
     features: @listed().map(mask => names(mask)),
     marked_essential: names(@marks()),
+    listed_through: names(7 & ~@later).size,
   }
 }
 

@@ -45,6 +45,18 @@ pub State is saved_state.Stored {
     kept_nothing_removed = tx.keeps_rule("nothing leaves the catalog", nothing_removed)
     proved require kept_nothing_removed
 
+    numbers_rise = features.all_changes(before.catalog.features, (_, old_row, new_row) => {
+      match (old_row, new_row) {
+        (some(was), some(now)) => now.number == was.number
+        (none, some(now)) => before.catalog.features.size() < now.number <= features.size()
+        (_, none) => true
+      }
+    })
+
+    kept_numbers_rise =
+      tx.keeps_rule("features are numbered in the order that they're registered", numbers_rise)
+    proved require kept_numbers_rise
+
     losses_stay = converters.all_changes(before.catalog.converters, (_, old_row, new_row) => {
       match (old_row, new_row) {
         (some(was), some(now)) => now.from == was.from
@@ -139,8 +151,9 @@ pub State is saved_state.Stored {
 
     curated_features = items.all_changes(before.items, (_, old_row, new_row) => {
       is_curator or match (old_row, new_row) {
-        (some(was), some(now)) =>
-          now.features == was.features and now.marked_essential == was.marked_essential
+        (some(was), some(now)) => now.features == was.features
+          and now.listed_through == was.listed_through
+          and now.marked_essential == was.marked_essential
         (none, some(now)) => now.marked_essential.is_empty()
         (_, none) => true
       }
@@ -169,12 +182,24 @@ pub State is saved_state.Stored {
       tx.keeps_rule("an item's features are in the catalog", features_are_known and marks_are_known)
     proved require kept_features_are_known
 
+    lists_are_current = items.all_new_values(
+      before.items,
+      item => (copy item.features, item.listed_through),
+      ((listed, listed_through)) => listed is none or listed_through == features.size(),
+    )
+
+    kept_lists_are_current =
+      tx.keeps_rule("a list speaks for what's registered when it's saved", lists_are_current)
+    proved require kept_lists_are_current
+
     marks_fit = items.all_new_values(
       before.items,
-      item => (copy item.features, copy item.marked_essential),
-      ((listed, marked)) => {
+      item => (copy item.features, item.listed_through, copy item.marked_essential),
+      ((listed, listed_through, marked)) => {
         names = listed else return true
-        marked.all(name => names.has(name))
+        marked.all(name => {
+          names.has(name) or (features.get(name) is some(row) and row.number > listed_through)
+        })
       },
     )
 

@@ -25,9 +25,7 @@ fn letter(take copies: List<ConvertedCopy>) -> Item { Item { original: file("wpd
 fn sample_state() -> State {
   var state = State {}
   for name in ["wpd", "odt", "txt"] { state.catalog.formats.put(name, safe_format) }
-  for name in ["layout", "notes"] {
-    state.catalog.features.put(name, Feature { is_essential: false })
-  }
+  for name in ["layout", "notes"] { state.catalog.put_feature(name, is_essential: false) }
 
   state.catalog.converters.put("strip", converter("wpd", "txt", ["layout"]))
   state.items.put("letter", letter([stripped()]))
@@ -53,7 +51,7 @@ test "only a curator changes the catalog" {
   role = each(Role.library, Role.curator)
   broken = broken_rule("ann", role, state => match table_number {
     0 => state.catalog.formats.put("md", safe_format)
-    1 => state.catalog.features.put("notes", Feature { is_essential: true })
+    1 => state.catalog.put_feature("notes", is_essential: true)
     else => state.catalog.converters.put("lift", converter("wpd", "odt", []))
   })
 
@@ -69,6 +67,17 @@ test "nothing leaves the catalog" {
   expect broken_by_curator(state => state.catalog.formats.remove("txt")) == rule
   expect broken_by_curator(state => state.catalog.features.remove("notes")) == rule
   expect broken_by_curator(state => state.catalog.converters.remove("strip")) == rule
+}
+
+test "features are numbered in the order that they're registered" {
+  (name, right_number) = each(("layout", 1), ("macros", 3))
+  feature = Feature { is_essential: true, number: each(0..5) }
+  broken = broken_by_curator(state => state.catalog.features.put(name, feature))
+  if feature.number == right_number {
+    expect broken is none
+  } else {
+    expect broken == "features are numbered in the order that they're registered"
+  }
 }
 
 test "a converter keeps its formats and its losses" {
@@ -150,7 +159,8 @@ test "a copy's converter leads from its parent's format to its own" {
 
 test "only a curator changes an item's features" {
   changed = each(
-    Item { ..letter([stripped()]), features: Set.of(["notes"]) },
+    Item { ..letter([stripped()]), features: Set.of(["notes"]), listed_through: 2 },
+    Item { ..letter([stripped()]), listed_through: 2 },
     Item { ..letter([stripped()]), marked_essential: Set.of(["notes"]) },
   )
   expect broken_by_curator(state => state.items.put("letter", changed)) is none
@@ -167,7 +177,13 @@ test "a library can't mark a feature essential as it deposits an item" {
 
 // Returns the rule that's broken by giving these features to the sample's item, or to a new one.
 fn broken_by_features(id: Str, take features: Set<Text>?, marked: [Text]) -> Text? {
-  item = Item { ..letter([stripped()]), features, marked_essential: Set.of(marked) }
+  item = Item {
+    ..letter([stripped()]),
+    features,
+    marked_essential: Set.of(marked),
+    listed_through: 2,
+  }
+
   broken_rule("ann", :curator, state => state.items.put(id, item))
 }
 
@@ -176,6 +192,13 @@ test "an item's features are in the catalog" {
   expect broken_by_features(id, Set.of(["notes", "smell"]), []) == rule
   expect broken_by_features(id, none, ["notes", "smell"]) == rule
   expect broken_by_features(id, none, ["notes", "layout"]) is none
+}
+
+test "a list speaks for what's registered when it's saved" {
+  id = each("letter", "new")
+  item = Item { ..letter([stripped()]), features: Set.of(["notes"]), listed_through: each(0, 1, 3) }
+  expect broken_rule("ann", :curator, state => state.items.put(id, item))
+    == "a list speaks for what's registered when it's saved"
 }
 
 test "an item has each feature that's marked essential for it" {

@@ -78,7 +78,12 @@ fn add_original(library: Library, edit out: http.Stream, request: Request, new: 
     (state, tx, content) => {
       features = check_original(state, tx, new)
       id = tx.new_id()
-      item = Item { original: new_file(tx, new.name, new.format, content), features }
+      item = Item {
+        original: new_file(tx, new.name, new.format, content),
+        features,
+        listed_through: state.catalog.features.size(),
+      }
+
       state.items.insert(id, item)
       Created(replies.item(state.catalog, id, item)).respond()
     },
