@@ -2,6 +2,7 @@
 import json
 import random { Rng }
 import server/scenarios { TestClient, anonymous, kill, start }
+import ./main
 import ./scenes {
   admit, convert_all, converter_body, deposit, format_body, log_in, plan, put_feature, with_server,
 }
@@ -62,6 +63,27 @@ test "a list speaks for the features that were registered by then, even if they'
     expect plan(cora, earlier) == "safe 1"
     put_feature(cora, "macros", essential: false)
     for item in [earlier, later] { expect features_of(item) == `["layout","macros"]` }
+  })
+}
+
+// The server wrote this before features were numbered, for the catalog and the item of
+// `set_up_late_feature`. Only its padding has been left out.
+const unnumbered_data = embed "unnumbered/"
+
+test "a list from before features were numbered speaks for all that were in its data" {
+  settings = ["CURATOR_NAME=hedda", "CURATOR_PASSWORD=hedda password"]
+  scenarios.run(main.main, settings: settings, files: unnumbered_data, () => {
+    hedda = log_in("hedda")
+    item = "/items/{hedda.get("/items").text_at("items.0.id")}"
+    expect features_of(item) == `["layout"]` and plan(hedda, item) == "safe 1"
+
+    put_feature(hedda, "notes", essential: true)
+    put_feature(hedda, "macros", essential: false)
+    expect features_of(item) == `["layout","macros"]`
+    kill()
+    start([])
+    expect features_of(item) == `["layout","macros"]`
+    expect features_of(deposit(hedda, "format=wpd&feature=layout")) == `["layout"]`
   })
 }
 

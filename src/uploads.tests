@@ -2,8 +2,8 @@
 import tasks
 import server/scenarios { Reply, TestClient, anonymous, power_loss, start, wait }
 import ./scenes {
-  admit, convert, convert_all, converter_body, deposit, mark_essential, set_role, set_up_catalog,
-  sign_up, upload, uploads_on_disk, with_quota, with_server,
+  admit, convert, convert_all, converter_body, deposit, mark_essential, put_feature, set_role,
+  set_up_catalog, sign_up, upload, uploads_on_disk, with_quota, with_server,
 }
 
 with scenarios
@@ -194,6 +194,19 @@ test "an upload undoes nothing that was done to its item meanwhile" {
     expect created.int_at("number") == 2 and created.json_at("lost") == `["fonts"]`
     expect download_all(item) == ["the original", "by strip", "a slow upload"]
     expect ann.get(item).json_at("essential") == `["notes"]`
+  })
+}
+
+test "an upload's list speaks for a feature that's registered before the upload ends" {
+  with_server(() => {
+    cora = set_up_catalog()
+    created = interrupted_upload(
+      admit(cora, "ann"),
+      "/items?name=a&format=wpd&feature=layout",
+      () => { put_feature(cora, "macros", essential: false) },
+    )
+
+    expect created.json_at("features") == `["layout"]`
   })
 }
 

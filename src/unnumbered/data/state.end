@@ -1,0 +1,2 @@
+
+3145236364 7289 20 2 4380
