@@ -4,6 +4,7 @@ import server/saved_state { Tx }
 import server/store
 import ./access
 import ./catalog { Catalog }
+import ./features { has_feature }
 import ./item { Item }
 
 pub data ItemIndexes { library: store.Index<Text> }
@@ -22,6 +23,33 @@ pub State is store.Tables
 pub const database = saved_state.Database<State>.new()
 
 pub fn State.item(self, id: Str) -> Item { error.found(@items.get(id)) }
+
+// No list speaks for a feature that's yet to be registered.
+spec fn State.is_valid(self) -> Bool {
+  every id: Text {
+    if @items.row(id) is some(item) { item.listed_through <= @catalog.features.size() }
+  }
+}
+
+pub proof fn new_state_is_valid() { claim State {}.is_valid() }
+
+// An item whose list isn't saved again keeps its features, and gains just the newly registered
+// ones.
+spec fn items_follow_catalog(before: State, after: State) -> Bool {
+  every id: Text {
+    every name: Text {
+      if before.items.row(id) is some(was)
+          and after.items.row(id) is some(now)
+          and identical(now.features, was.features)
+          and now.listed_through == was.listed_through {
+        has_feature(after.catalog, now, name)
+          == (has_feature(before.catalog, was, name)
+            or (before.catalog.features.row(name) is none
+              and after.catalog.features.row(name) is not none))
+      }
+    }
+  }
+}
 
 pub State is saved_state.Stored {
   keeps_members = true
@@ -206,5 +234,11 @@ pub State is saved_state.Stored {
     kept_marks_fit =
       tx.keeps_rule("an item has each feature that's marked essential for it", marks_fit)
     proved require kept_marks_fit
+
+    // These are only proved, since a check would have to read every item.
+    if not tx.skips_proof {
+      proved require if before.is_valid() { after.is_valid() }
+      proved require if before.is_valid() { items_follow_catalog(before, after) }
+    }
   }
 }
