@@ -66,6 +66,29 @@ test "a list speaks for the features that were registered by then, even if they'
   })
 }
 
+test "marking what's essential keeps the item's list, and can name only what the item has" {
+  with_server(() => {
+    (cora, item) = set_up_late_feature()
+    path = "{item}/features"
+    marked = cora.put(
+      path,
+      each(
+        `{"essential":["layout","revisions"]}`,
+        `{"features":null,"essential":["layout","revisions"]}`,
+      ),
+    )
+    expect marked.status() == 200 and marked.json_at("features") == `["layout","revisions"]`
+    expect marked.json_at("essential") == `["layout","revisions"]`
+
+    refused = cora.put(path, `{"essential":["fonts"]}`)
+    expect refused.status() == 422 and refused.text_at("error") == "not_a_feature"
+    expect cora.put(path, `{"features":["layout"],"essential":["revisions"]}`).text_at("error")
+      == "not_a_feature"
+    expect cora.put(path, `{}`).status() == 400
+    expect cora.get(item).body == marked.body
+  })
+}
+
 // The server wrote this before features were numbered, for the catalog and the item of
 // `set_up_late_feature`. Only its padding has been left out.
 const unnumbered_data = embed "unnumbered/"
