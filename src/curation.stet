@@ -25,27 +25,46 @@ pub fn add_routes(edit router: http.Router<Text>) {
 
 data FeaturesBody is Json { features: List<Text>?, essential: List<Text> }
 
-fn set_features(curator: Staff<Text>, request: Request, id: Str, body: FeaturesBody) -> Response {
+// The item as it is once a curator has sent this for it.
+fn curated(catalog: Catalog, item: Item, body: FeaturesBody) -> Item {
+  claim if succeeds and body.features is none {
+    every feature: Text {
+      has_feature(catalog, result, feature) == has_feature(catalog, item, feature)
+    }
+  }
+
+  claim if succeeds {
+    every feature: Text {
+      result.marked_essential.has(feature) == body.essential.has(feature)
+    }
+  }
+
   listed = body.features.map(names => Set.of(names))
   essential = Set.of(body.essential)
+  catalog.check_features(essential)
+  if listed is some(names) {
+    catalog.check_features(names)
+    if not names.has_all(essential) {
+      fail error.new(
+        422,
+        "An essential feature has to be one of the item's.",
+        code: "not_a_feature",
+      )
+    }
+  }
+
+  Item {
+    ..item,
+    features: listed,
+    listed_through: catalog.features.size(),
+    marked_essential: essential,
+  }
+}
+
+fn set_features(curator: Staff<Text>, request: Request, id: Str, body: FeaturesBody) -> Response {
   database.write(request, curator, (state, tx) => {
     access.check_curator(tx)
-    var item = state.item(id)
-    state.catalog.check_features(essential)
-    if listed is some(names) {
-      state.catalog.check_features(names)
-      if not names.has_all(essential) {
-        fail error.new(
-          422,
-          "An essential feature has to be one of the item's.",
-          code: "not_a_feature",
-        )
-      }
-    }
-
-    item.features = listed
-    item.listed_through = state.catalog.features.size()
-    item.marked_essential = essential
+    item = curated(state.catalog, state.item(id), body)
     state.items.put(id, item)
     http.json_of(200, replies.item(state.catalog, id, item))
   })

@@ -144,6 +144,13 @@ fn History.save_list(edit self, curator: TestClient, edit rng: Rng) {
   @items[at].has = listed
 }
 
+fn History.mark(self, curator: TestClient, edit rng: Rng) {
+  item = @items[rng.below(@items.size)]
+  marks = rng.sample(@registered, rng.below(3))
+  reply = curator.put("{item.path}/features", json.object().put("essential", marks).finish())
+  expect reply.status() == if marks.all(name => item.has.has(name)) { 200 } else { 422 }
+}
+
 test "an item has what its last list gave it, and all that's been registered since" (seed: u32) {
   with_server(() => {
     cora = log_in("cora")
@@ -151,13 +158,14 @@ test "an item has what its last list gave it, and all that's been registered sin
     var history = History {}, rng = random.new(i128(seed))
     history.add_item(cora, edit rng)
     for _ in 0..40 {
-      match rng.below(10) {
+      match rng.below(12) {
         0 => {
           kill()
           start([])
         }
         1 | 2 => history.add_item(cora, edit rng)
         3 | 4 => history.save_list(cora, edit rng)
+        5 | 6 => history.mark(cora, edit rng)
         else => history.register_or_change(cora, edit rng)
       }
 

@@ -23,7 +23,7 @@ pub data ModelFile { format: Int, lost: Int, parent: Size = 0, converter: Size =
 
 pub fn World.listed(self) -> Int? { @has.map(mask => mask & ~@later) }
 pub fn World.features(self) -> Int { (@has else 7) | @later }
-pub fn World.marks(self) -> Int { @marked & @features() & ~@later }
+pub fn World.marks(self) -> Int { @marked & @features() }
 pub fn World.essential(self) -> Int { (@essential_for_all & @features()) | @marks() }
 
 pub fn World.files(self) -> List<ModelFile> {

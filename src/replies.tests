@@ -3,7 +3,9 @@
 import json
 import server/scenarios { Reply, TestClient, anonymous }
 import ./model { ModelFile, World, names }
-import ./scenes { convert, converter_body, deposit, format_body, log_in, put_feature, with_server }
+import ./scenes {
+  convert, converter_body, deposit, format_body, log_in, mark_essential, put_feature, with_server,
+}
 
 with scenarios
 
@@ -23,10 +25,13 @@ fn set_up(curator: TestClient, world: World) -> Text {
 
   register_features(curator, world, 7 & ~world.later)
   item = deposit(curator, "format=0")
-  var body = json.object().put("essential", sorted_names(world.marks()))
+  var body = json.object().put("essential", sorted_names(world.marks() & ~world.later))
   if world.listed() is some(mask) { body = body.put("features", sorted_names(mask)) }
   expect curator.put("{item}/features", body.finish()).status() == 200
-  register_features(curator, world, world.later)
+  if world.later != 0 {
+    register_features(curator, world, world.later)
+    mark_essential(curator, item, sorted_names(world.marks()))
+  }
 
   for id, converter in world.converters {
     loses = sorted_names(converter.loses)
