@@ -6,7 +6,6 @@
 - **What if a reader can only open copies that have lost an essential feature?** They get the best of those, and are told what it has lost, rather than nothing.
 - **May anything be taken down?** The spec only says that originals are never replaced. Here no item or copy is ever removed. A botched copy is superseded by uploading the same conversion again, but each copy that was made from it has to be too. A copy that names the wrong converter, or an original in the wrong format, can't be corrected, and may keep its item off the endangered list. A curator could be allowed to withdraw a copy without deleting it.
 - **Should a damaged file still count?** The spec doesn't mention decay. Here damage is noticed only when a file is downloaded, and is only logged. So that file is still chosen for readers, and can still keep its item off the endangered list. The alternative is a regular check of every file, which records those to pass over.
-- **Should marking a feature keep the item's list?** Here `PUT /items/:id/features` with only `essential` discards the list that the library gave, and the item then has every feature. It could instead keep that list.
 - **What if an endangered item has 200 copies?** Here it's still offered a route, but nobody can upload the result, so its original has to be deposited again. Curators could be let past the limit.
 - **Is a move from `obsolete` to `at_risk` worth proposing?** Here a route has to end in a safe format, so an item that can get no further has `no_route`.
 - **How large will the collection be?** Here all items' records are in memory. One library can fill it while inside its quota, and then every library's uploads get 507 until the server has more. The alternatives are a smaller quota, or the store's tables on disk, which are experimental and hard to go back from.
@@ -23,6 +22,7 @@
 8. An item's features are all registered, and those that are marked essential for it are among them.
 9. A stored file that's damaged or missing is never sent as if it were whole.
 10. An item never counts as lacking a feature that was registered after its list was saved.
+11. Marking what's essential never changes which features an item has.
 
 ## Other rules
 - Nothing leaves the catalog. A converter's formats are fixed, and its losses can only grow, so one that was registered wrongly, or has been improved, is made unavailable and registered again under a new name.

@@ -56,7 +56,7 @@ Whoever joins is an `applicant`, until a curator makes them a `library` or a `cu
 | `GET /formats`, `/features`, `/converters` | anyone | The catalog |
 | `POST /items?name=&format=&feature=` | library | Uploads the body as an original. Repeat `feature` for each that it has |
 | `POST /items/:id/files?name=&parent=&converter=` | the item's library, or a curator | Uploads the body as a copy of file number `parent`. The original is 0 |
-| `PUT /items/:id/features` | curator | `{features, essential}` replaces both of the item's lists. Without `features`, it has them all |
+| `PUT /items/:id/features` | curator | `{features, essential}` replaces the item's list and its own marks. If `features` is left out or null, its features stay as they are. Marking one that it lacks gets 422 `not_a_feature` |
 | `GET /items` | anyone | All items, oldest first |
 | `GET /items/:id` | anyone | Each file, with its parent, its SHA-256, and what it `preserves` and has `lost` |
 | `GET /items/:id/files/:number` | anyone | A file's bytes |

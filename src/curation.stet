@@ -39,26 +39,20 @@ fn curated(catalog: Catalog, item: Item, body: FeaturesBody) -> Item {
     }
   }
 
-  listed = body.features.map(names => Set.of(names))
-  essential = Set.of(body.essential)
-  catalog.check_features(essential)
-  if listed is some(names) {
-    catalog.check_features(names)
-    if not names.has_all(essential) {
-      fail error.new(
-        422,
-        "An essential feature has to be one of the item's.",
-        code: "not_a_feature",
-      )
-    }
+  var next = Item { ..item, marked_essential: Set.of(body.essential) }
+  catalog.check_features(next.marked_essential)
+  if body.features is some(names) {
+    listed = Set.of(names)
+    catalog.check_features(listed)
+    next.features = listed
+    next.listed_through = catalog.features.size()
   }
 
-  Item {
-    ..item,
-    features: listed,
-    listed_through: catalog.features.size(),
-    marked_essential: essential,
+  if not Set.of(features.all_of(catalog, next)).has_all(next.marked_essential) {
+    fail error.new(422, "An essential feature has to be one of the item's.", code: "not_a_feature")
   }
+
+  next
 }
 
 fn set_features(curator: Staff<Text>, request: Request, id: Str, body: FeaturesBody) -> Response {

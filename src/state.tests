@@ -30,6 +30,7 @@ fn sample_state() -> State {
   state.catalog.converters.put("strip", converter("wpd", "txt", ["layout"]))
   state.items.put("letter", letter([stripped()]))
   state.items.put("marked", Item { ..letter([stripped()]), marked_essential: Set.of(["notes"]) })
+  state.items.put("listed", Item { ..letter([]), features: Set(), listed_through: 1 })
   state
 }
 
@@ -209,4 +210,15 @@ test "an item has each feature that's marked essential for it" {
 
   // This leaves the mark as it was, and takes its feature away.
   expect broken_by_features("marked", Set.of(["layout"]), ["notes"]) == rule
+}
+
+test "a mark may name a feature that's later than the item's list, but not one that it left out" {
+  mark = each("layout", "notes")
+  item = Item { ..sample_state().item("listed"), marked_essential: Set.of([mark]) }
+  broken = broken_by_curator(state => state.items.put("listed", item))
+  if mark == "notes" {
+    expect broken is none
+  } else {
+    expect broken == "an item has each feature that's marked essential for it"
+  }
 }
