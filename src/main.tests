@@ -100,6 +100,31 @@ test "a converter can be retired or found to lose more, but not changed otherwis
   })
 }
 
+// Each of the catalog's tables, with a body that it accepts.
+fn catalog_tables() -> List<(Text, Text)> {
+  [
+    ("/formats", format_body("safe")),
+    ("/features", `{"essential":true}`),
+    ("/converters", converter_body("wpd", "odt", [])),
+  ]
+}
+
+test "a bad name is refused, and the curator is told what a name may be" {
+  with_server(() => {
+    cora = set_up_catalog()
+    names: List<Text> = ["PDF", "embedded%20notes", "a".repeat(65)]
+    for at, (path, body) in catalog_tables() {
+      before = cora.get(path).body
+      refused = cora.put("{path}/{names[at]}", body)
+      expect refused.status() == 400 and refused.text_at("error") == "bad_name"
+      expect refused.text_at("message")
+        == "A name must be 1 to 64 of a-z, 0-9, '.', '_' and '-', and begin with a letter or digit."
+      expect cora.get(path).body == before
+      expect anonymous().put("{path}/{names[at]}", body).status() == 401
+    }
+  })
+}
+
 // ## Originals
 
 test "anyone gets back the bytes that a library uploaded" {
