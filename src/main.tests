@@ -4,6 +4,7 @@ import sha256
 import server/access_test { Customer }
 import server/request_search
 import server/scenarios { TestClient, anonymous, kill, start }
+import ./catalog { Name }
 import ./scenes {
   admit, convert, convert_all, converter_body, deposit, format_body, log_in, mark_essential, plan,
   set_role, set_up_catalog, sign_up, upload, with_server,
@@ -121,6 +122,22 @@ test "a bad name is refused, and the curator is told what a name may be" {
         == "A name must be 1 to 64 of a-z, 0-9, '.', '_' and '-', and begin with a letter or digit."
       expect cora.get(path).body == before
       expect anonymous().put("{path}/{names[at]}", body).status() == 401
+    }
+  })
+}
+
+test "in each table, any name is either registered or refused as a bad name" (drawn: Text) {
+  with_server(() => {
+    cora = set_up_catalog()
+    for (path, body) in catalog_tables() {
+      for name in ["a{drawn}", "{drawn}a", "-{drawn}", "a/{drawn}", "é{drawn}"] {
+        reply = cora.put("{path}/{name.percent_encode()}", body)
+        if Name.of(name) is none {
+          expect reply.status() == 400 and reply.text_at("error") == "bad_name"
+        } else {
+          expect reply.status() == 200 and reply.text_at("name") == name
+        }
+      }
     }
   })
 }
