@@ -27,6 +27,7 @@
 ## Other rules
 - Nothing leaves the catalog. A converter's formats are fixed, and its losses can only grow, so one that was registered wrongly, or has been improved, is made unavailable and registered again under a new name.
 - A curator can change the role only of someone below them, and give roles up to their own. So only a head curator can dismiss a curator.
+- A catalog name that makes its path ambiguous, such as `..` or one with a control character, gets 400 `odd_path` in place of `bad_name`. A path of over 4,096 bytes gets 414.
 - An account's name can't have an @ in it, since no address is ever confirmed. Accounts are never deleted.
 - An upload gets 400 `unknown_field` if its query has a field that the route doesn't take.
 - An empty file is refused. The service never looks inside a file, so its format is the uploader's word.

@@ -3,11 +3,7 @@ import error
 import server/store
 
 // Names have no capitals, so that "PDF" and "pdf" can't be two formats.
-pub type Name = Text
-  where is_name(it),
-    "must be 1 to 64 of a-z, 0-9, '.', '_' and '-', and begin with a letter or digit"
-
-fn is_name(text: Str) -> Bool {
+pub fn is_name(text: Str) -> Bool {
   1 <= text.size <= 64
     and text[0] is 'a'..='z' | '0'..='9'
     and text.bytes.all(byte => byte is 'a'..='z' | '0'..='9' | '.' | '_' | '-')

@@ -1,7 +1,7 @@
 test "a name is short, in lower case and safe in a path" {
-  expect Name.of(each("pdf", "wordperfect-5.1", "7z", "embedded_notes")) is not none
-  expect Name.of(each("", "PDF", "..", "a/b", "a b", "é")) is none
-  expect Name.of("a".repeat(64)) is not none and Name.of("a".repeat(65)) is none
+  expect is_name(each("pdf", "wordperfect-5.1", "7z", "embedded_notes"))
+  expect not is_name(each("", "PDF", "..", "a/b", "a b", "é"))
+  expect is_name("a".repeat(64)) and not is_name("a".repeat(65))
 }
 
 test "a media type has two words" {

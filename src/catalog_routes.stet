@@ -1,20 +1,30 @@
 // The routes by which curators keep the catalog, and anyone reads it.
 import error
 import json { Json }
-import server/http { Anyone, Request, Response, Staff }
+import server/http { Anyone, Request, Response, Staff, WithSlashes }
 import server/verbs { Verbs }
 import ./access
-import ./catalog { Converter, Feature, Format, MediaType, Name, Risk }
+import ./catalog { Converter, Format, MediaType, Risk, is_name }
 import ./paging { Page, Wanted }
 import ./state { database }
 
 pub fn add_routes(edit router: http.Router<Text>) {
   router.read("GET /formats", list_formats)
-  router.write("PUT /formats/:name", put_format)
+  router.write("PUT /formats/:name*", put_format)
   router.read("GET /features", list_features)
-  router.write("PUT /features/:name", put_feature)
+  router.write("PUT /features/:name*", put_feature)
   router.read("GET /converters", list_converters)
-  router.write("PUT /converters/:name", put_converter)
+  router.write("PUT /converters/:name*", put_converter)
+}
+
+// The routes take any name, even one with a slash, and then call this. If the router refused a
+// name, the curator wouldn't be told what a name may be.
+fn check_name(name: Str) {
+  error.check(
+    is_name(name),
+    "A name must be 1 to 64 of a-z, 0-9, '.', '_' and '-', and begin with a letter or digit.",
+    code: "bad_name",
+  )
 }
 
 // ## Formats
@@ -33,12 +43,18 @@ fn list_formats(_: Anyone, request: Request, wanted: Wanted) -> Page<FormatReply
   })
 }
 
-fn put_format(curator: Staff<Text>, request: Request, name: Name, body: FormatBody) -> Response {
+fn put_format(
+  curator: Staff<Text>,
+  request: Request,
+  name: WithSlashes,
+  body: FormatBody,
+) -> Response {
+  check_name(name.text)
   database.write(request, curator, (state, tx) => {
     access.check_curator(tx)
     format = Format { media_type: body.media_type, risk: body.risk }
-    state.catalog.formats.put(name, format)
-    http.json_of(200, format_reply(name, format))
+    state.catalog.formats.put(name.text, format)
+    http.json_of(200, format_reply(name.text, format))
   })
 }
 
@@ -55,11 +71,17 @@ fn list_features(_: Anyone, request: Request, wanted: Wanted) -> Page<FeatureRep
   })
 }
 
-fn put_feature(curator: Staff<Text>, request: Request, name: Name, body: FeatureBody) -> Response {
+fn put_feature(
+  curator: Staff<Text>,
+  request: Request,
+  name: WithSlashes,
+  body: FeatureBody,
+) -> Response {
+  check_name(name.text)
   database.write(request, curator, (state, tx) => {
     access.check_curator(tx)
-    state.catalog.put_feature(name, is_essential: body.essential)
-    http.json_of(200, FeatureReply { name, essential: body.essential })
+    state.catalog.put_feature(name.text, is_essential: body.essential)
+    http.json_of(200, FeatureReply { name: name.text, essential: body.essential })
   })
 }
 
@@ -89,9 +111,10 @@ fn list_converters(_: Anyone, request: Request, wanted: Wanted) -> Page<Converte
 fn put_converter(
   curator: Staff<Text>,
   request: Request,
-  name: Name,
+  name: WithSlashes,
   body: ConverterBody,
 ) -> Response {
+  check_name(name.text)
   converter = Converter {
     from: body.from,
     to: body.to,
@@ -104,14 +127,15 @@ fn put_converter(
     state.catalog.check_format(converter.from)
     state.catalog.check_format(converter.to)
     state.catalog.check_features(converter.loses)
-    if state.catalog.converters.get(name) is some(current) and not current.may_become(converter) {
+    if state.catalog.converters.get(name.text) is some(current)
+        and not current.may_become(converter) {
       fail error.conflict(
         "A converter keeps its formats and its losses. Register a different one under a new name.",
         code: "converter_is_fixed",
       )
     }
 
-    state.catalog.converters.put(name, converter)
-    http.json_of(200, converter_reply(name, converter))
+    state.catalog.converters.put(name.text, converter)
+    http.json_of(200, converter_reply(name.text, converter))
   })
 }

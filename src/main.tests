@@ -4,7 +4,7 @@ import sha256
 import server/access_test { Customer }
 import server/request_search
 import server/scenarios { TestClient, anonymous, kill, start }
-import ./catalog { Name }
+import ./catalog { is_name }
 import ./scenes {
   admit, convert, convert_all, converter_body, deposit, format_body, log_in, mark_essential, plan,
   set_role, set_up_catalog, sign_up, upload, with_server,
@@ -126,13 +126,33 @@ test "a bad name is refused, and the curator is told what a name may be" {
   })
 }
 
-test "in each table, any name is either registered or refused as a bad name" (drawn: Text) {
+test "a name that can't be in a path is refused before it gets to a route" {
+  with_server(() => {
+    cora = log_in("cora")
+    expect cora.put("/formats/{"a".repeat(4096)}", format_body("safe")).status() == 414
+    for name in ["..", "a%0D"] {
+      expect cora.put("/formats/{name}", format_body("safe")).text_at("error") == "odd_path"
+    }
+  })
+}
+
+fn makes_path_ambiguous(name: Str) -> Bool {
+  name.bytes.any(byte => byte < 32 or byte == 127)
+    or ["/./", "/../"].any(dots => "/{name}/".contains(dots))
+}
+
+// It fits in a path, even with every byte escaped.
+type PathText = Text where it.size <= 1000
+
+test "in each table, any name is either registered or refused as a bad name" (drawn: PathText) {
   with_server(() => {
     cora = set_up_catalog()
     for (path, body) in catalog_tables() {
       for name in ["a{drawn}", "{drawn}a", "-{drawn}", "a/{drawn}", "é{drawn}"] {
         reply = cora.put("{path}/{name.percent_encode()}", body)
-        if Name.of(name) is none {
+        if makes_path_ambiguous(name) {
+          expect reply.status() == 400 and reply.text_at("error") == "odd_path"
+        } else if not is_name(name) {
           expect reply.status() == 400 and reply.text_at("error") == "bad_name"
         } else {
           expect reply.status() == 200 and reply.text_at("name") == name
@@ -543,9 +563,9 @@ fn set_up_customer(name: Str) -> Customer {
     staff: [cora],
     leavers: [(spare, spare.new_request("POST", "/logout", ""))],
     staff_only: [
-      "PUT /formats/:name",
-      "PUT /features/:name",
-      "PUT /converters/:name",
+      "PUT /formats/:name*",
+      "PUT /features/:name*",
+      "PUT /converters/:name*",
       "PUT /items/:id/features",
       "/accounts/*",
     ],
