@@ -1,15 +1,7 @@
 # Notes
 
 ## Open questions about the spec
-- **Is the collection public?** The spec doesn't say who a reader is. Here anyone may read any item, with no account, so nothing restricted should be uploaded.
-- **What is "essential" marked on?** Here a curator can mark a feature for the whole collection, or for one item, and both count.
-- **What if a reader can only open copies that have lost an essential feature?** They get the best of those, and are told what it has lost, rather than nothing.
-- **May anything be taken down?** The spec only says that originals are never replaced. Here no item or copy is ever removed. A botched copy is superseded by uploading the same conversion again, but each copy that was made from it has to be too. A copy that names the wrong converter, or an original in the wrong format, can't be corrected, and may keep its item off the endangered list. A curator could be allowed to withdraw a copy without deleting it.
-- **Should a damaged file still count?** The spec doesn't mention decay. Here damage is noticed only when a file is downloaded, and is only logged. So that file is still chosen for readers, and can still keep its item off the endangered list. The alternative is a regular check of every file, which records those to pass over.
-- **What if an endangered item has 200 copies?** Here it's still offered a route, but nobody can upload the result, so its original has to be deposited again. Curators could be let past the limit.
-- **Is a move from `obsolete` to `at_risk` worth proposing?** Here a route has to end in a safe format, so an item that can get no further has `no_route`.
-- **How large will the collection be?** Here all items' records are in memory. One library can fill it while inside its quota, and then every library's uploads get 507 until the server has more. The alternatives are a smaller quota, or the store's tables on disk, which are experimental and hard to go back from.
-- **How is a stolen account recovered?** Here no password can be changed, and no head curator can be dismissed. A curator can appoint another, who can reinstate them, and only the log lists such accounts. The alternative is to add those routes, and let only a head curator appoint.
+None.
 
 ## Rules that must always hold
 1. My original is never replaced or removed, and I get back the bytes that I uploaded.
@@ -23,10 +15,14 @@
 9. A stored file that's damaged or missing is never sent as if it were whole.
 10. An item never counts as lacking a feature that was registered after its list was saved.
 11. Marking what's essential never changes which features an item has.
+12. Only a head curator's request can make anyone a curator.
 
 ## Other rules
+- No item or copy is ever deleted. A botched copy is superseded by uploading the same conversion again, and each copy that was made from it has to be too.
+- A copy can't be withdrawn, though the owner wants that in a later ticket. So one that names the wrong converter, like an original in the wrong format, may keep its item off the endangered list.
 - Nothing leaves the catalog. A converter's formats are fixed, and its losses can only grow, so one that was registered wrongly, or has been improved, is made unavailable and registered again under a new name.
-- A curator can change the role only of someone below them, and give roles up to their own. So only a head curator can dismiss a curator.
+- A curator can change the role only of someone below them, and give only `applicant` or `library`. A head curator can give any role to anyone below them. Anything else gets 403 `outranked`. So only a head curator can dismiss a curator, and a head curator can't be dismissed.
+- An account can change its own password, which ends all of its earlier sessions. A refusal leaves the password and the sessions as they were. Nobody can reset another's password.
 - A catalog name that makes its path ambiguous, such as `..` or one with a control character, gets 400 `odd_path` in place of `bad_name`. A path of over 4,096 bytes gets 414.
 - An account's name can't have an @ in it, since no address is ever confirmed. Accounts are never deleted.
 - An upload gets 400 `unknown_field` if its query has a field that the route doesn't take.
@@ -35,15 +31,16 @@
 - A file counts against the quota of whoever uploads it, even a curator's copy of a library's item. Too many bytes get 403 `over_quota`, and too many files get 507 `too_many_files`.
 - An upload is judged again when it ends, so it's refused if its uploader's role was lowered or a limit was reached meanwhile.
 - A download has its format's media type, except that one that a browser could run, such as HTML, is sent as text/plain. A `range` is honored only along with `if-range`.
-- A download of a damaged or missing file gets 503, or breaks off if it has begun.
+- A download of a damaged or missing file gets 503, or breaks off if it has begun. The damage is only logged, so that file is still chosen for readers, and can keep its item off the endangered list. The owner wants such files passed over in a later ticket.
+- The limit of 200 copies binds curators too. An endangered item that has reached it is still offered a route, but its original has to be deposited again to follow it.
 - A copy may name a converter that's unavailable or loses an essential feature. It needn't follow a proposed route.
 - When a curator adds a loss to a converter, it applies to the copies that were already made with it, and to their descendants.
 - An original whose features aren't listed is taken to have every registered feature, including those that are registered later.
 - An item's list speaks only for the features that were registered when it was saved, which for an upload is when the upload ends. The item has every later one, until a curator saves a list without it. Changing a feature isn't registering it.
 - In data from before features were numbered, each list speaks for every feature in that data.
 - A feature that's essential for the whole collection is essential only for the items that have it, and can't be waived for one of those.
-- The most faithful file is the one that has lost the fewest essential features, then the fewest features of any kind, then has been through the fewest conversions, and then is the newest.
-- A route's length is the number of conversions still to be made. It may start from any file that has all the essential features, and may pass through obsolete formats, but has to end in a safe one.
+- The most faithful file is the one that has lost the fewest essential features, then the fewest features of any kind, then has been through the fewest conversions, and then is the newest. A reader who can open only copies that have lost an essential feature gets the best of those, and is told what it has lost.
+- A route's length is the number of conversions still to be made. It may start from any file that has all the essential features, and may pass through obsolete formats, but has to end in a safe one. An item that can get no further than `at_risk` has `no_route`.
 - Among routes of the same length, the one from the most faithful file is proposed, and each step takes the converter that loses the fewest of the remaining features. So another route of that length may lose fewer inessential features in all.
 - A page of endangered items ends early if the catalog is large: it has at most 100,000 divided by the number of formats, features and converters.
 - An item's risk is that of its safest file that has all the essential features. So a safe copy that has lost one doesn't take the item off the endangered list.

@@ -2,7 +2,7 @@
 
 An HTTP preservation store. Curators register formats, their risk, and converters with the features that each loses. Member libraries upload originals, and copies that they've converted elsewhere. The service traces what each copy still preserves, proposes the shortest acceptable route for an endangered item, and sends a reader the most faithful file that they can open.
 
-**Anyone who can reach the server can read every item.** NOTES.md has that and the other open questions.
+**Anyone who can reach the server can read every item.** So upload nothing that's restricted.
 
 ## Running it
 
@@ -67,7 +67,7 @@ Whoever joins is an `applicant`, until a curator makes them a `library` or a `cu
 
 A list is `{items, next}`, and takes a `limit` of up to 200. Pass `next` as `from` until it's null, even after a short or empty page. `/items` and `/endangered` also take `library`, which has to be an account's id, as a login returns it. An error is `{error, message}`.
 
-Names in the catalog are up to 64 of a-z, 0-9, `.`, `_` and `-`, and begin with a letter or digit. Registering any other gets 400 `bad_name`. A file may be 1 GiB, an item may have 200 copies, and an account may store 1 TiB in a million files. Items' records are kept in memory, at about 4 KB for one that lists 40 features, and uploads get 507 once three quarters of it (or of `STET_MEMORY`) is in use.
+Names in the catalog are up to 64 of a-z, 0-9, `.`, `_` and `-`, and begin with a letter or digit. Registering any other gets 400 `bad_name`. A file may be 1 GiB, an item may have 200 copies, and an account may store 1 TiB in a million files. Items' records are kept in memory, at about 4 KB for one that lists 40 features, and uploads get 507 once three quarters of it (or of `STET_MEMORY`) is in use. One library can bring that about while inside its quota.
 
 ## What's proved
 
