@@ -42,7 +42,7 @@ curl -sL "$api/items/$item/best?opens=odt&opens=pdf"; echo
 
 ## Routes
 
-Whoever joins is an `applicant`, until a curator makes them a `library` or a `curator`. A curator may do all that a library may. Send the token from a login as a bearer token.
+Whoever joins is an `applicant`, until a curator makes them a `library`. Only a `head_curator` makes anyone a `curator`. A curator may do all that a library may. Send the token from a login as a bearer token.
 
 | Route | Who | What |
 |-|-|-|

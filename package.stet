@@ -8,3 +8,5 @@ limits src/main.stet
   may edit ($DATA or data) including $MORE_DATA
   // So the rules in src/state.stet are proved for every change.
   nobody may use saved_state.Tx.skip_proof
+  // So the claim on `give_role` can't be bypassed from another module.
+  only src/accounts may use members.set_role

@@ -40,6 +40,13 @@ pub fn check_curator(tx: Tx) {
   if not is_curator(tx.role) { fail error.forbidden() }
 }
 
+// If a curator could appoint another, that one could reinstate them after a dismissal.
+pub fn check_may_give(tx: Tx, role: Role) {
+  if is_curator(role.rank) and tx.role < Role.head_curator.rank {
+    fail error.forbidden("Only a head curator can give that role.", code: "outranked")
+  }
+}
+
 // Readers are served an item's copies, so no other library may add one. A curator may, as when the
 // item's library has left.
 pub fn may_add_copy(tx: Tx, item: Item) -> Bool {

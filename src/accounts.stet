@@ -4,6 +4,7 @@ import error
 import json { Json }
 import server/http { Anyone, NoLimit, Request, Response, SignedIn, Staff }
 import server/members
+import server/saved_state { Tx }
 import server/verbs { Verbs }
 import ./access { Role }
 import ./state { database }
@@ -44,10 +45,22 @@ fn show_account(_: Staff<Text>, name: Str) -> AccountReply {
   AccountReply { id: member.id, name: member.name, role: Role.of_rank(member.role) }
 }
 
+// Every role that a request gives goes through this.
+fn give_role(edit tx: Tx, curator: Staff<Text>, id: Str, role: Role) {
+  claim if succeeds and old tx.role < Role.head_curator.rank {
+    every at, given in tx.members.new_roles() {
+      at < (old tx).members.new_roles().size or given.role <= Role.library.rank
+    }
+  }
+
+  access.check_may_give(tx, role)
+  members.set_role(edit tx, id, role.rank, members.as_staff(curator), database)
+}
+
 fn set_role(curator: Staff<Text>, request: Request, name: Str, body: RoleBody) -> Response {
   database.write(request, curator, (_, tx) => {
     member = error.found(tx.members.by_name(name))
-    members.set_role(edit tx, member.id, body.role.rank, members.as_staff(curator), database)
+    give_role(edit tx, curator, member.id, body.role)
     http.json_of(200, AccountReply { id: member.id, name: member.name, role: body.role })
   })
 }

@@ -14,7 +14,7 @@ with scenarios
 
 // ## Roles
 
-test "a curator admits libraries and appoints curators, whom only the head curator can dismiss" {
+test "a curator admits libraries, and is appointed and dismissed by the head curator" {
   with_server(() => {
     (cora, ann, carl) = (log_in("cora"), sign_up("ann"), sign_up("carl"))
     expect cora.get("/accounts/ann").text_at("role") == "applicant"
@@ -31,6 +31,23 @@ test "a curator admits libraries and appoints curators, whom only the head curat
 
     expect set_role(cora, "carl", "applicant") == 200
     expect carl.put("/formats/odt", format_body("obsolete")).status() == 403
+  })
+}
+
+test "only a head curator gives a role above library, or changes a curator's" {
+  with_server(() => {
+    (cora, carl, _) = (log_in("cora"), sign_up("carl"), sign_up("ann"))
+    roles = ["applicant", "library", "curator", "head_curator"]
+    (giver, held, given) = (each(2, 3), each(0..4), each(0..4))
+    expect set_role(cora, "carl", roles[giver]) == 200 and set_role(cora, "ann", roles[held]) == 200
+
+    reply = carl.put("/accounts/ann/role", "\{\"role\":\"{roles[given]}\"}")
+    now = cora.get("/accounts/ann").text_at("role")
+    if held < giver and (given <= 1 or giver == 3) {
+      expect reply.status() == 200 and now == roles[given]
+    } else {
+      expect reply.status() == 403 and reply.text_at("error") == "outranked" and now == roles[held]
+    }
   })
 }
 
