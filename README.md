@@ -48,6 +48,7 @@ Whoever joins is an `applicant`, until a curator makes them a `library`. Only a 
 |-|-|-|
 | `POST /join`, `POST /login` | anyone | `{name, password}` |
 | `POST /logout` | signed in | Ends the session |
+| `POST /password` | signed in | `{password, new_password}`. Answers as a login does. A wrong `password` gets 403 `bad_password`, and a new one is judged as in joining |
 | `GET /accounts/:name` | curator | An account's id and role |
 | `PUT /accounts/:name/role` | curator | `{role}` |
 | `PUT /formats/:name` | curator | `{media_type, risk}`, where risk is `safe`, `at_risk` or `obsolete` |

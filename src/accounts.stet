@@ -1,7 +1,8 @@
-// Signing up, logging in, and the roles that curators give. An account is never deleted, since
-// items go on naming their library.
+// Signing up, logging in, passwords, and the roles that curators give. An account is never deleted,
+// since items go on naming their library.
 import error
 import json { Json }
+import server/account
 import server/http { Anyone, NoLimit, Request, Response, SignedIn, Staff }
 import server/members
 import server/saved_state { Tx }
@@ -18,6 +19,7 @@ pub fn add_routes(edit router: http.Router<Text>) {
   router.with(members.slow, group => {
     group.write("POST /join", join)
     group.write("POST /login", log_in)
+    group.write("POST /password", change_password)
   })
 }
 
@@ -35,6 +37,20 @@ fn log_in(_: Anyone<NoLimit>, request: Request) -> Response {
 
 fn log_out(caller: SignedIn<Text>, request: Request) -> Response {
   members.log_out(request, caller, database)
+}
+
+// This ends all of the caller's sessions, and replies with a new one.
+fn change_password(caller: SignedIn<Text>, request: Request) -> Response {
+  current = account.password_in(request)
+  wanted = account.password_in(request, "new_password")
+  members.new_password(
+    request,
+    caller,
+    current,
+    wanted,
+    database,
+    (_, member) => member.to_response(),
+  )
 }
 
 data AccountReply is Json { id: Text, name: Text, role: Role }

@@ -3,11 +3,11 @@ import codec
 import sha256
 import server/access_test { Customer }
 import server/request_search
-import server/scenarios { TestClient, anonymous, kill, start }
+import server/scenarios { TestClient, anonymous, as_user, kill, start }
 import ./catalog { is_name }
 import ./scenes {
-  admit, convert, convert_all, converter_body, deposit, format_body, log_in, mark_essential, plan,
-  set_role, set_up_catalog, sign_up, upload, with_server,
+  admit, change_password, convert, convert_all, converter_body, deposit, format_body, log_in,
+  mark_essential, plan, set_role, set_up_catalog, sign_up, upload, with_server,
 }
 
 with scenarios
@@ -568,7 +568,8 @@ test "a library's list is complete, and one for anything but an account's id is 
 
 fn set_up_customer(name: Str) -> Customer {
   cora = set_up_catalog()
-  (owner, spare) = (admit(cora, name), log_in(name))
+  renewed = change_password(admit(cora, name), "{name} password", "{name} password")
+  (owner, spare) = (as_user(name).with_login(renewed), log_in(name))
   item = deposit(owner)
   convert_all(owner, item, [(0, "lift")])
   mark_essential(cora, item, ["fonts"])

@@ -26,6 +26,13 @@ pub fn log_in(name: Str) -> TestClient {
     .with_login(anonymous().post("/login", "name={name}&password={name}+password", :form))
 }
 
+pub fn change_password(client: TestClient, password: Str, new_password: Str) -> Reply {
+  client.post(
+    "/password",
+    json.object().put("password", password).put("new_password", new_password).finish(),
+  )
+}
+
 pub fn set_role(curator: TestClient, name: Str, role: Str) -> Int {
   curator.put("/accounts/{name}/role", json.object().put("role", role).finish()).status()
 }
