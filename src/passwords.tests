@@ -72,7 +72,7 @@ fn expect_to_be_judged_as_in_joining(password: Str) {
 }
 
 test "a short or a very long new password is judged as in joining" {
-  expect_to_be_judged_as_in_joining("x".repeat(each(0, 1, 7, 8, 2000, 60_000, 70_000)))
+  expect_to_be_judged_as_in_joining("x".repeat(each(0, 1, 7, 8, 2000, 4096, 4097, 60_000, 70_000)))
 }
 
 test "so is any new password" (password: Text) { expect_to_be_judged_as_in_joining(password) }

@@ -1,5 +1,5 @@
 #!/usr/bin/env python3
-"""Runs the largest file, the fullest item and a long route through the built server."""
+"""Runs the largest file, item, list and password, and a long route, through the built server."""
 import hashlib
 import http.client
 import json
@@ -8,6 +8,7 @@ import subprocess
 import time
 
 MAX_FILE_BYTES = 1 << 30
+MAX_PASSWORD_BYTES = 4096
 MAX_COPIES = 200
 FEATURES = [f"{n:064}" for n in range(950)]  # as many of the longest names as fit in a request
 CHAIN_LENGTH = 1000
@@ -103,6 +104,29 @@ def long_route():
     assert page["next"] == page["items"][-1]["id"]
 
 
+def longest_list():
+    item = "/items/" + call("POST", "/items?name=a&format=old", 201, b"x")["id"]
+    call("PUT", f"{item}/features", body={"features": FEATURES[1:], "essential": []})
+    later = [f"z{name[1:]}" for name in FEATURES]
+    for name in later:
+        call("PUT", f"/features/{name}", body={"essential": False})
+
+    shown = call("PUT", f"{item}/features", body={"essential": later})
+    assert shown["features"] == FEATURES[1:] + later and shown["essential"] == later
+    assert call("GET", f"{item}/plan")["route"]["preserves"] == later
+    refusal = call("PUT", "/features/" + "a" * 4000, 400, {"essential": False})
+    assert refusal["error"] == "bad_name"
+
+
+def longest_password():
+    password = "x" * MAX_PASSWORD_BYTES
+    call("POST", "/password", 400, {"password": CURATOR["password"], "new_password": password + "x"})
+    call("POST", "/password", body={"password": CURATOR["password"], "new_password": password})
+    call("GET", "/endangered", 401)
+    del headers["authorization"]
+    call("POST", "/login", body={**CURATOR, "password": password})
+
+
 settings = {"CURATOR_NAME": CURATOR["name"], "CURATOR_PASSWORD": CURATOR["password"]}
 with open("server.log", "w") as log:
     server = subprocess.Popen(
@@ -111,7 +135,7 @@ with open("server.log", "w") as log:
 try:
     server.stdout.readline()  # It prints a line once it's ready.
     headers["authorization"] = "Bearer " + call("POST", "/login", body=CURATOR)["token"]
-    for check in [largest_file, fullest_item, long_route]:
+    for check in [largest_file, fullest_item, long_route, longest_list, longest_password]:
         started = time.monotonic()
         check()
         print(f"{check.__name__}: {time.monotonic() - started:.1f} s")
