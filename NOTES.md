@@ -22,7 +22,7 @@ None.
 - A copy can't be withdrawn, though the owner wants that in a later ticket. So one that names the wrong converter, like an original in the wrong format, may keep its item off the endangered list.
 - Nothing leaves the catalog. A converter's formats are fixed, and its losses can only grow, so one that was registered wrongly, or has been improved, is made unavailable and registered again under a new name.
 - A curator can change the role only of someone below them, and give only `applicant` or `library`. A head curator can give any role to anyone below them. Anything else gets 403 `outranked`. So only a head curator can dismiss a curator, and a head curator can't be dismissed.
-- An account can change its own password, which ends all of its earlier sessions. A refusal leaves the password and the sessions as they were. Nobody can reset another's password.
+- An account can change its own password, which ends all of its earlier sessions. A refusal leaves the password and the sessions as they were. After five wrong passwords, one try is allowed every 30 s, and the others wait or get 429. Nobody can reset another's password.
 - A catalog name that makes its path ambiguous, such as `..` or one with a control character, gets 400 `odd_path` in place of `bad_name`. A path of over 4,096 bytes gets 414.
 - An account's name can't have an @ in it, since no address is ever confirmed. Accounts are never deleted.
 - An upload gets 400 `unknown_field` if its query has a field that the route doesn't take.
@@ -38,7 +38,7 @@ None.
 - An original whose features aren't listed is taken to have every registered feature, including those that are registered later.
 - An item's list speaks only for the features that were registered when it was saved, which for an upload is when the upload ends. The item has every later one, until a curator saves a list without it. Changing a feature isn't registering it.
 - In data from before features were numbered, each list speaks for every feature in that data.
-- A feature that's essential for the whole collection is essential only for the items that have it, and can't be waived for one of those.
+- A feature may be marked essential for one item or for the whole collection, and both count. One that's essential for the whole collection is essential only for the items that have it, and can't be waived for one of those.
 - The most faithful file is the one that has lost the fewest essential features, then the fewest features of any kind, then has been through the fewest conversions, and then is the newest. A reader who can open only copies that have lost an essential feature gets the best of those, and is told what it has lost.
 - A route's length is the number of conversions still to be made. It may start from any file that has all the essential features, and may pass through obsolete formats, but has to end in a safe one. An item that can get no further than `at_risk` has `no_route`.
 - Among routes of the same length, the one from the most faithful file is proposed, and each step takes the converter that loses the fewest of the remaining features. So another route of that length may lose fewer inessential features in all.

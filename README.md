@@ -68,7 +68,7 @@ Whoever joins is an `applicant`, until a curator makes them a `library`. Only a 
 
 A list is `{items, next}`, and takes a `limit` of up to 200. Pass `next` as `from` until it's null, even after a short or empty page. `/items` and `/endangered` also take `library`, which has to be an account's id, as a login returns it. An error is `{error, message}`.
 
-Names in the catalog are up to 64 of a-z, 0-9, `.`, `_` and `-`, and begin with a letter or digit. Registering any other gets 400 `bad_name`. A file may be 1 GiB, an item may have 200 copies, and an account may store 1 TiB in a million files. Items' records are kept in memory, at about 4 KB for one that lists 40 features, and uploads get 507 once three quarters of it (or of `STET_MEMORY`) is in use. One library can bring that about while inside its quota.
+Names in the catalog are up to 64 of a-z, 0-9, `.`, `_` and `-`, and begin with a letter or digit. Registering any other gets 400 `bad_name`. A password may be from 8 characters to 4,096 bytes. A file may be 1 GiB, an item may have 200 copies, and an account may store 1 TiB in a million files. Items' records are kept in memory, at about 4 KB for one that lists 40 features, and uploads get 507 once three quarters of it (or of `STET_MEMORY`) is in use. One library can bring that about while inside its quota.
 
 ## What's proved
 
@@ -79,8 +79,14 @@ These are about the calls that return, and take the store library's word for wha
 - No request replaces or removes the record of an original or of a copy. Nothing leaves the catalog, and a converter keeps its formats and its losses.
 - Only a curator changes the catalog, marks a feature essential or changes an item's features. Only a library or a curator deposits an item, and only that item's library or a curator adds a copy. Each file names the account that added it.
 - Every format, feature and converter that's saved in an item or a converter is registered. What's marked essential for an item is among its features, and a copy's converter leads from its parent's format to its own.
+- Every item gains a feature when it's registered. Until an item's list is saved again, nothing else gives it a feature or takes one away. (As a change is made, only the numbering behind this is checked.)
 
-These proofs start from the account and the role that a change is made for. Signing in and giving out roles are only tested, and so is accepting a valid request and saving what it asked for.
+**Of two requests.**
+
+- Marks that are sent without a list replace the item's own marks, and leave its features as they were (src/curation.stet).
+- Nobody below a head curator gives a role above `library` (src/accounts.stet). The limits in package.stet keep other modules from setting an account's role. That joining makes an applicant is only tested.
+
+These proofs start from the account and the role that a change is made for. Signing in and whose role a curator may change are only tested, and so is accepting a valid request and saving what it asked for.
 
 **Of the answers.**
 
@@ -100,6 +106,8 @@ These proofs stop at the records that a reply is made from. That a route uses th
 - A download is the bytes that were uploaded, with that file's name and media type. A stored file that's damaged or missing is never sent as if it were whole, which rests on the checksums that the store tests as it sends (src/reading.tests).
 - An acknowledged original or copy survives a crash, a power loss or a full disk, and a retry with the same `idempotency-key` adds no other (src/uploads.tests).
 - Uploads at the same time are all kept. One that's under way is refused if its uploader is dismissed, its item gets a 200th copy or its account's quota is used up. Quotas are tested at a few bytes and files, and not at their real size.
+- A list that's just been saved gives an item those features and no others, and lists from before features were numbered keep their meaning (src/features.tests).
+- A new password ends all of the account's earlier sessions, and a refusal changes nothing. Of two changes at the same time, just one is made (src/passwords.tests).
 - Paging, the work that goes into a page, the order of lists, and the codes of refusals.
 
 Nothing checks that a file is what its uploader says, or looks for decay in a file that nobody downloads.
