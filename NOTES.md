@@ -22,6 +22,7 @@ None.
 - A copy can't be withdrawn, though the owner wants that in a later ticket. So one that names the wrong converter, like an original in the wrong format, may keep its item off the endangered list.
 - Nothing leaves the catalog. A converter's formats are fixed, and its losses can only grow, so one that was registered wrongly, or has been improved, is made unavailable and registered again under a new name.
 - A curator can change the role only of someone below them, and give only `applicant` or `library`. A head curator can give any role to anyone below them. Anything else gets 403 `outranked`. So only a head curator can dismiss a curator, and a head curator can't be dismissed.
+- Whoever runs the server can add a head curator without any request, by starting it with a new `CURATOR_NAME`. `CURATOR_PASSWORD` never resets an existing account's password.
 - An account can change its own password, which ends all of its earlier sessions. A refusal leaves the password and the sessions as they were. After five wrong passwords, one try is allowed every 30 s, and the others wait or get 429. Nobody can reset another's password.
 - A catalog name that makes its path ambiguous, such as `..` or one with a control character, gets 400 `odd_path` in place of `bad_name`. A path of over 4,096 bytes gets 414.
 - An account's name can't have an @ in it, since no address is ever confirmed. Accounts are never deleted.
