@@ -2,7 +2,7 @@
 import error
 import server/saved_state { Tx }
 import server/verbs
-import ./item { Item }
+import ./item { Item, Withdrawal }
 
 // Each role may do all that the ones above it in this table may. `rank` is what an account stores.
 pub table Role | rank: Int {
@@ -47,8 +47,14 @@ pub fn check_may_give(tx: Tx, role: Role) {
   }
 }
 
-// Readers are served an item's copies, so no other library may add one. A curator may, as when the
-// item's library has left.
-pub fn may_add_copy(tx: Tx, item: Item) -> Bool {
+// Readers are served an item's copies, so no other library may add, withdraw or reinstate one. A
+// curator may, as when the item's library has left.
+pub fn may_manage_copies(tx: Tx, item: Item) -> Bool {
   is_curator(tx.role) or (is_member(tx.role) and item.library() == tx.user_id)
+}
+
+pub fn check_may_lift(tx: Tx, withdrawal: Withdrawal) {
+  if withdrawal.was_curator and not is_curator(tx.role) {
+    fail error.forbidden("Only a curator can lift a curator's withdrawal.", code: "outranked")
+  }
 }

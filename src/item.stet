@@ -12,6 +12,11 @@ pub data File {
 // A file that was made from the item's file number `parent`.
 pub data ConvertedCopy { parent: Size, converter: Text, file: File }
 
+pub type Reason = Text where 1 <= it.size <= 500, "must be 1 to 500 bytes"
+
+// `by` is an account's id, and `was_curator` is about its role at the time.
+pub data Withdrawal { by: Text, was_curator: Bool, at: Moment, reason: Reason }
+
 // Files are numbered in the order that they came. The original is 0, and `copies[i]` is i + 1. A
 // parent always has a lower number, so every chain of parents ends at this item's original.
 //
@@ -23,7 +28,8 @@ pub data Item {
   copies: List<ConvertedCopy> = [],
   features: Set<Text>? = none,
   marked_essential: Set<Text> = Set(),  // for this item, besides what's essential for all
-  listed_through: Int = 0,              // how many features were registered when the list was saved
+  listed_through: Int = 0,  // how many features were registered when the list was saved
+  withdrawals: Map<Int, Withdrawal> = Map(),  // each copy's own, by its number
 } where every i in 0..copies.size { copies[i].parent <= i }
 
 // A change writes the whole item, so it mustn't grow without end.

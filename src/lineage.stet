@@ -1,5 +1,6 @@
-// What each of an item's files has lost on its way from the original. Losses aren't stored, so one
-// that a curator discovers later shows in the copies that were already made.
+// What each of an item's files inherits on its way from the original: losses and withdrawals.
+// Losses aren't stored, so one that a curator discovers later shows in the copies that were already
+// made.
 import ./catalog { Catalog }
 import ./item { Item }
 
@@ -41,6 +42,32 @@ pub fn losses(catalog: Catalog, item: Item) -> List<Set<Text>> {
   }
 
   lost
+}
+
+// The number of the first copy that has its own withdrawal, going from this file to the original.
+pub spec fn nearest_withdrawal(item: Item, number: Int) -> Int? {
+  claim if result is some(withdrawn) { item.withdrawals.has(withdrawn) }
+  decreases max(number, 0)
+
+  made = try item.copies.get(number - 1)
+  if item.withdrawals.has(number) { some(number) } else { nearest_withdrawal(item, made.parent) }
+}
+
+pub spec fn is_withdrawn(item: Item, number: Int) -> Bool {
+  nearest_withdrawal(item, number) is not none
+}
+
+// Returns each file's nearest withdrawal, by its number.
+pub fn nearest_withdrawals(item: Item) -> List<Int?> {
+  claim result.size == item.copies.size + 1
+  claim every number, found in result { found == nearest_withdrawal(item, number) }
+
+  var nearest: List<Int?> = [none]
+  for at, made in item.copies {
+    nearest.push(if item.withdrawals.has(at + 1) { some(at + 1) } else { nearest[made.parent] })
+  }
+
+  nearest
 }
 
 // How many conversions lie between the original and this file.

@@ -17,6 +17,7 @@ import ./curation
 import ./reading
 import ./state { database }
 import ./uploads
+import ./withdrawals
 
 fn add_routes(edit router: http.Router<Text>) {
   accounts.add_routes(edit router)
@@ -24,6 +25,7 @@ fn add_routes(edit router: http.Router<Text>) {
   uploads.add_routes(edit router)
   reading.add_routes(edit router)
   curation.add_routes(edit router)
+  withdrawals.add_routes(edit router)
   router.health("/healthz", () => true)
 }
 

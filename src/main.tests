@@ -7,7 +7,7 @@ import server/scenarios { TestClient, anonymous, as_user, kill, start }
 import ./catalog { is_name }
 import ./scenes {
   admit, change_password, convert, convert_all, converter_body, deposit, format_body, log_in,
-  mark_essential, plan, set_role, set_up_catalog, sign_up, upload, with_server,
+  mark_essential, plan, set_role, set_up_catalog, sign_up, upload, with_server, withdraw, reinstate,
 }
 
 with scenarios
@@ -573,6 +573,7 @@ fn set_up_customer(name: Str) -> Customer {
   item = deposit(owner)
   convert_all(owner, item, [(0, "lift")])
   mark_essential(cora, item, ["fonts"])
+  expect withdraw(owner, item, 1).status() == 200 and reinstate(owner, item, 1).status() == 200
   expect best_file(item, "opens=rtf") == 1
   expect owner.get("{item}/files/0").status() == 200
   expect cora.get("/accounts/{name}").status() == 200

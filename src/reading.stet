@@ -38,8 +38,7 @@ fn show_item(_: Anyone, request: Request, id: Str) -> ItemReply {
 
 fn download(_: Anyone, edit out: http.Stream, request: Request, id: Str, number: Int) {
   (file, format) = database.read(request, state => {
-    item = state.item(id)
-    if not item.has_file(number) { fail error.not_found() }
+    item = state.item_with_file(id, number)
     found = copy item.file(number)
     (found, state.catalog.format(found.format))
   })

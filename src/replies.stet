@@ -3,7 +3,10 @@ import json { Json }
 import ./catalog { Catalog }
 import ./features { has_feature, is_essential }
 import ./item { File, Item }
-import ./lineage { has_lost }
+import ./lineage { has_lost, nearest_withdrawal }
+
+// `file` is the copy that was withdrawn, which may be an ancestor of the one that's shown.
+pub data WithdrawalReply { file: Int, by: Text, at: Moment, reason: Text }
 
 pub data FileReply {
   number: Int,
@@ -17,6 +20,7 @@ pub data FileReply {
   converter: Text?,
   preserves: List<Text>,
   lost: List<Text>,
+  withdrawn: WithdrawalReply?,
 }
 
 pub FileReply is Json { writes_null = true }
@@ -40,14 +44,24 @@ spec fn identifies(reply: FileReply, stored: File) -> Bool {
     and reply.uploaded_at == stored.uploaded_at
 }
 
-// The reply says what the file is and where it came from, and puts each of the item's features in
-// the right list.
+spec fn shows_withdrawal(reply: FileReply, item: Item, number: Int) -> Bool {
+  shown = reply.withdrawn else return nearest_withdrawal(item, number) is none
+  nearest_withdrawal(item, number) == some(shown.file)
+    and item.withdrawals.get(shown.file) is some(stored)
+    and shown.by == stored.by
+    and shown.at == stored.at
+    and shown.reason == stored.reason
+}
+
+// The reply says what the file is, where it came from and whether it's set aside, and puts each of
+// the item's features in the right list.
 spec fn describes(reply: FileReply, catalog: Catalog, item: Item, number: Int) -> Bool {
   reply.number == number
     and item.has_file(number)
     and identifies(reply, item.file(number))
     and reply.parent == item.copies.get(number - 1)?.parent
     and reply.converter == item.copies.get(number - 1)?.converter
+    and shows_withdrawal(reply, item, number)
     and every feature: Text {
       reply.lost.has(feature)
           == (has_feature(catalog, item, feature) and has_lost(catalog, item, number, feature))
@@ -56,7 +70,18 @@ spec fn describes(reply: FileReply, catalog: Catalog, item: Item, number: Int) -
     }
 }
 
-fn traced_file(item: Item, number: Int, item_features: [Text], lost: Set<Text>) -> FileReply {
+fn withdrawal(item: Item, number: Int) -> WithdrawalReply {
+  stored = item.withdrawals[number]
+  WithdrawalReply { file: number, by: stored.by, at: stored.at, reason: stored.reason }
+}
+
+fn traced_file(
+  item: Item,
+  number: Int,
+  item_features: [Text],
+  lost: Set<Text>,
+  withdrawn: Int?,
+) -> FileReply {
   stored = item.file(number)
   conversion = item.copies.get(number - 1)
   FileReply {
@@ -71,13 +96,16 @@ fn traced_file(item: Item, number: Int, item_features: [Text], lost: Set<Text>) 
     converter: conversion?.converter,
     preserves: item_features.filter(feature => not lost.has(feature)),
     lost: item_features.filter(feature => lost.has(feature)),
+    withdrawn: withdrawn.map(nearest => withdrawal(item, nearest)),
   }
 }
 
 pub fn file(catalog: Catalog, item: Item, number: Int) -> FileReply {
   claim describes(result, catalog, item, number)
 
-  traced_file(item, number, features.all_of(catalog, item), lineage.losses(catalog, item)[number])
+  lost = lineage.losses(catalog, item)[number]
+  withdrawn = lineage.nearest_withdrawals(item)[number]
+  traced_file(item, number, features.all_of(catalog, item), lost, withdrawn)
 }
 
 pub fn item(catalog: Catalog, id: Str, stored: Item) -> ItemReply {
@@ -101,9 +129,10 @@ pub fn item(catalog: Catalog, id: Str, stored: Item) -> ItemReply {
   item_features = features.all_of(catalog, stored)
   essential = features.essential(catalog, stored).into_list().sorted()
   losses = lineage.losses(catalog, stored)
+  withdrawn = lineage.nearest_withdrawals(stored)
   files = List.filled_by(
     losses.size,
-    number => traced_file(stored, number, item_features, losses[number]),
+    number => traced_file(stored, number, item_features, losses[number], withdrawn[number]),
   )
   ItemReply { id, library: stored.library(), features: item_features, essential, files }
 }

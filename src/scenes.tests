@@ -115,6 +115,28 @@ pub fn mark_essential(curator: TestClient, item: Str, essential: [Text]) {
     == 200
 }
 
+pub fn withdraw(client: TestClient, item: Str, number: Int, reason: Str = "botched") -> Reply {
+  client.put("{item}/files/{number}/withdrawal", json.object().put("reason", reason).finish())
+}
+
+pub fn reinstate(client: TestClient, item: Str, number: Int) -> Reply {
+  client.delete("{item}/files/{number}/withdrawal")
+}
+
+// The status and the error's code.
+pub fn refusal(reply: Reply) -> Text { "{reply.status()} {reply.text_at("error")}" }
+
+// For each of the item's files, the copy whose withdrawal it shows, or a dash.
+pub fn withdrawals_of(item: Str) -> Text {
+  shown = anonymous().get(item)
+  List
+    .filled_by(shown.int_at("files.size"), number => {
+      path = "files.{number}.withdrawn"
+      if shown.json_at(path) == "null" { "-" } else { shown.json_at("{path}.file") }
+    })
+    .join(" ")
+}
+
 // The plan's status, and then its starting file and its converters.
 pub fn plan(client: TestClient, item: Str) -> Text {
   reply = client.get("{item}/plan")

@@ -24,6 +24,12 @@ pub const database = saved_state.Database<State>.new()
 
 pub fn State.item(self, id: Str) -> Item { error.found(@items.get(id)) }
 
+pub fn State.item_with_file(self, id: Str, number: Int) -> Item {
+  item = @item(id)
+  if not item.has_file(number) { fail error.not_found() }
+  item
+}
+
 // No list speaks for a feature that's yet to be registered.
 spec fn State.is_valid(self) -> Bool {
   every id: Text {
@@ -141,7 +147,7 @@ pub State is saved_state.Stored {
     kept_history_stays = tx.keeps_rule("a copy is never changed or removed", history_stays)
     proved require kept_history_stays
 
-    // This doesn't call `access.may_add_copy`, or it would share that function's mistakes.
+    // This doesn't call `access.may_manage_copies`, or it would share that function's mistakes.
     own_copies = items.all_changes(before.items, (_, old_row, new_row) => {
       item = new_row else return true
       item.copies.size == (old_row?.copies.size else 0)

@@ -95,7 +95,7 @@ data NewCopy is http.Query { name: FileName, parent: Size, converter: Text }
 
 // Fails unless this copy can be added to the item. Returns its format.
 fn check_copy(state: State, tx: Tx, item: Item, new: NewCopy) -> Text {
-  if not access.may_add_copy(tx, item) {
+  if not access.may_manage_copies(tx, item) {
     fail error.forbidden(
       "Only the item's library or a curator can add a copy.",
       code: "not_your_item",

@@ -1,0 +1,82 @@
+// The routes by which a botched copy is withdrawn, and reinstated.
+import error
+import json { Json }
+import server/http { Request, Response }
+import server/saved_state { Tx }
+import server/verbs { Verbs }
+import ./access { Library }
+import ./item { Item, Reason, Withdrawal }
+import ./replies
+import ./state { database }
+
+pub fn add_routes(edit router: http.Router<Text>) {
+  router.write("PUT /items/:id/files/:number/withdrawal", put_withdrawal)
+  router.write("DELETE /items/:id/files/:number/withdrawal", delete_withdrawal)
+}
+
+fn check_own_item(tx: Tx, item: Item) {
+  if not access.may_manage_copies(tx, item) {
+    fail error.forbidden(
+      "Only the item's library or a curator can withdraw or reinstate a copy.",
+      code: "not_your_item",
+    )
+  }
+}
+
+// The item as it is once this copy has been withdrawn.
+fn withdrawn(tx: Tx, item: Item, number: Int, reason: Reason) -> Item {
+  check_own_item(tx, item)
+  if number == 0 {
+    fail error.new(422, "An original can't be withdrawn.", code: "is_original")
+  }
+
+  if item.withdrawals.has(number) {
+    fail error.conflict("That copy has its own withdrawal already.", code: "already_withdrawn")
+  }
+
+  var next = copy item
+  next.withdrawals[number] = Withdrawal {
+    by: tx.user_id,
+    was_curator: access.is_curator(tx.role),
+    at: tx.now,
+    reason,
+  }
+
+  next
+}
+
+// The item as it is once this copy's own withdrawal has been lifted.
+fn reinstated(tx: Tx, item: Item, number: Int) -> Item {
+  check_own_item(tx, item)
+  withdrawal = item.withdrawals.get(number)
+    else fail error.conflict("That file has no withdrawal of its own.", code: "not_withdrawn")
+  access.check_may_lift(tx, withdrawal)
+
+  var next = copy item
+  _ = next.withdrawals.swap_remove(number)
+  next
+}
+
+data WithdrawalBody is Json { reason: Reason }
+
+fn put_withdrawal(
+  library: Library,
+  request: Request,
+  id: Str,
+  number: Int,
+  body: WithdrawalBody,
+) -> Response {
+  database.write(request, library.caller, (state, tx) => {
+    item = withdrawn(tx, state.item_with_file(id, number), number, body.reason)
+    state.items.put(id, item)
+    http.json_of(200, replies.item(state.catalog, id, item))
+  })
+}
+
+fn delete_withdrawal(library: Library, request: Request, id: Str, number: Int) -> Response {
+  database.write(request, library.caller, (state, tx) => {
+    item = reinstated(tx, state.item_with_file(id, number), number)
+    state.items.put(id, item)
+    http.json_of(200, replies.item(state.catalog, id, item))
+  })
+}
