@@ -11,6 +11,7 @@ import ./access { Library }
 import ./item { ConvertedCopy, File, Item, max_copies }
 import ./replies
 import ./state { State, database }
+import ./lineage
 
 const max_file_bytes = 1 << 30
 
@@ -104,6 +105,10 @@ fn check_copy(state: State, tx: Tx, item: Item, new: NewCopy) -> Text {
 
   if not item.has_file(new.parent) {
     fail error.new(422, "The item has no file with that number.", code: "unknown_parent")
+  }
+
+  if lineage.nearest_withdrawals(item)[new.parent] is not none {
+    fail error.new(422, "That parent has been withdrawn.", code: "withdrawn_parent")
   }
 
   converter = state.catalog.converters.get(new.converter) else fail error.new(

@@ -3,7 +3,8 @@ import tasks
 import server/scenarios { Reply, TestClient, anonymous, power_loss, start, wait }
 import ./scenes {
   admit, convert, convert_all, converter_body, deposit, mark_essential, put_feature, set_role,
-  set_up_catalog, sign_up, upload, uploads_on_disk, with_quota, with_server,
+  set_up_catalog, sign_up, upload, uploads_on_disk, with_quota, with_server, refusal, withdraw,
+  withdrawals_of,
 }
 
 with scenarios
@@ -165,6 +166,20 @@ test "a curator who becomes a library during an upload adds nothing to another's
   })
 }
 
+test "a copy is refused if its parent is withdrawn during the upload" {
+  with_server(() => {
+    ann = admit(set_up_catalog(), "ann")
+    item = deposit(ann)
+    convert_all(ann, item, [(0, "lift"), (1, "modernize")])
+    refused = interrupted_upload(ann, "{item}/files?name=a&parent=2&converter=flatten", () => {
+      expect withdraw(ann, item, each(1, 2)).status() == 200
+    })
+
+    expect refusal(refused) == "422 withdrawn_parent"
+    expect download_all(item).size == 3 and uploads_on_disk().size == 3
+  })
+}
+
 test "an upload is refused if another becomes the item's 200th copy first" {
   with_server(() => {
     ann = admit(set_up_catalog(), "ann")
@@ -177,6 +192,9 @@ test "an upload is refused if another becomes the item's 200th copy first" {
     expect refused.status() == 409 and refused.text_at("error") == "too_many_copies"
     expect ann.get(item).int_at("files.size") == 201 and uploads_on_disk().size == 201
     expect ann.get("{item}/files/200").body == "by strip"
+
+    expect withdraw(ann, item, 200).status() == 200
+    expect refusal(convert(ann, item, 0, "strip")) == "409 too_many_copies"
   })
 }
 
@@ -188,12 +206,13 @@ test "an upload undoes nothing that was done to its item meanwhile" {
     created = interrupted_upload(ann, new_copy(item), () => {
       convert_all(cora, item, [(0, "strip")])
       mark_essential(cora, item, ["notes"])
+      expect withdraw(cora, item, 1).status() == 200
       expect cora.put("/converters/lift", converter_body("wpd", "rtf", ["fonts"])).status() == 200
     })
 
     expect created.int_at("number") == 2 and created.json_at("lost") == `["fonts"]`
     expect download_all(item) == ["the original", "by strip", "a slow upload"]
-    expect ann.get(item).json_at("essential") == `["notes"]`
+    expect ann.get(item).json_at("essential") == `["notes"]` and withdrawals_of(item) == "- 1 -"
   })
 }
 
@@ -233,6 +252,19 @@ test "originals and copies fill their uploader's quota to the byte, and nobody e
     expect uploads_on_disk().size == 3 and download_all(item)[0] == "the original"
     expect upload(admit(cora, "bo"), new_item, "1").status() == 201
   })
+}
+
+test "a withdrawn copy still counts toward the quota" {
+  with_quota(
+    attachments.Options { ..quota, max_bytes_per_owner: "the originalby lift".size },
+    () => {
+      ann = admit(set_up_catalog(), "ann")
+      item = deposit(ann)
+      convert_all(ann, item, [(0, "lift")])
+      expect withdraw(ann, item, 1).status() == 200
+      expect refusal(upload(ann, new_copy(item), "1")) == "403 over_quota"
+    },
+  )
 }
 
 test "an account that has all the files that it may adds no more" {

@@ -2,7 +2,7 @@
 import tasks
 import server/scenarios { TestClient, anonymous, power_loss, start, wait }
 import ./scenes {
-  admit, convert_all, deposit, refusal, reinstate, set_role, set_up_catalog, withdraw,
+  admit, convert, convert_all, deposit, refusal, reinstate, set_role, set_up_catalog, withdraw,
   withdrawals_of, with_server,
 }
 
@@ -66,6 +66,20 @@ test "a refused withdrawal or reinstatement changes nothing" {
     }
 
     expect cora.get(item).body == before
+  })
+}
+
+test "no copy is made from a withdrawn one or its descendants, until it's reinstated" {
+  with_server(() => {
+    (cora, ann, item) = set_up_chain()
+    before = withdraw(ann, item, 1).body
+    (client, (parent, converter)) = (each(ann, cora), each((1, "modernize"), (3, "dress")))
+    expect refusal(convert(client, item, parent, converter)) == "422 withdrawn_parent"
+    expect ann.get(item).body == before
+    expect convert(client, item, 4, "modernize").json_at("withdrawn") == "null"
+
+    expect reinstate(ann, item, 1).status() == 200
+    expect convert(client, item, parent, converter).int_at("number") == 6
   })
 }
 
