@@ -2,10 +2,21 @@
 import ./catalog { Catalog, Risk }
 import ./features { is_essential }
 import ./item { Item }
-import ./lineage { generation, has_lost }
+import ./lineage { generation, has_lost, is_withdrawn }
 
 // `losses` counts only features that the item has, and includes the essential ones.
-pub data Grade { number: Size, essential_losses: Int, losses: Int, conversions: Int }
+pub data Grade {
+  number: Size,
+  essential_losses: Int,
+  losses: Int,
+  conversions: Int,
+  is_usable: Bool,
+}
+
+// Readers, plans and risk go by these files alone.
+pub spec fn is_usable_file(item: Item, number: Int) -> Bool {
+  item.has_file(number) and not is_withdrawn(item, number)
+}
 
 // Lower is more faithful. The newest file wins a tie, so a new upload supersedes a botched one.
 pub fn Grade.rank(self) -> (Int, Int, Int, Int) {
@@ -68,6 +79,7 @@ pub fn grades(catalog: Catalog, item: Item) -> List<Grade> {
       and grade.conversions == generation(item, number)
       and (grade.conversions > 0) == (number > 0)
       and grade.conversions >= 0
+      and grade.is_usable == is_usable_file(item, number)
   }
 
   item_features = features.all_of(catalog, item)
@@ -79,23 +91,26 @@ pub fn grades(catalog: Catalog, item: Item) -> List<Grade> {
   }
 
   losses = lineage.losses(catalog, item)
+  withdrawals = lineage.nearest_withdrawals(item)
   List.filled_by(losses.size, number => Grade {
     number,
     essential_losses: essential.count(feature => losses[number].has(feature)),
     losses: item_features.count(feature => losses[number].has(feature)),
     conversions: lineage.conversions(item, number),
+    is_usable: withdrawals[number] is none,
   })
 }
 
-// Whether a file that has every essential feature is in a format with this risk.
+// Whether a usable file that has every essential feature is in a format with this risk.
 pub spec fn has_complete_file(catalog: Catalog, item: Item, level: Risk) -> Bool {
   any number in 0..=item.copies.size {
-    keeps_essentials(catalog, item, number)
+    is_usable_file(item, number)
+      and keeps_essentials(catalog, item, number)
       and catalog.formats.row(item.file(number).format)?.risk == level
   }
 }
 
-// An item's risk is that of the safest file that has all of its essential features. It's
+// An item's risk is that of the safest usable file that has all of its essential features. It's
 // endangered unless that's `safe`.
 pub fn risk(catalog: Catalog, item: Item) -> Risk {
   claim (result is :safe) == has_complete_file(catalog, item, :safe)
@@ -105,7 +120,7 @@ pub fn risk(catalog: Catalog, item: Item) -> Risk {
   // This spares a search of the whole collection from tracing most of it.
   if catalog.format(item.original.format).risk is :safe { return :safe }
 
-  complete = grades(catalog, item).filter(grade => grade.essential_losses == 0)
+  complete = grades(catalog, item).filter(grade => grade.is_usable and grade.essential_losses == 0)
   risks = complete.map(grade => catalog.format(item.file(grade.number).format).risk)
   risks.min_by(risk => Int(risk)) else panic("the original has all of its features")
 }
@@ -118,10 +133,10 @@ proof fn no_copy_is_as_faithful_as_the_original(catalog: Catalog, item: Item) {
 }
 
 spec fn can_open(item: Item, number: Int, formats: Set<Text>) -> Bool {
-  item.has_file(number) and formats.has(item.file(number).format)
+  is_usable_file(item, number) and formats.has(item.file(number).format)
 }
 
-// Returns the number of the most faithful file that's in one of these formats.
+// Returns the number of the most faithful usable file that's in one of these formats.
 pub fn most_faithful(catalog: Catalog, item: Item, formats: Set<Text>) -> Size? {
   claim if result is some(chosen) { can_open(item, chosen, formats) }
   claim every other in 0..=item.copies.size {
@@ -140,6 +155,9 @@ pub fn most_faithful(catalog: Catalog, item: Item, formats: Set<Text>) -> Size? 
   }
 
   proof no_copy_is_as_faithful_as_the_original(catalog, item)
-  readable = grades(catalog, item).filter(grade => formats.has(item.file(grade.number).format))
+  readable = grades(catalog, item).filter(grade => {
+    grade.is_usable and formats.has(item.file(grade.number).format)
+  })
+
   readable.min_by(grade => grade.rank())?.number
 }

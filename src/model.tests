@@ -8,7 +8,8 @@ pub type Mask = Int where 0 <= it < 8
 pub data ModelConverter { from: FormatId, to: FormatId, loses: Mask, is_retired: Bool }
 
 // The original is in format 0. Each of `uploads` picks a parent and a converter that reads it. The
-// features in `later` are registered after the item's list is saved.
+// features in `later` are registered after the item's list is saved. Each of `withdrawals` picks a
+// copy.
 pub data World {
   risks: [Risk; 6],
   converters: List<ModelConverter>,
@@ -17,16 +18,25 @@ pub data World {
   essential_for_all: Mask,
   marked: Mask,
   uploads: List<(u8, u8)>,
+  withdrawals: List<u8>,
 }
 
-pub data ModelFile { format: Int, lost: Int, parent: Size = 0, converter: Size = 0 }
+pub data ModelFile {
+  format: Int,
+  lost: Int,
+  parent: Size = 0,
+  converter: Size = 0,
+  withdrawn_with: Int? = none,
+}
+
+fn ModelFile.is_usable(self) -> Bool { @withdrawn_with is none }
 
 pub fn World.listed(self) -> Int? { @has.map(mask => mask & ~@later) }
 pub fn World.features(self) -> Int { (@has else 7) | @later }
 pub fn World.marks(self) -> Int { @marked & @features() }
 pub fn World.essential(self) -> Int { (@essential_for_all & @features()) | @marks() }
 
-pub fn World.files(self) -> List<ModelFile> {
+fn World.uploaded(self) -> List<ModelFile> {
   var files: List<ModelFile> = [ModelFile { format: 0, lost: 0 }]
   for (parent_pick, converter_pick) in @uploads.first_items(8) {
     parent = Int(parent_pick) % files.size
@@ -41,6 +51,32 @@ pub fn World.files(self) -> List<ModelFile> {
 
   files
 }
+
+// The copies that have their own withdrawal.
+pub fn World.withdrawn(self) -> Set<Int> {
+  copies = @uploaded().size - 1
+  if copies == 0 { return Set() }
+  Set.of(@withdrawals.first_items(2).map(pick => 1 + Int(pick) % copies))
+}
+
+// Each withdrawal is handed down to the copy's descendants, and a later copy's replaces it.
+pub fn World.files(self) -> List<ModelFile> {
+  var files = @uploaded()
+  for withdrawn in @withdrawn().keys().sorted() {
+    var family = Set.of([withdrawn])
+    for number in withdrawn..files.size {
+      if family.has(files[number].parent) { family.add(number) }
+    }
+
+    for number in family { files[number].withdrawn_with = withdrawn }
+  }
+
+  files
+}
+
+fn World.usable(self) -> List<ModelFile> { @files().filter(file => file.is_usable()) }
+
+pub fn World.with_nothing_set_aside(self) -> World { World { ..self, withdrawals: [] } }
 
 // Applies every converter to every file that could exist, round after round, until one is good.
 fn World.fewest_steps(self, starts: [ModelFile]) -> Int? {
@@ -81,20 +117,20 @@ pub fn World.most_faithful(self, is_candidate: fn(ModelFile) -> Bool) -> Int? {
     .sorted_by(number => @conversions(number))
     .sorted_by(number => bits(files[number].lost & @features()).size)
     .sorted_by(number => bits(files[number].lost & @essential()).size)
-    .first_where(number => is_candidate(files[number]))
+    .first_where(number => files[number].is_usable() and is_candidate(files[number]))
 }
 
 pub fn World.risk(self) -> Risk {
-  risks = @files().filter(file => (file.lost & @essential()) == 0).map(file => @risks[file.format])
+  risks = @usable().filter(file => (file.lost & @essential()) == 0).map(file => @risks[file.format])
   if risks.has(:safe) { :safe } else if risks.has(:at_risk) { :at_risk } else { :obsolete }
 }
 
-pub fn World.has_route(self) -> Bool { @fewest_steps(@files()) is not none }
+pub fn World.has_route(self) -> Bool { @fewest_steps(@usable()) is not none }
 
 // Expects that the route is acceptable, is as short as any, and breaks ties as NOTES.md says.
 // Returns the file that it ends in.
 pub fn World.expect_best_route(self, start: Int, steps: [Text]) -> ModelFile {
-  expect @fewest_steps(@files()) == steps.size
+  expect @fewest_steps(@usable()) == steps.size
   expect @most_faithful(file => @fewest_steps([file]) == steps.size) == start
 
   var file = @files()[start]

@@ -1,7 +1,7 @@
 // Finds the shortest route that takes an item to a safe format with all of its essential features.
 import ./catalog { Catalog, Converter }
 import ./features { is_essential }
-import ./fidelity { is_as_faithful, keeps_essentials }
+import ./fidelity { is_as_faithful, is_usable_file, keeps_essentials }
 import ./item { Item }
 import ./lineage { has_lost, loses }
 
@@ -42,7 +42,7 @@ spec fn leads_to_safety(catalog: Catalog, item: Item, first: Text, steps: [Text]
 }
 
 pub spec fn is_acceptable(catalog: Catalog, item: Item, route: Route) -> Bool {
-  item.has_file(route.start)
+  is_usable_file(item, route.start)
     and keeps_essentials(catalog, item, route.start)
     and leads_to_safety(catalog, item, item.file(route.start).format, route.steps)
 }
@@ -353,7 +353,9 @@ pub fn shortest_route(catalog: Catalog, item: Item) -> Route? {
   }
 
   starts = fidelity.grades(catalog, item).filter(grade => {
-    grade.essential_losses == 0 and distances.has(item.file(grade.number).format)
+    grade.is_usable
+      and grade.essential_losses == 0
+      and distances.has(item.file(grade.number).format)
   })
 
   start =

@@ -1,7 +1,7 @@
 // Compares routes and readers' files with a slow model, on small generated collections.
 import server/attachments
 import ./catalog { Format, Risk }
-import ./item { ConvertedCopy, File }
+import ./item { ConvertedCopy, File, Withdrawal }
 import ./model { FormatId, ModelConverter, World, names }
 
 fn World.catalog(self) -> Catalog {
@@ -32,6 +32,7 @@ fn file_in(format: Int) -> File {
 }
 
 fn World.item(self) -> Item {
+  withdrawal = Withdrawal { by: "ann", was_curator: false, at: Moment.epoch(), reason: "botched" }
   Item {
     original: file_in(0),
     copies: @files()[1..].map(file => {
@@ -44,13 +45,16 @@ fn World.item(self) -> Item {
     features: @listed().map(mask => names(mask)),
     marked_essential: names(@marks()),
     listed_through: names(7 & ~@later).size,
+    withdrawals: Map.of(@withdrawn().keys(), number => (number, copy withdrawal)),
   }
 }
 
-fn expect_shortest_route(world: World) {
-  found = shortest_route(world.catalog(), world.item())
-  expect (found is not none) == world.has_route()
-  if found is some(route) { _ = world.expect_best_route(route.start, route.steps) }
+fn expect_shortest_route(generated: World) {
+  for world in [generated.with_nothing_set_aside(), generated] {
+    found = shortest_route(world.catalog(), world.item())
+    expect (found is not none) == world.has_route()
+    if found is some(route) { _ = world.expect_best_route(route.start, route.steps) }
+  }
 }
 
 test "a route is acceptable, and as short as the model's" (world: World) {
@@ -74,7 +78,8 @@ test "a reader's file is the most faithful that they can open" (
   generated: World,
   opens: List<FormatId>,
 ) {
-  for world in [generated, generated.with_ties()] {
+  whole = generated.with_nothing_set_aside()
+  for world in [whole, whole.with_ties(), generated, generated.with_ties()] {
     chosen = fidelity.most_faithful(world.catalog(), world.item(), Set.of(opens.map(id => "{id}")))
     expect chosen == world.most_faithful(file => opens.any(format => format == file.format))
   }

@@ -62,8 +62,11 @@ fn serve_best(_: Anyone, request: Request, id: Str, reader: Reader) -> Response 
   error.check(not reader.opens.is_empty(), "Name each format that you can open, as in ?opens=pdf.")
   file = database.read(request, state => {
     item = state.item(id)
-    number = fidelity.most_faithful(state.catalog, item, Set.of(reader.opens))
-      else fail error.new(406, "The item has no file in those formats.", code: "no_readable_file")
+    number = fidelity.most_faithful(state.catalog, item, Set.of(reader.opens)) else fail error.new(
+      406,
+      "The item has no usable file in those formats.",
+      code: "no_readable_file",
+    )
     replies.file(state.catalog, item, number)
   })
 

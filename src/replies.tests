@@ -5,6 +5,7 @@ import server/scenarios { Reply, TestClient, anonymous }
 import ./model { ModelFile, World, names }
 import ./scenes {
   convert, converter_body, deposit, format_body, log_in, mark_essential, put_feature, with_server,
+  withdraw, reinstate,
 }
 
 with scenarios
@@ -59,6 +60,13 @@ fn expect_file(reply: Reply, prefix: Str, world: World, number: Int) {
   expect reply.int_at("{prefix}number") == number
   expect reply.text_at("{prefix}format") == "{file.format}"
   expect reply.json_at("{prefix}parent") == if number == 0 { "null" } else { "{file.parent}" }
+  if file.withdrawn_with is some(withdrawn) {
+    expect reply.int_at("{prefix}withdrawn.file") == withdrawn
+    expect reply.text_at("{prefix}withdrawn.reason") == "reason {withdrawn}"
+  } else {
+    expect reply.json_at("{prefix}withdrawn") == "null"
+  }
+
   expect_features(reply, prefix, world, file)
 }
 
@@ -109,9 +117,7 @@ fn expect_best_file(item: Str, world: World, opens: [Int]) {
   }
 }
 
-fn expect_replies(world: World) {
-  cora = log_in("cora")
-  item = set_up(cora, world)
+fn expect_answers(cora: TestClient, item: Str, world: World) {
   expect_item(anonymous().get(item), world)
 
   plan = cora.get("{item}/plan")
@@ -120,6 +126,24 @@ fn expect_replies(world: World) {
 
   for format in 0..6 { expect_best_file(item, world, [format]) }
   expect_best_file(item, world, [1, 2, 3, 4, 5])
+}
+
+// Compares them before any file is set aside, while some are, and once that's been undone.
+fn expect_replies(world: World) {
+  (cora, whole) = (log_in("cora"), world.with_nothing_set_aside())
+  item = set_up(cora, whole)
+  expect_answers(cora, item, whole)
+  before = anonymous().get(item).body
+
+  for number in world.withdrawn() {
+    expect withdraw(cora, item, number, "reason {number}").status() == 200
+  }
+
+  expect_answers(cora, item, world)
+
+  for number in world.withdrawn() { expect reinstate(cora, item, number).status() == 200 }
+  expect_answers(cora, item, whole)
+  expect anonymous().get(item).body == before
 }
 
 test "the server's replies agree with the model" (world: World) {
