@@ -14,6 +14,7 @@ import ./access { Role }
 import ./accounts
 import ./catalog_routes
 import ./curation
+import ./damage { Reports, UnsavedReports }
 import ./reading
 import ./state { database }
 import ./uploads
@@ -26,6 +27,7 @@ fn add_routes(edit router: http.Router<Text>) {
   reading.add_routes(edit router)
   curation.add_routes(edit router)
   withdrawals.add_routes(edit router)
+  damage.add_routes(edit router)
   router.health("/healthz", () => true)
 }
 
@@ -48,7 +50,8 @@ pub fn serve(quota: attachments.Options) {
 
   // Check the settings first, since opening the data may upgrade it, and that can't be undone.
   http_config.validate(host)
-  with saved_state.Store = database.open(saved_state.Options { files: quota }) {
+  with saved_state.Store = database.open(saved_state.Options { files: quota }),
+      Reports = UnsavedReports.new() {
     members.add_admin_from_env("CURATOR_NAME", "CURATOR_PASSWORD", database, Role.head_curator.rank)
     cores.each(config.core_count(port), _ => {
       http.serve(

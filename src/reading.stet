@@ -4,6 +4,7 @@ import json
 import server/attachments
 import server/http { Anyone, Request, Response }
 import server/verbs { Verbs }
+import ./damage
 import ./fidelity
 import ./listing { WantedItems }
 import ./paging { Page }
@@ -50,7 +51,11 @@ fn download(_: Anyone, edit out: http.Stream, request: Request, id: Str, number:
     format.media_type,
     file.name,
     edit out,
-  )
+  ) catch e {
+    // A missing file has this cause too. A reader who hangs up, or a busy disk, has another.
+    if e.cause is :damaged { damage.report(id, number) }
+    fail e
+  }
 }
 
 // A reader may list formats that aren't registered, which match nothing.

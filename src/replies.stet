@@ -21,6 +21,7 @@ pub data FileReply {
   preserves: List<Text>,
   lost: List<Text>,
   withdrawn: WithdrawalReply?,
+  damaged: Bool,
 }
 
 pub FileReply is Json { writes_null = true }
@@ -62,6 +63,7 @@ spec fn describes(reply: FileReply, catalog: Catalog, item: Item, number: Int) -
     and reply.parent == item.copies.get(number - 1)?.parent
     and reply.converter == item.copies.get(number - 1)?.converter
     and shows_withdrawal(reply, item, number)
+    and reply.damaged == item.damaged.has(number)
     and every feature: Text {
       reply.lost.has(feature)
           == (has_feature(catalog, item, feature) and has_lost(catalog, item, number, feature))
@@ -97,6 +99,7 @@ fn traced_file(
     preserves: item_features.filter(feature => not lost.has(feature)),
     lost: item_features.filter(feature => lost.has(feature)),
     withdrawn: withdrawn.map(nearest => withdrawal(item, nearest)),
+    damaged: item.damaged.has(number),
   }
 }
 

@@ -1,7 +1,9 @@
 // Helpers for the tests that run the real server on a simulated network, disk and clock.
 import json
 import server/attachments
-import server/scenarios { Reply, TestClient, anonymous, as_user, main_host }
+import server/scenarios {
+  Reply, TestClient, anonymous, as_user, main_host, read_file_bytes, write_file,
+}
 import ./main
 
 const head_curator = ["CURATOR_NAME=cora", "CURATOR_PASSWORD=cora password"]
@@ -137,6 +139,14 @@ pub fn withdrawals_of(item: Str) -> Text {
     .join(" ")
 }
 
+// The numbers of the item's files that are shown as damaged.
+pub fn marks_of(item: Str) -> List<Int> {
+  shown = anonymous().get(item)
+  List
+    .filled_by(shown.int_at("files.size"), number => Int(number))
+    .filter(number => shown.json_at("files.{number}.damaged") == "true")
+}
+
 // The plan's status, and then its starting file and its converters.
 pub fn plan(client: TestClient, item: Str) -> Text {
   reply = client.get("{item}/plan")
@@ -155,4 +165,38 @@ pub fn uploads_on_disk() -> List<Text> {
 
   // The names that begin with a dash are the store's own bookkeeping.
   paths.filter(path => path.starts_with("data/blobs/") and not path.starts_with("data/blobs/-"))
+}
+
+// `on_disk` is what the store wrote at `path`, which includes its checksums.
+pub data StoredBytes { path: Text, on_disk: List<u8> }
+
+// Finds what `send` uploads.
+pub fn stored_by(send: fn()) -> StoredBytes {
+  earlier = uploads_on_disk()
+  send()
+  path = uploads_on_disk().first_where(path => not earlier.has(path)) else panic("it was stored")
+  StoredBytes { path, on_disk: read_file_bytes(path) else panic("it was listed") }
+}
+
+pub fn StoredBytes.flip_bit(self, at: Int) {
+  var damaged = copy @on_disk
+  damaged[at] ^= 1
+  write_file(@path, damaged)
+}
+
+pub fn StoredBytes.restore(self) { write_file(@path, @on_disk) }
+
+// Deposits an original and these copies of it. Returns the item's path, and each file's bytes.
+pub fn deposit_with_copies(
+  library: TestClient,
+  conversions: [(Int, Text)],
+  query: Str = "format=wpd",
+) -> (Text, List<StoredBytes>) {
+  var item = ""
+  var files: List<StoredBytes> = [stored_by(() => { item = deposit(library, query) })]
+  for conversion in conversions {
+    files.push(stored_by(() => convert_all(library, item, [conversion])))
+  }
+
+  (item, files)
 }

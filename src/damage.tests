@@ -1,0 +1,135 @@
+// Marking the files that downloads find damaged, through the real server.
+import tasks
+import server/scenarios {
+  anonymous, main_host, power_loss, remove_file, send_sigterm, set_disk_fault, start, wait,
+  write_file,
+}
+import ./scenes {
+  StoredBytes, convert, deposit_with_copies, marks_of, set_up_catalog, stored_by, upload,
+  with_server, withdraw, withdrawals_of,
+}
+
+with scenarios
+
+fn expect_download_to_fail(item: Str, number: Int) {
+  expect anonymous().get("{item}/files/{number}").status() == 503
+}
+
+test "a download marks just the file that it finds bad, and the mark outlasts the damage" {
+  with_server(() => {
+    cora = set_up_catalog()
+    (item, files) = deposit_with_copies(cora, [(0, "lift"), (1, "modernize")])
+    number = each(0..3)
+    match each("flipped", "cut short", "missing") {
+      "flipped" => files[number].flip_bit(3)
+      "cut short" => write_file(files[number].path, files[number].on_disk[..3])
+      else => remove_file(files[number].path)
+    }
+
+    wait(1m)
+    expect marks_of(item).is_empty()
+    expect_download_to_fail(item, number)
+    wait(1s)
+    power_loss()
+    start([])
+    expect marks_of(item) == [number]
+
+    files[number].restore()
+    expect anonymous().get("{item}/files/{number}").status() == 200
+    wait(1m)
+    expect marks_of(item) == [number]
+  })
+}
+
+test "a copy may name a damaged parent, and isn't damaged for it" {
+  with_server(() => {
+    cora = set_up_catalog()
+    (item, files) = deposit_with_copies(cora, [])
+    remove_file(files[0].path)
+    expect_download_to_fail(item, 0)
+    wait(1s)
+    expect convert(cora, item, 0, "lift").json_at("damaged") == "false" and marks_of(item) == [0]
+  })
+}
+
+// A reader can't hang up partway on the simulated network, so test/set_aside.py has that.
+test "a download that breaks off marks its file" {
+  with_server(() => {
+    cora = set_up_catalog()
+    var item = ""
+    file = stored_by(() => {
+      created = upload(cora, "/items?name=a&format=odt", "0123456789".repeat(800_000))
+      item = "/items/{created.text_at("id")}"
+    })
+
+    file.flip_bit(4_000_000)
+    expect anonymous().get("{item}/files/0").end is :truncated
+    wait(1s)
+    expect marks_of(item) == [0]
+  })
+}
+
+test "a download that fails for another reason marks nothing" {
+  with_server(() => {
+    (item, files) = deposit_with_copies(set_up_catalog(), [])
+    url = "{item}/files/0"
+    resumer = anonymous().with_header("if-range", anonymous().get(url).header("etag"))
+    expect resumer.with_header("range", "bytes=999-").get(url).status() == 416
+    expect anonymous().with_header("if-match", `"other"`).get(url).status() == 412
+
+    main_host().edit_disk(disk => disk.denied.push(files[0].path))
+    expect_download_to_fail(item, 0)
+    wait(1m)
+    expect marks_of(item).is_empty()
+  })
+}
+
+test "a link on another site still leads to a file, and marks it if it's bad" {
+  with_server(() => {
+    (item, files) = deposit_with_copies(set_up_catalog(), [])
+    var browser = anonymous().with_cookies()
+    expect browser.get_cross_site("{item}/files/0").body == "the original"
+    remove_file(files[0].path)
+    expect browser.get_cross_site("{item}/files/0").status() == 503
+    wait(1s)
+    expect marks_of(item) == [0]
+  })
+}
+
+test "downloads at once mark each file, and undo no other change" {
+  with_server(() => {
+    cora = set_up_catalog()
+    (item, files) = deposit_with_copies(cora, [(0, "lift"), (1, "modernize")])
+    for number in [0, 2] { remove_file(files[number].path) }
+    simulate(only: [], () => {
+      tasks.each_index(5, i => match i {
+        0 | 1 => expect_download_to_fail(item, 0)
+        2 => expect_download_to_fail(item, 2)
+        3 => { expect withdraw(cora, item, 1).status() == 200 }
+        else => { expect convert(cora, item, 0, "strip").status() == 201 }
+      })
+    })
+
+    wait(1s)
+    expect marks_of(item) == [0, 2] and withdrawals_of(item) == "- 1 1 -"
+  })
+}
+
+test "marks that the disk has no room for are saved once it has, even as the server stops" {
+  with_server(() => {
+    (item, files) = deposit_with_copies(set_up_catalog(), List.filled(150, (0, "lift")))
+    for file in files { remove_file(file.path) }
+    set_disk_fault(:full)
+    for number in 0..files.size { expect_download_to_fail(item, number) }
+    wait(5m)
+    set_disk_fault(:ok)
+    if each(false, true) {
+      send_sigterm()
+      start([])
+    } else {
+      wait(1s)
+    }
+
+    expect marks_of(item).size == files.size
+  })
+}

@@ -1,0 +1,78 @@
+#!/usr/bin/env python3
+"""What a scene can't show about files that are set aside, on the built server."""
+import glob
+import http.client
+import json
+import os
+import socket
+import subprocess
+import time
+
+ADDRESS = ("127.0.0.1", int(os.environ["PORT"]))
+
+
+def send(method, path, body=None, token=None):
+    headers = {"authorization": f"Bearer {token}"} if token else {}
+    if isinstance(body, dict):
+        body, headers["content-type"] = json.dumps(body), "application/json"
+    connection = http.client.HTTPConnection(*ADDRESS, timeout=60)
+    connection.request(method, path, body, headers)
+    return connection.getresponse()
+
+
+def call(method, path, body=None, token=None, status=200):
+    response = send(method, path, body, token)
+    assert response.status == status, (method, path, response.status, response.read(500))
+    return json.load(response)
+
+
+def log_in(name):
+    return call("POST", "/login", {"name": name, "password": f"{name} password"})["token"]
+
+
+def with_server(data, check):
+    settings = {"DATA": data, "CURATOR_NAME": "cora", "CURATOR_PASSWORD": "cora password"}
+    with open("server.log", "a") as log:
+        server = subprocess.Popen(
+            [os.environ["PROGRAM"]], env={**os.environ, **settings}, stdout=subprocess.PIPE, stderr=log
+        )
+    try:
+        server.stdout.readline()  # It prints a line once it's ready.
+        check()
+    finally:
+        server.terminate()
+        server.wait()
+
+
+def hang_up_partway(path):
+    with socket.socket() as reader:
+        reader.setsockopt(socket.SOL_SOCKET, socket.SO_RCVBUF, 4096)  # so that the server has to wait
+        reader.connect(ADDRESS)
+        reader.sendall(f"GET {path} HTTP/1.1\r\nhost: 127.0.0.1\r\n\r\n".encode())
+        assert reader.recv(1000).startswith(b"HTTP/1.1 200")
+
+
+def broken_downloads():
+    cora = log_in("cora")
+    call("PUT", "/formats/odt", {"media_type": "application/x-test", "risk": "safe"}, cora)
+    created = call("POST", "/items?name=b&format=odt", os.urandom(8_000_000), cora, 201)
+    item = f"/items/{created['id']}"
+    hang_up_partway(f"{item}/files/0")
+    time.sleep(1)
+    assert call("GET", item) == created
+
+    [stored] = glob.glob("new/blobs/[!-]*")
+    with open(stored, "r+b") as file:
+        changed = os.pread(file.fileno(), 1, 4_000_000)[0] ^ 1
+        os.pwrite(file.fileno(), bytes([changed]), 4_000_000)
+    download = send("GET", f"{item}/files/0")
+    assert download.status == 200
+    try:
+        download.read()
+        assert False, "the download didn't break off"
+    except (http.client.IncompleteRead, ConnectionResetError):
+        time.sleep(1)
+    assert call("GET", item)["files"][0]["damaged"]
+
+
+with_server("new", broken_downloads)
