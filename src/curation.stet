@@ -4,9 +4,9 @@ import json { Json }
 import server/http { Request, Response, Staff }
 import server/verbs { Verbs }
 import ./access { Library }
-import ./catalog { Catalog, Risk }
+import ./catalog { Catalog }
 import ./features { has_feature, is_essential }
-import ./fidelity
+import ./fidelity { ItemRisk }
 import ./item { Item }
 import ./lineage { would_lose }
 import ./listing { WantedItems }
@@ -152,7 +152,7 @@ fn show_plan(_: Library, request: Request, id: Str) -> PlanReply {
 
 // ## Endangered items
 
-data Endangered is Json { id: Text, library: Text, name: Text, risk: Risk, plan: PlanReply }
+data Endangered is Json { id: Text, library: Text, name: Text, risk: ItemRisk, plan: PlanReply }
 
 fn endangered_entry(catalog: Catalog, id: Str, item: Item) -> Endangered? {
   // An item is left off the list only if it's safe, and not because nothing can be done for it.
@@ -161,6 +161,8 @@ fn endangered_entry(catalog: Catalog, id: Str, item: Item) -> Endangered? {
     entry.id == id
       and entry.risk is not :safe
       and (entry.risk is :at_risk) == fidelity.has_complete_file(catalog, item, :at_risk)
+      and (entry.risk is :critical) == fidelity.lacks_complete_file(catalog, item)
+      and (entry.risk is not :critical or entry.plan.status is :no_route)
   }
 
   risk = fidelity.risk(catalog, item)

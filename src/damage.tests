@@ -5,8 +5,8 @@ import server/scenarios {
   write_file,
 }
 import ./scenes {
-  StoredBytes, convert, deposit_with_copies, marks_of, set_up_catalog, stored_by, upload,
-  with_server, withdraw, withdrawals_of,
+  StoredBytes, convert, deposit_with_copies, format_body, mark_essential, marks_of, plan,
+  set_up_catalog, stored_by, upload, with_server, withdraw, withdrawals_of,
 }
 
 with scenarios
@@ -49,6 +49,24 @@ test "a copy may name a damaged parent, and isn't damaged for it" {
     expect_download_to_fail(item, 0)
     wait(1s)
     expect convert(cora, item, 0, "lift").json_at("damaged") == "false" and marks_of(item) == [0]
+  })
+}
+
+test "an item is critical if its safe original is damaged, and its copy lacks something essential" {
+  with_server(() => {
+    cora = set_up_catalog()
+    (item, files) = deposit_with_copies(cora, [(0, "flatten")], "format=odt")
+    remove_file(files[0].path)
+    expect_download_to_fail(item, 0)
+    wait(1s)
+    expect plan(cora, item) == "safe 1" and cora.get("/endangered").int_at("items.size") == 0
+
+    mark_essential(cora, item, ["layout"])
+    expect plan(cora, item) == "no_route"
+    expect cora.get("/endangered").text_at("items.0.risk") == "critical"
+    expect anonymous().get("{item}/best?opens=odt").status() == 406
+    expect anonymous().get("{item}/best?opens=odt&opens=txt").int_at("number") == 1
+    expect cora.put("/formats/odt", format_body("critical")).status() == 400
   })
 }
 

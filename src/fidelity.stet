@@ -15,7 +15,7 @@ pub data Grade {
 
 // Readers, plans and risk go by these files alone.
 pub spec fn is_usable_file(item: Item, number: Int) -> Bool {
-  item.has_file(number) and not is_withdrawn(item, number)
+  item.has_file(number) and not is_withdrawn(item, number) and not item.damaged.has(number)
 }
 
 // Lower is more faithful. The newest file wins a tie, so a new upload supersedes a botched one.
@@ -97,7 +97,7 @@ pub fn grades(catalog: Catalog, item: Item) -> List<Grade> {
     essential_losses: essential.count(feature => losses[number].has(feature)),
     losses: item_features.count(feature => losses[number].has(feature)),
     conversions: lineage.conversions(item, number),
-    is_usable: withdrawals[number] is none,
+    is_usable: withdrawals[number] is none and not item.damaged.has(number),
   })
 }
 
@@ -110,19 +110,34 @@ pub spec fn has_complete_file(catalog: Catalog, item: Item, level: Risk) -> Bool
   }
 }
 
-// An item's risk is that of the safest usable file that has all of its essential features. It's
-// endangered unless that's `safe`.
-pub fn risk(catalog: Catalog, item: Item) -> Risk {
+pub spec fn lacks_complete_file(catalog: Catalog, item: Item) -> Bool {
+  every number in 0..=item.copies.size {
+    not (is_usable_file(item, number) and keeps_essentials(catalog, item, number))
+  }
+}
+
+// This is a type of its own so that no format can be `critical`.
+pub type ItemRisk = safe | at_risk | obsolete | critical
+
+// An item's risk is that of the safest usable file that has all of its essential features, or
+// `critical` if there's none. It's endangered unless that's `safe`.
+pub fn risk(catalog: Catalog, item: Item) -> ItemRisk {
   claim (result is :safe) == has_complete_file(catalog, item, :safe)
   claim (result is :at_risk)
     == (has_complete_file(catalog, item, :at_risk) and not has_complete_file(catalog, item, :safe))
+  claim (result is :critical) == lacks_complete_file(catalog, item)
 
   // This spares a search of the whole collection from tracing most of it.
-  if catalog.format(item.original.format).risk is :safe { return :safe }
+  if catalog.format(item.original.format).risk is :safe and not item.damaged.has(0) { return :safe }
 
   complete = grades(catalog, item).filter(grade => grade.is_usable and grade.essential_losses == 0)
   risks = complete.map(grade => catalog.format(item.file(grade.number).format).risk)
-  risks.min_by(risk => Int(risk)) else panic("the original has all of its features")
+  match risks.min_by(risk => Int(risk)) {
+    some(:safe) => :safe
+    some(:at_risk) => :at_risk
+    some(:obsolete) => :obsolete
+    none => :critical
+  }
 }
 
 proof fn no_copy_is_as_faithful_as_the_original(catalog: Catalog, item: Item) {

@@ -1,5 +1,6 @@
 // A slow model of one item and its catalog. It calls none of the code that's compared with it.
 import ./catalog { Risk }
+import ./fidelity { ItemRisk }
 
 // Formats and features are numbers, and a set of features is a mask of three bits.
 pub type FormatId = Int where 0 <= it < 6
@@ -9,7 +10,7 @@ pub data ModelConverter { from: FormatId, to: FormatId, loses: Mask, is_retired:
 
 // The original is in format 0. Each of `uploads` picks a parent and a converter that reads it. The
 // features in `later` are registered after the item's list is saved. Each of `withdrawals` picks a
-// copy.
+// copy, and each of `decays` picks a file.
 pub data World {
   risks: [Risk; 6],
   converters: List<ModelConverter>,
@@ -19,6 +20,7 @@ pub data World {
   marked: Mask,
   uploads: List<(u8, u8)>,
   withdrawals: List<u8>,
+  decays: List<u8>,
 }
 
 pub data ModelFile {
@@ -27,9 +29,10 @@ pub data ModelFile {
   parent: Size = 0,
   converter: Size = 0,
   withdrawn_with: Int? = none,
+  is_damaged: Bool = false,
 }
 
-fn ModelFile.is_usable(self) -> Bool { @withdrawn_with is none }
+fn ModelFile.is_usable(self) -> Bool { @withdrawn_with is none and not @is_damaged }
 
 pub fn World.listed(self) -> Int? { @has.map(mask => mask & ~@later) }
 pub fn World.features(self) -> Int { (@has else 7) | @later }
@@ -59,7 +62,12 @@ pub fn World.withdrawn(self) -> Set<Int> {
   Set.of(@withdrawals.first_items(2).map(pick => 1 + Int(pick) % copies))
 }
 
-// Each withdrawal is handed down to the copy's descendants, and a later copy's replaces it.
+pub fn World.damaged(self) -> Set<Int> {
+  Set.of(@decays.first_items(2).map(pick => Int(pick) % @uploaded().size))
+}
+
+// Each withdrawal is handed down to the copy's descendants, and a later copy's replaces it. Damage
+// isn't handed down.
 pub fn World.files(self) -> List<ModelFile> {
   var files = @uploaded()
   for withdrawn in @withdrawn().keys().sorted() {
@@ -71,12 +79,13 @@ pub fn World.files(self) -> List<ModelFile> {
     for number in family { files[number].withdrawn_with = withdrawn }
   }
 
+  for number in @damaged() { files[number].is_damaged = true }
   files
 }
 
 fn World.usable(self) -> List<ModelFile> { @files().filter(file => file.is_usable()) }
 
-pub fn World.with_nothing_set_aside(self) -> World { World { ..self, withdrawals: [] } }
+pub fn World.with_nothing_set_aside(self) -> World { World { ..self, withdrawals: [], decays: [] } }
 
 // Applies every converter to every file that could exist, round after round, until one is good.
 fn World.fewest_steps(self, starts: [ModelFile]) -> Int? {
@@ -120,8 +129,9 @@ pub fn World.most_faithful(self, is_candidate: fn(ModelFile) -> Bool) -> Int? {
     .first_where(number => files[number].is_usable() and is_candidate(files[number]))
 }
 
-pub fn World.risk(self) -> Risk {
+pub fn World.risk(self) -> ItemRisk {
   risks = @usable().filter(file => (file.lost & @essential()) == 0).map(file => @risks[file.format])
+  if risks.is_empty() { return :critical }
   if risks.has(:safe) { :safe } else if risks.has(:at_risk) { :at_risk } else { :obsolete }
 }
 

@@ -46,6 +46,7 @@ fn World.item(self) -> Item {
     marked_essential: names(@marks()),
     listed_through: names(7 & ~@later).size,
     withdrawals: Map.of(@withdrawn().keys(), number => (number, copy withdrawal)),
+    damaged: @damaged(),
   }
 }
 
@@ -82,5 +83,11 @@ test "a reader's file is the most faithful that they can open" (
   for world in [whole, whole.with_ties(), generated, generated.with_ties()] {
     chosen = fidelity.most_faithful(world.catalog(), world.item(), Set.of(opens.map(id => "{id}")))
     expect chosen == world.most_faithful(file => opens.any(format => format == file.format))
+  }
+}
+
+test "an item's risk is the model's" (generated: World) {
+  for world in [generated, generated.with_ties()] {
+    expect fidelity.risk(world.catalog(), world.item()) == world.risk()
   }
 }

@@ -129,7 +129,8 @@ fn expect_answers(cora: TestClient, item: Str, world: World) {
 }
 
 // Compares them before any file is set aside, while some are, and once that's been undone.
-fn expect_replies(world: World) {
+fn expect_replies(generated: World) {
+  world = World { ..generated, decays: [] }  // Nothing clears a mark yet.
   (cora, whole) = (log_in("cora"), world.with_nothing_set_aside())
   item = set_up(cora, whole)
   expect_answers(cora, item, whole)
