@@ -1,17 +1,25 @@
 // Marks the files that downloads find damaged or missing. A download may not save anything, so it
 // leaves a report, which a background task turns into a mark.
+import error
 import tasks
-import server/http
+import server/http { Request, Response, Staff }
 import server/rules
+import server/verbs { Verbs }
+import ./access
+import ./item { Item }
+import ./replies
 import ./state { database }
 
-pub fn add_routes(edit router: http.Router<Text>) { router.background(save_marks_as_reported) }
+pub fn add_routes(edit router: http.Router<Text>) {
+  router.background(save_marks_as_reported)
+  router.write("DELETE /items/:id/files/:number/damage", delete_mark)
+}
 
 // ## Marking
 
 data Report { id: Text, number: Int }
 
-// A report stays here until its mark has been saved. There's at most one for each file.
+// There's at most one for each file.
 pub port type UnsavedReports { reports: Set<Report> = Set() }
 
 pub locked port Reports = UnsavedReports
@@ -28,30 +36,29 @@ internal fn UnsavedReports.add(edit self, take report: Report) uses tasks {
 // A change writes the whole of each item that it marks, so it takes only so many.
 const reports_per_change = 100
 
-internal fn UnsavedReports.batch(self) -> List<Report> {
+internal fn UnsavedReports.take_batch(edit self) -> List<Report> {
   var batch = List<Report>()
   for report in @reports {
     if batch.size == reports_per_change { break }
     batch.push(report)
   }
 
+  for report in batch { _ = @reports.swap_remove(report) }
   batch
 }
 
 internal fn UnsavedReports.is_empty(self) -> Bool { @reports.is_empty() }
-
-internal fn UnsavedReports.remove(edit self, saved: [Report]) {
-  for report in saved { _ = @reports.swap_remove(report) }
-}
 
 // A marked file isn't reported again, so readers can't make the server write by asking for it.
 pub fn report(id: Str, number: Int) {
   if not database.state().item(id).damaged.has(number) { Reports.add(Report { id, number }) }
 }
 
+// A report is taken out before its mark is saved. If that were done afterward, a curator could
+// clear the mark in between, and the next download's report would be removed in this one's place.
 fn save_marks() {
   while not Reports.is_empty() {
-    batch = Reports.batch()
+    batch = Reports.take_batch()
     database.change(rules.no_caller(), (state, tx) => {
       tx.allow_when_full()
       for found in batch {
@@ -59,9 +66,10 @@ fn save_marks() {
         item.damaged.add(found.number)
         state.items.put(found.id, item)
       }
-    })
-
-    Reports.remove(batch)
+    }) catch e {
+      for found in batch { Reports.add(found) }
+      fail e
+    }
   }
 }
 
@@ -81,4 +89,26 @@ fn save_marks_as_reported() {
 
   // The server is stopping, and its last downloads may have left reports.
   tasks.uncanceled(2s, save_marks)
+}
+
+// ## Clearing
+
+// The item as it is once this file's mark has been cleared.
+fn cleared(item: Item, number: Int) -> Item {
+  if not item.damaged.has(number) {
+    fail error.conflict("That file isn't marked as damaged.", code: "not_damaged")
+  }
+
+  var next = copy item
+  _ = next.damaged.swap_remove(number)
+  next
+}
+
+fn delete_mark(curator: Staff<Text>, request: Request, id: Str, number: Int) -> Response {
+  database.write(request, curator, (state, tx) => {
+    access.check_curator(tx)
+    item = cleared(state.item_with_file(id, number), number)
+    state.items.put(id, item)
+    http.json_of(200, replies.item(state.catalog, id, item))
+  })
 }

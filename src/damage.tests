@@ -5,15 +5,12 @@ import server/scenarios {
   write_file,
 }
 import ./scenes {
-  StoredBytes, convert, deposit_with_copies, format_body, mark_essential, marks_of, plan,
-  set_up_catalog, stored_by, upload, with_server, withdraw, withdrawals_of,
+  StoredBytes, admit, clear_mark, convert, deposit_with_copies, expect_download_to_fail,
+  format_body, lose_files, mark_essential, marks_of, plan, refusal, set_up_catalog, stored_by,
+  upload, with_server, withdraw, withdrawals_of,
 }
 
 with scenarios
-
-fn expect_download_to_fail(item: Str, number: Int) {
-  expect anonymous().get("{item}/files/{number}").status() == 503
-}
 
 test "a download marks just the file that it finds bad, and the mark outlasts the damage" {
   with_server(() => {
@@ -45,9 +42,7 @@ test "a copy may name a damaged parent, and isn't damaged for it" {
   with_server(() => {
     cora = set_up_catalog()
     (item, files) = deposit_with_copies(cora, [])
-    remove_file(files[0].path)
-    expect_download_to_fail(item, 0)
-    wait(1s)
+    lose_files(item, files, [0])
     expect convert(cora, item, 0, "lift").json_at("damaged") == "false" and marks_of(item) == [0]
   })
 }
@@ -56,9 +51,7 @@ test "an item is critical if its safe original is damaged, and its copy lacks so
   with_server(() => {
     cora = set_up_catalog()
     (item, files) = deposit_with_copies(cora, [(0, "flatten")], "format=odt")
-    remove_file(files[0].path)
-    expect_download_to_fail(item, 0)
-    wait(1s)
+    lose_files(item, files, [0])
     expect plan(cora, item) == "safe 1" and cora.get("/endangered").int_at("items.size") == 0
 
     mark_essential(cora, item, ["layout"])
@@ -149,5 +142,59 @@ test "marks that the disk has no room for are saved once it has, even as the ser
     }
 
     expect marks_of(item).size == files.size
+  })
+}
+
+test "a curator clears just one mark, and a file that's still bad is marked again" {
+  with_server(() => {
+    cora = set_up_catalog()
+    (item, files) = deposit_with_copies(cora, [(0, "lift")])
+    lose_files(item, files, [0, 1])
+    expect withdraw(cora, item, 1).status() == 200
+    reply = clear_mark(cora, item, 1)
+    expect reply.status() == 200 and reply.body == anonymous().get(item).body
+    wait(1m)
+    power_loss()
+    start([])
+    expect marks_of(item) == [0] and withdrawals_of(item) == "- 1"
+
+    expect anonymous().call(each("GET", "HEAD"), "{item}/files/1", "").status() == 503
+    wait(1s)
+    expect marks_of(item) == [0, 1]
+  })
+}
+
+test "a refusal to clear a mark changes nothing" {
+  with_server(() => {
+    cora = set_up_catalog()
+    ann = admit(cora, "ann")
+    (item, files) = deposit_with_copies(ann, [(0, "lift")])
+    lose_files(item, files, [0])
+    before = ann.get(item).body
+    expect clear_mark(ann, item, 0).status() == 403
+    expect clear_mark(anonymous(), item, 0).status() == 401
+    expect refusal(clear_mark(cora, item, 1)) == "409 not_damaged"
+    for (path, number) in [(item, -1), (item, 2), ("/items/none", 0)] {
+      expect clear_mark(cora, path, number).status() == 404
+    }
+
+    expect ann.get(item).body == before
+  })
+}
+
+test "a file is marked again even if its mark is cleared the moment that it's saved" {
+  with_server(() => {
+    cora = set_up_catalog()
+    (item, files) = deposit_with_copies(cora, [])
+    remove_file(files[0].path)
+    simulate(only: [], () => {
+      tasks.each_index(2, i => {
+        while i == 0 and clear_mark(cora, item, 0).status() == 409 {}
+        expect_download_to_fail(item, 0)
+      })
+    })
+
+    wait(1s)
+    expect marks_of(item) == [0]
   })
 }

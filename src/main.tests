@@ -6,8 +6,9 @@ import server/request_search
 import server/scenarios { TestClient, anonymous, as_user, kill, start }
 import ./catalog { is_name }
 import ./scenes {
-  admit, change_password, convert, convert_all, converter_body, deposit, format_body, log_in,
-  mark_essential, plan, set_role, set_up_catalog, sign_up, upload, with_server, withdraw, reinstate,
+  admit, change_password, clear_mark, convert, convert_all, converter_body, deposit,
+  deposit_with_copies, format_body, log_in, lose_files, mark_essential, plan, set_role,
+  set_up_catalog, sign_up, upload, with_server, withdraw, reinstate,
 }
 
 with scenarios
@@ -570,8 +571,10 @@ fn set_up_customer(name: Str) -> Customer {
   cora = set_up_catalog()
   renewed = change_password(admit(cora, name), "{name} password", "{name} password")
   (owner, spare) = (as_user(name).with_login(renewed), log_in(name))
-  item = deposit(owner)
-  convert_all(owner, item, [(0, "lift")])
+  (item, files) = deposit_with_copies(owner, [(0, "lift")])
+  lose_files(item, files, [1])
+  files[1].restore()
+  expect clear_mark(cora, item, 1).status() == 200
   mark_essential(cora, item, ["fonts"])
   expect withdraw(owner, item, 1).status() == 200 and reinstate(owner, item, 1).status() == 200
   expect best_file(item, "opens=rtf") == 1
@@ -586,6 +589,7 @@ fn set_up_customer(name: Str) -> Customer {
       "PUT /features/:name*",
       "PUT /converters/:name*",
       "PUT /items/:id/features",
+      "DELETE /items/:id/files/:number/damage",
       "/accounts/*",
     ],
   }

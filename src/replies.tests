@@ -4,8 +4,8 @@ import json
 import server/scenarios { Reply, TestClient, anonymous }
 import ./model { ModelFile, World, names }
 import ./scenes {
-  convert, converter_body, deposit, format_body, log_in, mark_essential, put_feature, with_server,
-  withdraw, reinstate,
+  StoredBytes, clear_mark, convert, converter_body, deposit_with_copies, format_body, log_in,
+  lose_files, mark_essential, put_feature, reinstate, stored_by, with_server, withdraw,
 }
 
 with scenarios
@@ -18,14 +18,14 @@ fn register_features(curator: TestClient, world: World, mask: Int) {
   }
 }
 
-// Returns the item's path.
-fn set_up(curator: TestClient, world: World) -> Text {
+// Returns the item's path, and each file's bytes.
+fn set_up(curator: TestClient, world: World) -> (Text, List<StoredBytes>) {
   for id, risk in world.risks {
     expect curator.put("/formats/{id}", format_body(risk.name)).status() == 200
   }
 
   register_features(curator, world, 7 & ~world.later)
-  item = deposit(curator, "format=0")
+  (item, original) = deposit_with_copies(curator, [], "format=0")
   var body = json.object().put("essential", sorted_names(world.marks() & ~world.later))
   if world.listed() is some(mask) { body = body.put("features", sorted_names(mask)) }
   expect curator.put("{item}/features", body.finish()).status() == 200
@@ -41,11 +41,14 @@ fn set_up(curator: TestClient, world: World) -> Text {
     expect curator.put("/converters/{id}", described).status() == 200
   }
 
+  var copies = List<StoredBytes>()
   for at, file in world.files()[1..] {
-    expect_file(convert(curator, item, file.parent, "{file.converter}"), "", world, at + 1)
+    copies.push(stored_by(() => {
+      expect_file(convert(curator, item, file.parent, "{file.converter}"), "", world, at + 1)
+    }))
   }
 
-  item
+  (item, original + copies)
 }
 
 // `prefix` is the path to a file or a route in the reply's JSON.
@@ -60,6 +63,7 @@ fn expect_file(reply: Reply, prefix: Str, world: World, number: Int) {
   expect reply.int_at("{prefix}number") == number
   expect reply.text_at("{prefix}format") == "{file.format}"
   expect reply.json_at("{prefix}parent") == if number == 0 { "null" } else { "{file.parent}" }
+  expect reply.json_at("{prefix}damaged") == "{file.is_damaged}"
   if file.withdrawn_with is some(withdrawn) {
     expect reply.int_at("{prefix}withdrawn.file") == withdrawn
     expect reply.text_at("{prefix}withdrawn.reason") == "reason {withdrawn}"
@@ -129,10 +133,9 @@ fn expect_answers(cora: TestClient, item: Str, world: World) {
 }
 
 // Compares them before any file is set aside, while some are, and once that's been undone.
-fn expect_replies(generated: World) {
-  world = World { ..generated, decays: [] }  // Nothing clears a mark yet.
+fn expect_replies(world: World) {
   (cora, whole) = (log_in("cora"), world.with_nothing_set_aside())
-  item = set_up(cora, whole)
+  (item, files) = set_up(cora, whole)
   expect_answers(cora, item, whole)
   before = anonymous().get(item).body
 
@@ -140,9 +143,11 @@ fn expect_replies(generated: World) {
     expect withdraw(cora, item, number, "reason {number}").status() == 200
   }
 
+  lose_files(item, files, world.damaged().keys())
   expect_answers(cora, item, world)
 
   for number in world.withdrawn() { expect reinstate(cora, item, number).status() == 200 }
+  for number in world.damaged() { expect clear_mark(cora, item, number).status() == 200 }
   expect_answers(cora, item, whole)
   expect anonymous().get(item).body == before
 }

@@ -2,7 +2,7 @@
 import json
 import server/attachments
 import server/scenarios {
-  Reply, TestClient, anonymous, as_user, main_host, read_file_bytes, write_file,
+  Reply, TestClient, anonymous, as_user, main_host, read_file_bytes, remove_file, wait, write_file,
 }
 import ./main
 
@@ -125,6 +125,14 @@ pub fn reinstate(client: TestClient, item: Str, number: Int) -> Reply {
   client.delete("{item}/files/{number}/withdrawal")
 }
 
+pub fn expect_download_to_fail(item: Str, number: Int) {
+  expect anonymous().get("{item}/files/{number}").status() == 503
+}
+
+pub fn clear_mark(client: TestClient, item: Str, number: Int) -> Reply {
+  client.delete("{item}/files/{number}/damage")
+}
+
 // The status and the error's code.
 pub fn refusal(reply: Reply) -> Text { "{reply.status()} {reply.text_at("error")}" }
 
@@ -199,4 +207,14 @@ pub fn deposit_with_copies(
   }
 
   (item, files)
+}
+
+// Takes away the bytes of the files with these numbers, and has a download mark each.
+pub fn lose_files(item: Str, files: [StoredBytes], numbers: [Int]) {
+  for number in numbers {
+    remove_file(files[number].path)
+    expect_download_to_fail(item, number)
+  }
+
+  wait(1s)
 }
