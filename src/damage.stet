@@ -1,21 +1,25 @@
-// Marks the files that downloads find damaged or missing. A download may not save anything, so it
-// leaves a report, which a background task turns into a mark.
+// The marks on files that downloads have found damaged or missing.
 import error
+import json { Json }
 import tasks
 import server/http { Request, Response, Staff }
 import server/rules
 import server/verbs { Verbs }
-import ./access
+import ./access { Library }
 import ./item { Item }
+import ./listing { WantedItems }
+import ./paging { Page }
 import ./replies
 import ./state { database }
 
 pub fn add_routes(edit router: http.Router<Text>) {
   router.background(save_marks_as_reported)
   router.write("DELETE /items/:id/files/:number/damage", delete_mark)
+  router.read("GET /damaged", list_damaged)
 }
 
 // ## Marking
+// A download may not save anything, so it leaves a report for a background task to save.
 
 data Report { id: Text, number: Int }
 
@@ -111,4 +115,29 @@ fn delete_mark(curator: Staff<Text>, request: Request, id: Str, number: Int) -> 
     state.items.put(id, item)
     http.json_of(200, replies.item(state.catalog, id, item))
   })
+}
+
+// ## Listing
+
+data Damaged is Json { id: Text, library: Text, name: Text, files: List<Int> }
+
+fn damaged_entry(id: Str, item: Item) -> Damaged? {
+  claim (result is none) == item.damaged.is_empty()
+  claim if result is some(entry) {
+    entry.id == id
+      and entry.files.is_sorted()
+      and every number: Int { entry.files.has(number) == item.damaged.has(number) }
+  }
+
+  if item.damaged.is_empty() { return none }
+  files = item.damaged.keys().sorted()
+  Damaged { id, library: item.library(), name: item.original.name, files }
+}
+
+fn list_damaged(_: Library, request: Request, wanted: WantedItems) -> Page<Damaged> {
+  wanted.check_library()
+  database.read(
+    request,
+    state => listing.page(state, wanted, (id, item) => damaged_entry(id, item)),
+  )
 }

@@ -1,4 +1,5 @@
 // Marking the files that downloads find damaged, through the real server.
+import json
 import tasks
 import server/scenarios {
   anonymous, main_host, power_loss, remove_file, send_sigterm, set_disk_fault, start, wait,
@@ -6,8 +7,8 @@ import server/scenarios {
 }
 import ./scenes {
   StoredBytes, admit, clear_mark, convert, deposit_with_copies, expect_download_to_fail,
-  format_body, lose_files, mark_essential, marks_of, plan, refusal, set_up_catalog, stored_by,
-  upload, with_server, withdraw, withdrawals_of,
+  format_body, listed_items, lose_files, mark_essential, marks_of, plan, refusal, set_up_catalog,
+  sign_up, stored_by, upload, with_server, withdraw, withdrawals_of,
 }
 
 with scenarios
@@ -196,5 +197,43 @@ test "a file is marked again even if its mark is cleared the moment that it's sa
 
     wait(1s)
     expect marks_of(item) == [0]
+  })
+}
+
+test "an item is listed with its marked files in rising order, even if it's safe" {
+  with_server(() => {
+    cora = set_up_catalog()
+    (ann, bo) = (admit(cora, "ann"), admit(cora, "bo"))
+    (item, files) = deposit_with_copies(ann, List.filled(3, (0, "flatten")), "format=odt")
+    expect withdraw(ann, item, 2).status() == 200
+    lose_files(item, files, [3, 1])
+
+    shown = ann.get(item)
+    entry = json.object()
+      .put("id", shown.text_at("id"))
+      .put("library", shown.text_at("library"))
+      .put("name", "letter")
+      .put("files", [1, 3])
+      .finish()
+    expect plan(ann, item) == "safe 0" and bo.get("/damaged").json_at("items") == "[{entry}]"
+    expect anonymous().get("/damaged").status() == 401
+    expect sign_up("cy").get("/damaged").status() == 403
+
+    for number in [1, 3] { expect clear_mark(cora, item, number).status() == 200 }
+    expect cora.get("/damaged").body == `{"items":[],"next":null}`
+  })
+}
+
+test "damaged items are listed in pages, oldest first, for all libraries or for one" {
+  with_server(() => {
+    cora = set_up_catalog()
+    ann = admit(cora, "ann")
+    deposits = [ann, ann, cora, ann].map(library => deposit_with_copies(library, []))
+    for at in [3, 0, 2] { lose_files(deposits[at].0, deposits[at].1, [0]) }
+
+    anns_id = cora.get("/accounts/ann").text_at("id")
+    expect listed_items(ann, "/damaged?") == [0, 2, 3].map(at => copy deposits[at].0)
+    expect listed_items(ann, "/damaged?library={anns_id}") == [0, 3].map(at => copy deposits[at].0)
+    expect refusal(ann.get("/damaged?library=ann")) == "422 unknown_library"
   })
 }

@@ -7,8 +7,8 @@ import server/scenarios { TestClient, anonymous, as_user, kill, start }
 import ./catalog { is_name }
 import ./scenes {
   admit, change_password, clear_mark, convert, convert_all, converter_body, deposit,
-  deposit_with_copies, format_body, log_in, lose_files, mark_essential, plan, set_role,
-  set_up_catalog, sign_up, upload, with_server, withdraw, reinstate,
+  deposit_with_copies, format_body, listed_items, log_in, lose_files, mark_essential, plan,
+  set_role, set_up_catalog, sign_up, upload, with_server, withdraw, reinstate,
 }
 
 with scenarios
@@ -528,17 +528,6 @@ test "a library that gives its name for its id isn't told that nothing is endang
     _ = deposit(ann)
     expect ann.get("/endangered?library=ann").status() == 422
   })
-}
-
-// The path of each item on the list, which is read a page at a time.
-fn listed_items(client: TestClient, list: Str) -> List<Text> {
-  var paths = List<Text>(), from = ""
-  loop {
-    page = client.get("{list}&limit=1&from={from}")
-    for at in 0..page.int_at("items.size") { paths.push("/items/{page.text_at("items.{at}.id")}") }
-    if page.json_at("next") == "null" { return paths }
-    from = page.text_at("next")
-  }
 }
 
 test "a library's list is complete, and one for anything but an account's id is refused" (

@@ -167,6 +167,17 @@ pub fn plan(client: TestClient, item: Str) -> Text {
   words
 }
 
+// The path of each item on the list, which is read a page at a time.
+pub fn listed_items(client: TestClient, list: Str) -> List<Text> {
+  var paths = List<Text>(), from = ""
+  loop {
+    page = client.get("{list}&limit=1&from={from}")
+    for at in 0..page.int_at("items.size") { paths.push("/items/{page.text_at("items.{at}.id")}") }
+    if page.json_at("next") == "null" { return paths }
+    from = page.text_at("next")
+  }
+}
+
 // The paths of the uploads on the server's disk, including those that are still arriving.
 pub fn uploads_on_disk() -> List<Text> {
   paths = main_host().edit_disk(disk => disk.files.keys())
