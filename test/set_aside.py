@@ -73,6 +73,8 @@ def broken_downloads():
     except (http.client.IncompleteRead, ConnectionResetError):
         time.sleep(1)
     assert call("GET", item)["files"][0]["damaged"]
+    assert [entry["files"] for entry in call("GET", "/damaged", token=cora)["items"]] == [[0]]
+    assert [entry["risk"] for entry in call("GET", "/endangered", token=cora)["items"]] == ["critical"]
 
 
 with_server("new", broken_downloads)

@@ -1,0 +1,147 @@
+// One item's story, as its files are withdrawn, damaged and brought back.
+import server/scenarios { TestClient, anonymous, kill, start, wait }
+import ./scenes {
+  StoredBytes, admit, clear_mark, convert, converter_body, deposit_with_copies,
+  expect_download_to_fail, format_body, log_in, lose_files, marks_of, plan, put_feature, refusal,
+  reinstate, with_server, withdraw, withdrawals_of,
+}
+
+with scenarios
+
+fn register_catalog(cora: TestClient) {
+  for (name, risk) in [("wpd", "obsolete"), ("rtf", "at_risk"), ("odt", "safe")] {
+    expect cora.put("/formats/{name}", format_body(risk)).status() == 200
+  }
+
+  put_feature(cora, "layout", essential: false)
+  put_feature(cora, "notes", essential: true)
+  for (name, body) in [
+    ("quick", converter_body("wpd", "odt", ["notes"])),
+    ("lift", converter_body("wpd", "rtf", [])),
+    ("modern", converter_body("rtf", "odt", ["layout"])),
+  ] {
+    expect cora.put("/converters/{name}", body).status() == 200
+  }
+}
+
+// `item` is the only one, and `ann` is its library.
+data Story { cora: TestClient, ann: TestClient, item: Text }
+
+// The item's risk, and then its plan.
+fn Story.outlook(self) -> Text {
+  list = @ann.get("/endangered")
+  risk = if list.int_at("items.size") == 0 { "safe" } else { list.text_at("items.0.risk") }
+  "{risk}: {plan(@ann, @item)}"
+}
+
+fn Story.best(self, opens: Str) -> Int? {
+  reply = anonymous().get("{@item}/best?{opens}")
+  if reply.status() == 406 { none } else { reply.int_at("number") }
+}
+
+fn Story.listed_damage(self) -> Text { @ann.get("/damaged").json_at("items.0.files") }
+
+fn Story.answers(self) -> List<Text> {
+  about_item = ["", "/plan", "/best?opens=wpd", "/best?opens=rtf", "/best?opens=odt"]
+  about_item.map(path => @ann.get("{@item}{path}").body)
+    + ["/items", "/endangered", "/damaged"].map(path => @ann.get(path).body)
+}
+
+fn before_and_after_restart(check: fn()) {
+  check()
+  kill()
+  start([])
+  check()
+}
+
+fn Story.withdraw_a_parent(self) {
+  expect withdraw(@ann, @item, 1, "botched").status() == 200
+  before_and_after_restart(() => {
+    expect withdrawals_of(@item) == "- 1 1 - -"
+    shown = anonymous().get(@item)
+    for number in [1, 2] {
+      expect shown.text_at("files.{number}.withdrawn.by") == shown.text_at("library")
+      expect shown.text_at("files.{number}.withdrawn.reason") == "botched"
+    }
+
+    expect @outlook() == "at_risk: planned 3 modern" and @best("opens=odt") == 4
+    expect anonymous().get("{@item}/files/2").body == "by modern"
+  })
+}
+
+fn Story.be_refused(self) {
+  before = @answers()
+  expect refusal(withdraw(@ann, @item, 0)) == "422 is_original"
+  expect refusal(withdraw(@ann, @item, 1)) == "409 already_withdrawn"
+  expect withdraw(@ann, @item, 9).status() == 404
+  expect withdraw(@ann, @item, 3, "").status() == 400
+  expect refusal(reinstate(@ann, @item, 2)) == "409 not_withdrawn"
+  expect refusal(convert(@ann, @item, 1, "modern")) == "422 withdrawn_parent"
+  expect refusal(withdraw(admit(@cora, "bo"), @item, 3)) == "403 not_your_item"
+  expect @answers() == before
+}
+
+fn Story.reinstate_both(self) {
+  expect withdraw(@cora, @item, 2).status() == 200 and withdrawals_of(@item) == "- 1 2 - -"
+  expect reinstate(@ann, @item, 1).status() == 200 and withdrawals_of(@item) == "- - 2 - -"
+  expect @outlook() == "at_risk: planned 3 modern"
+  expect refusal(reinstate(@ann, @item, 2)) == "403 outranked"
+  expect reinstate(@cora, @item, 2).status() == 200
+}
+
+fn Story.damage_the_safe_copy(self, files: [StoredBytes]) {
+  files[2].flip_bit(0)
+  expect_download_to_fail(@item, 2)
+  wait(1s)
+  before_and_after_restart(() => {
+    expect marks_of(@item) == [2] and @listed_damage() == "[2]"
+    expect @outlook() == "at_risk: planned 3 modern" and @best("opens=odt") == 4
+  })
+}
+
+fn Story.become_critical(self, files: [StoredBytes]) {
+  lose_files(@item, files, [0, 3])
+  expect @listed_damage() == "[0,2,3]" and @outlook() == "at_risk: planned 1 modern"
+  expect @best("opens=wpd") is none and @best("opens=wpd&opens=rtf") == 1
+
+  expect withdraw(@ann, @item, 1).status() == 200
+  expect @outlook() == "critical: no_route" and @best("opens=wpd&opens=rtf&opens=odt") == 4
+}
+
+fn Story.be_rescued(self, files: [StoredBytes]) {
+  files[0].restore()
+  expect anonymous().get("{@item}/files/0").body == "the original" and marks_of(@item).has(0)
+  expect clear_mark(@ann, @item, 0).status() == 403
+  expect clear_mark(@cora, @item, 0).status() == 200
+  expect refusal(clear_mark(@cora, @item, 0)) == "409 not_damaged"
+  expect @outlook() == "obsolete: planned 0 lift modern"
+
+  added = convert(@ann, @item, 3, "modern")
+  expect added.status() == 201 and added.int_at("number") == 5
+  expect @outlook() == "safe: safe 5" and @listed_damage() == "[2,3]"
+}
+
+test "an item's answers follow its files as they're set aside and brought back" {
+  with_server(() => {
+    cora = log_in("cora")
+    register_catalog(cora)
+    ann = admit(cora, "ann")
+    (item, files) = deposit_with_copies(
+      ann,
+      [(0, "lift"), (1, "modern"), (0, "lift"), (0, "quick")],
+      "format=wpd&feature=layout&feature=notes",
+    )
+
+    story = Story { cora, ann, item }
+    expect story.outlook() == "safe: safe 2"
+    before = story.answers()
+    story.withdraw_a_parent()
+    story.be_refused()
+    story.reinstate_both()
+    expect story.answers() == before
+
+    story.damage_the_safe_copy(files)
+    story.become_critical(files)
+    story.be_rescued(files)
+  })
+}
