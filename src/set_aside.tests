@@ -1,5 +1,6 @@
 // One item's story, as its files are withdrawn, damaged and brought back.
 import server/scenarios { TestClient, anonymous, kill, start, wait }
+import ./main
 import ./scenes {
   StoredBytes, admit, clear_mark, convert, converter_body, deposit_with_copies,
   expect_download_to_fail, format_body, log_in, lose_files, marks_of, plan, put_feature, refusal,
@@ -55,12 +56,13 @@ fn before_and_after_restart(check: fn()) {
 }
 
 fn Story.withdraw_a_parent(self) {
+  withdrawer = @cora.get("/accounts/{@ann.name}").text_at("id")
   expect withdraw(@ann, @item, 1, "botched").status() == 200
   before_and_after_restart(() => {
     expect withdrawals_of(@item) == "- 1 1 - -"
     shown = anonymous().get(@item)
     for number in [1, 2] {
-      expect shown.text_at("files.{number}.withdrawn.by") == shown.text_at("library")
+      expect shown.text_at("files.{number}.withdrawn.by") == withdrawer
       expect shown.text_at("files.{number}.withdrawn.reason") == "botched"
     }
 
@@ -143,5 +145,28 @@ test "an item's answers follow its files as they're set aside and brought back" 
     story.damage_the_safe_copy(files)
     story.become_critical(files)
     story.be_rescued(files)
+  })
+}
+
+// The server wrote this before files could be set aside, for the catalog and the item of the test
+// above. Only its padding has been left out.
+const earlier_data = embed "before_set_aside/"
+
+test "data from before files could be set aside opens with none set aside" {
+  // A scene can't check a real password's hash, so it's test/set_aside.py that signs in as Ann.
+  settings = ["CURATOR_NAME=hedda", "CURATOR_PASSWORD=hedda password"]
+  scenarios.run(main.main, settings: settings, files: earlier_data, () => {
+    hedda = log_in("hedda")
+    item = "/items/{hedda.get("/items").text_at("items.0.id")}"
+    expect withdrawals_of(item) == "- - - - -"
+    for number in 0..5 {
+      expect hedda.get(item).json_at("files.{number}.damaged") == "false"
+    }
+
+    expect hedda.get("/damaged").int_at("items.size") == 0
+
+    story = Story { cora: hedda, ann: hedda, item }
+    expect story.outlook() == "safe: safe 2"
+    story.withdraw_a_parent()
   })
 }

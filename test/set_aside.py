@@ -4,6 +4,7 @@ import glob
 import http.client
 import json
 import os
+import shutil
 import socket
 import subprocess
 import time
@@ -77,4 +78,15 @@ def broken_downloads():
     assert [entry["risk"] for entry in call("GET", "/endangered", token=cora)["items"]] == ["critical"]
 
 
+def withdrawal_after_upgrade():
+    ann = log_in("ann")
+    item = "/items/" + call("GET", "/items")["items"][0]["id"]
+    before = call("GET", item)
+    shown = call("PUT", f"{item}/files/1/withdrawal", {"reason": "botched"}, ann)
+    assert shown["files"][2]["withdrawn"]["by"] == before["library"]
+    assert call("DELETE", f"{item}/files/1/withdrawal", token=ann) == before
+
+
 with_server("new", broken_downloads)
+shutil.copytree(os.path.join(os.path.dirname(__file__), "../src/before_set_aside/data"), "earlier")
+with_server("earlier", withdrawal_after_upgrade)
