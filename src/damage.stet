@@ -10,7 +10,7 @@ import ./item { Item }
 import ./listing { WantedItems }
 import ./paging { Page }
 import ./replies
-import ./state { database }
+import ./state { State, database }
 
 pub fn add_routes(edit router: http.Router<Text>) {
   router.background(save_marks_as_reported)
@@ -58,6 +58,36 @@ pub fn report(id: Str, number: Int) {
   if not database.state().item(id).damaged.has(number) { Reports.add(Report { id, number }) }
 }
 
+// Just the reported files have gained a mark, and nothing else about any item has changed.
+spec fn has_marked(before: State, after: State, reports: [Report]) -> Bool {
+  every id: Text {
+    if before.items.row(id) is some(was) {
+      after.items.row(id) is some(now)
+        and identical(now, Item { ..was, damaged: now.damaged })
+        and every number: Int {
+          now.damaged.has(number)
+            == (was.damaged.has(number)
+              or any found in reports { found.id == id and found.number == number })
+        }
+    } else {
+      after.items.row(id) is none
+    }
+  }
+}
+
+fn mark_all(edit state: State, reports: [Report]) {
+  claim identical(state.catalog, (old state).catalog)
+  claim if succeeds { has_marked(old state, state, reports) }
+
+  for done, found in reports {
+    invariant has_marked(old state, state, reports[..done])
+
+    var item = state.item(found.id)
+    item.damaged.add(found.number)
+    state.items.put(found.id, item)
+  }
+}
+
 // A report is taken out before its mark is saved. If that were done afterward, a curator could
 // clear the mark in between, and the next download's report would be removed in this one's place.
 fn save_marks() {
@@ -65,11 +95,7 @@ fn save_marks() {
     batch = Reports.take_batch()
     database.change(rules.no_caller(), (state, tx) => {
       tx.allow_when_full()
-      for found in batch {
-        var item = state.item(found.id)
-        item.damaged.add(found.number)
-        state.items.put(found.id, item)
-      }
+      mark_all(edit state, batch)
     }) catch e {
       for found in batch { Reports.add(found) }
       fail e

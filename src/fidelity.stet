@@ -132,12 +132,8 @@ pub fn risk(catalog: Catalog, item: Item) -> ItemRisk {
 
   complete = grades(catalog, item).filter(grade => grade.is_usable and grade.essential_losses == 0)
   risks = complete.map(grade => catalog.format(item.file(grade.number).format).risk)
-  match risks.min_by(risk => Int(risk)) {
-    some(:safe) => :safe
-    some(:at_risk) => :at_risk
-    some(:obsolete) => :obsolete
-    none => :critical
-  }
+  if risks.is_empty() { return :critical }
+  if risks.has(:safe) { :safe } else if risks.has(:at_risk) { :at_risk } else { :obsolete }
 }
 
 proof fn no_copy_is_as_faithful_as_the_original(catalog: Catalog, item: Item) {
