@@ -125,6 +125,13 @@ fn save_marks_as_reported() {
 
 // The item as it is once this file's mark has been cleared.
 fn cleared(item: Item, number: Int) -> Item {
+  claim succeeds == item.damaged.has(number)
+  claim if succeeds {
+    identical(result, Item { ..item, damaged: result.damaged }) and every other: Int {
+      result.damaged.has(other) == (item.damaged.has(other) and other != number)
+    }
+  }
+
   if not item.damaged.has(number) {
     fail error.conflict("That file isn't marked as damaged.", code: "not_damaged")
   }

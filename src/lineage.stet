@@ -128,3 +128,15 @@ pub proof fn a_loss_is_inherited(
     a_loss_is_inherited(catalog, item, made.parent, ancestor, feature)
   }
 }
+
+pub proof fn a_withdrawal_is_inherited(item: Item, number: Int, ancestor: Int) {
+  require descends_from(item, number, ancestor), is_withdrawn(item, ancestor)
+  claim is_withdrawn(item, number)
+  decreases max(number, 0)
+
+  if number != ancestor and item.copies.get(number - 1) is some(made) {
+    a_withdrawal_is_inherited(item, made.parent, ancestor)
+  }
+}
+
+pub proof fn an_original_is_never_withdrawn(item: Item) { claim not is_withdrawn(item, 0) }

@@ -129,6 +129,12 @@ pub fn item(catalog: Catalog, id: Str, stored: Item) -> ItemReply {
     }
   }
 
+  // Nobody is told that an original is withdrawn, or that a withdrawn copy's child isn't.
+  claim result.files[0].withdrawn is none
+  claim every at, made in stored.copies {
+    result.files[made.parent].withdrawn is none or result.files[at + 1].withdrawn is not none
+  }
+
   item_features = features.all_of(catalog, stored)
   essential = features.essential(catalog, stored).into_list().sorted()
   losses = lineage.losses(catalog, stored)

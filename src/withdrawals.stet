@@ -6,6 +6,7 @@ import server/saved_state { Tx }
 import server/verbs { Verbs }
 import ./access { Library }
 import ./item { Item, Reason, Withdrawal }
+import ./lineage { is_withdrawn }
 import ./replies
 import ./state { database }
 
@@ -23,8 +24,17 @@ fn check_own_item(tx: Tx, item: Item) {
   }
 }
 
+spec fn differs_only_in_withdrawal(was: Item, now: Item, number: Int) -> Bool {
+  identical(now, Item { ..was, withdrawals: now.withdrawals }) and every other: Int {
+    other == number or now.withdrawals.get(other) == was.withdrawals.get(other)
+  }
+}
+
 // The item as it is once this copy has been withdrawn.
 fn withdrawn(tx: Tx, item: Item, number: Int, reason: Reason) -> Item {
+  claim if succeeds { differs_only_in_withdrawal(item, result, number) }
+  claim if succeeds and item.has_file(number) { is_withdrawn(result, number) }
+
   check_own_item(tx, item)
   if number == 0 {
     fail error.new(422, "An original can't be withdrawn.", code: "is_original")
@@ -47,6 +57,9 @@ fn withdrawn(tx: Tx, item: Item, number: Int, reason: Reason) -> Item {
 
 // The item as it is once this copy's own withdrawal has been lifted.
 fn reinstated(tx: Tx, item: Item, number: Int) -> Item {
+  claim if succeeds { differs_only_in_withdrawal(item, result, number) }
+  claim if succeeds { not result.withdrawals.has(number) }
+
   check_own_item(tx, item)
   withdrawal = item.withdrawals.get(number)
     else fail error.conflict("That file has no withdrawal of its own.", code: "not_withdrawn")
@@ -55,6 +68,17 @@ fn reinstated(tx: Tx, item: Item, number: Int) -> Item {
   var next = copy item
   _ = next.withdrawals.swap_remove(number)
   next
+}
+
+pub proof fn reinstating_undoes_a_withdrawal(
+  first: Tx,
+  second: Tx,
+  item: Item,
+  number: Int,
+  reason: Reason,
+) {
+  claim (reinstated(second, withdrawn(first, item, number, reason), number) catch _ { item })
+    == item
 }
 
 data WithdrawalBody is Json { reason: Reason }
