@@ -183,6 +183,51 @@ pub State is saved_state.Stored {
       tx.keeps_rule("a copy's converter leads from its parent's format to its own", conversions_fit)
     proved require kept_conversions_fit
 
+    own_withdrawals = items.all_changes(before.items, (_, old_row, new_row) => {
+      item = new_row else return true
+      item.withdrawals == (old_row?.withdrawals else Map())
+        or is_curator
+        or (access.is_member(tx.role) and item.original.uploaded_by == tx.user_id)
+    })
+
+    kept_own_withdrawals =
+      tx.keeps_rule("only an item's library or a curator withdraws or reinstates", own_withdrawals)
+    proved require kept_own_withdrawals
+
+    withdrawals_are_signed = items.all_changes(before.items, (_, old_row, new_row) => {
+      item = new_row else return true
+      item.withdrawals.all((number, withdrawal) => {
+        (old_row is some(was) and was.withdrawals.get(number) == some(withdrawal))
+          or (1 <= number <= item.copies.size
+            and withdrawal.by == tx.user_id
+            and withdrawal.was_curator == is_curator)
+      })
+    })
+
+    kept_withdrawals_are_signed =
+      tx.keeps_rule("a withdrawal is of a copy, and says who made it", withdrawals_are_signed)
+    proved require kept_withdrawals_are_signed
+
+    curators_prevail = items.all_changes(before.items, (_, old_row, new_row) => {
+      was = old_row else return true
+      is_curator or was.withdrawals.all((number, withdrawal) => {
+        not withdrawal.was_curator
+          or (new_row is some(now) and now.withdrawals.get(number) == some(withdrawal))
+      })
+    })
+
+    kept_curators_prevail =
+      tx.keeps_rule("only a curator lifts a curator's withdrawal", curators_prevail)
+    proved require kept_curators_prevail
+
+    damage_stays = items.all_changes(before.items, (_, old_row, new_row) => {
+      was = old_row else return true
+      is_curator or (new_row is some(now) and now.damaged.has_all(was.damaged))
+    })
+
+    kept_damage_stays = tx.keeps_rule("only a curator clears a damaged file's mark", damage_stays)
+    proved require kept_damage_stays
+
     curated_features = items.all_changes(before.items, (_, old_row, new_row) => {
       is_curator or match (old_row, new_row) {
         (some(was), some(now)) => now.features == was.features

@@ -3,7 +3,7 @@
 import server/attachments
 import ./access { Role }
 import ./catalog { Converter, Feature, Format }
-import ./item { ConvertedCopy, File }
+import ./item { ConvertedCopy, File, Withdrawal }
 
 const safe_format = Format { media_type: "text/plain", risk: :safe }
 
@@ -22,6 +22,18 @@ fn stripped() -> ConvertedCopy {
 
 fn letter(take copies: List<ConvertedCopy>) -> Item { Item { original: file("wpd"), copies } }
 
+fn withdrawal(by: Str, was_curator: Bool) -> Withdrawal {
+  Withdrawal { by, was_curator, at: Moment.epoch(), reason: "botched" }
+}
+
+fn troubled_letter() -> Item {
+  Item {
+    ..letter(List.filled(3, stripped())),
+    withdrawals: Map.of_pairs([(1, withdrawal("ann", false)), (2, withdrawal("cora", true))]),
+    damaged: Set.of([0]),
+  }
+}
+
 fn sample_state() -> State {
   var state = State {}
   for name in ["wpd", "odt", "txt"] { state.catalog.formats.put(name, safe_format) }
@@ -31,6 +43,7 @@ fn sample_state() -> State {
   state.items.put("letter", letter([stripped()]))
   state.items.put("marked", Item { ..letter([stripped()]), marked_essential: Set.of(["notes"]) })
   state.items.put("listed", Item { ..letter([]), features: Set(), listed_through: 1 })
+  state.items.put("troubled", troubled_letter())
   state
 }
 
@@ -156,6 +169,51 @@ test "a copy's converter leads from its parent's format to its own" {
   item = letter([stripped(), misfit])
   expect broken_rule("ann", :library, state => state.items.put(id, item))
     == "a copy's converter leads from its parent's format to its own"
+}
+
+// Returns the rule that's broken by this edit of the letter that has files set aside.
+fn broken_by_edit(user_id: Str, role: Role, make_edit: fn(edit Item)) -> Text? {
+  var item = troubled_letter()
+  make_edit(edit item)
+  broken_rule(user_id, role, state => state.items.put("troubled", item))
+}
+
+fn broken_by_lifting(user_id: Str, role: Role, number: Int) -> Text? {
+  broken_by_edit(user_id, role, item => { _ = item.withdrawals.swap_remove(number) })
+}
+
+test "only an item's library or a curator withdraws or reinstates" {
+  rule = "only an item's library or a curator withdraws or reinstates"
+  expect broken_by_lifting("ann", :library, 1) is none
+  expect broken_by_lifting("cora", :curator, 1) is none
+
+  (user, role) = each(("bo", Role.library), ("ann", Role.applicant))
+  expect broken_by_lifting(user, role, 1) == rule
+  expect broken_by_edit(user, role, item => item.withdrawals[3] = withdrawal(user, false)) == rule
+}
+
+test "a withdrawal is of a copy, and says who made it" {
+  (number, made) = (each(0, 3, 4), withdrawal(each("ann", "cora"), each(false, true)))
+  broken = broken_by_edit("cora", :curator, item => item.withdrawals[number] = made)
+  if number == 3 and made == withdrawal("cora", true) {
+    expect broken is none
+  } else {
+    expect broken == "a withdrawal is of a copy, and says who made it"
+  }
+}
+
+test "only a curator lifts a curator's withdrawal" {
+  rule = "only a curator lifts a curator's withdrawal"
+  expect broken_by_lifting("dora", :curator, 2) is none
+  expect broken_by_lifting("ann", :library, 2) == rule
+  expect broken_by_edit("ann", :library, item => item.withdrawals[2] = withdrawal("ann", false))
+    == rule
+}
+
+test "only a curator clears a damaged file's mark" {
+  expect broken_by_edit("cora", :curator, item => item.damaged = Set()) is none
+  expect broken_by_edit(each("ann", ""), :library, item => item.damaged = Set.of([1]))
+    == "only a curator clears a damaged file's mark"
 }
 
 test "only a curator changes an item's features" {
