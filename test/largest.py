@@ -1,5 +1,7 @@
 #!/usr/bin/env python3
 """Runs the largest file, item, list and password, and a long route, through the built server."""
+import contextlib
+import glob
 import hashlib
 import http.client
 import json
@@ -10,6 +12,7 @@ import time
 MAX_FILE_BYTES = 1 << 30
 MAX_PASSWORD_BYTES = 4096
 MAX_COPIES = 200
+MAX_REASON_BYTES = 500
 FEATURES = [f"{n:064}" for n in range(950)]  # as many of the longest names as fit in a request
 CHAIN_LENGTH = 1000
 CURATOR = {"name": "cora", "password": "a long password"}
@@ -39,6 +42,10 @@ def put_converter(name, source, target, loses):
     call("PUT", f"/converters/{name}", body={"from": source, "to": target, "loses": loses})
 
 
+def stored_files():
+    return set(glob.glob("data/blobs/[!-]*"))
+
+
 def largest_file():
     put_format("raw", "safe")
     block, sent = os.urandom(1 << 20), hashlib.sha256()
@@ -60,6 +67,19 @@ def largest_file():
     send("POST", path, 413, b"", {"content-length": MAX_FILE_BYTES + 1})
     connection.close()
 
+    [stored] = stored_files()
+    with open(stored, "r+b") as file:
+        changed = os.pread(file.fileno(), 1, MAX_FILE_BYTES - 1)[0] ^ 1
+        os.pwrite(file.fileno(), bytes([changed]), MAX_FILE_BYTES - 1)
+    response = send("GET", f"/items/{item['id']}/files/0", 200)
+    with contextlib.suppress(ConnectionResetError):
+        while response.read(1 << 20):
+            pass
+    assert response.length > 0, "the download didn't break off"
+    connection.close()
+    time.sleep(1)
+    call("DELETE", f"/items/{item['id']}/files/0/damage")
+
 
 def fullest_item():
     for name in FEATURES:
@@ -69,6 +89,7 @@ def fullest_item():
     put_converter("strip", "old", "thin", FEATURES[1:])
     put_converter("resave", "thin", "thin", FEATURES[:1])
 
+    others = stored_files()
     item = "/items/" + call("POST", "/items?name=a&format=old", 201, b"x")["id"]
     call("POST", f"{item}/files?name=a&parent=0&converter=strip", 201, b"x")
     for parent in range(1, MAX_COPIES):
@@ -81,6 +102,28 @@ def fullest_item():
     assert call("GET", item) == shown
     assert call("GET", f"{item}/best?opens=thin", 307)["number"] == 1
     assert call("GET", f"{item}/plan")["status"] == "no_route"
+    set_everything_aside(item, stored_files() - others)
+    assert call("GET", item) == shown
+
+
+def set_everything_aside(item, stored):
+    numbers = list(range(MAX_COPIES + 1))
+    reason = json.dumps({"reason": "x" * MAX_REASON_BYTES})
+    for number in numbers[1:]:  # Each reply is 13 MB, so they aren't parsed.
+        send("PUT", f"{item}/files/{number}/withdrawal", 200, reason, {"content-type": "application/json"}).read()
+    for path in stored:
+        os.remove(path)
+    for number in numbers:
+        call("GET", f"{item}/files/{number}", 503)
+    time.sleep(1)
+    assert [entry["files"] for entry in call("GET", "/damaged")["items"]] == [numbers]
+    assert [entry["risk"] for entry in call("GET", "/endangered")["items"]] == ["critical"]
+    call("GET", f"{item}/best?opens=old&opens=thin", 406)
+
+    for number in numbers[1:]:
+        send("DELETE", f"{item}/files/{number}/withdrawal", 200).read()
+    for number in numbers:
+        send("DELETE", f"{item}/files/{number}/damage", 200).read()
 
 
 def long_route():
@@ -127,7 +170,7 @@ def longest_password():
     call("POST", "/login", body={**CURATOR, "password": password})
 
 
-settings = {"CURATOR_NAME": CURATOR["name"], "CURATOR_PASSWORD": CURATOR["password"]}
+settings = {"DATA": "data", "CURATOR_NAME": CURATOR["name"], "CURATOR_PASSWORD": CURATOR["password"]}
 with open("server.log", "w") as log:
     server = subprocess.Popen(
         [os.environ["PROGRAM"]], env={**os.environ, **settings}, stdout=subprocess.PIPE, stderr=log
