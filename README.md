@@ -1,6 +1,6 @@
 # Aging File Format Watch
 
-An HTTP preservation store. Curators register formats, their risk, and converters with the features that each loses. Member libraries upload originals, and copies that they've converted elsewhere. The service traces what each copy still preserves, proposes the shortest acceptable route for an endangered item, and sends a reader the most faithful file that they can open.
+An HTTP preservation store. Curators register formats, their risk, and converters with the features that each loses. Member libraries upload originals, and copies that they've converted elsewhere. The service traces what each copy still preserves, proposes the shortest acceptable route for an endangered item, and sends a reader the most faithful file that they can open. It counts only *usable* files for that, which are those that haven't been withdrawn or found damaged.
 
 **Anyone who can reach the server can read every item.** So upload nothing that's restricted.
 
@@ -40,6 +40,8 @@ curl -s -H "$ann" $api/endangered; echo
 curl -sL "$api/items/$item/best?opens=odt&opens=pdf"; echo
 ```
 
+Data from an earlier version opens as it is, but an earlier version can't open what this one has saved.
+
 ## Routes
 
 Whoever joins is an `applicant`, until a curator makes them a `library`. Only a `head_curator` makes anyone a `curator`. A curator may do all that a library may. Send the token from a login as a bearer token.
@@ -58,15 +60,19 @@ Whoever joins is an `applicant`, until a curator makes them a `library`. Only a 
 | `POST /items?name=&format=&feature=` | library | Uploads the body as an original. Repeat `feature` for each that it has |
 | `POST /items/:id/files?name=&parent=&converter=` | the item's library, or a curator | Uploads the body as a copy of file number `parent`. The original is 0 |
 | `PUT /items/:id/features` | curator | `{features, essential}` replaces the item's list and its own marks. If `features` is left out or null, its features stay as they are. Marking one that it lacks gets 422 `not_a_feature` |
+| `PUT /items/:id/files/:number/withdrawal` | the item's library, or a curator | `{reason}`, of 1 to 500 bytes, withdraws a copy and its descendants. Answers with the item |
+| `DELETE /items/:id/files/:number/withdrawal` | the same, but only a curator if a curator withdrew it | Lifts the copy's own withdrawal. Answers with the item |
+| `DELETE /items/:id/files/:number/damage` | curator | Clears the file's mark, once its stored bytes have been restored. Answers with the item |
 | `GET /items` | anyone | All items, oldest first |
-| `GET /items/:id` | anyone | Each file, with its parent, its SHA-256, and what it `preserves` and has `lost` |
-| `GET /items/:id/files/:number` | anyone | A file's bytes |
-| `GET /items/:id/best?opens=` | anyone | A 307 to the most faithful file in those formats, which its body describes, or else 406 |
+| `GET /items/:id` | anyone | Each file, with its parent, its SHA-256, what it `preserves` and has `lost`, whether it's `damaged`, and `withdrawn`, which is null or the nearest withdrawal's `{file, by, at, reason}` |
+| `GET /items/:id/files/:number` | anyone | A file's bytes, even if it isn't usable. If they're found damaged or missing, the download fails and the file is marked |
+| `GET /items/:id/best?opens=` | anyone | A 307 to the most faithful usable file in those formats, which its body describes, or else 406 |
 | `GET /items/:id/plan` | library | `status` is `safe`, `planned` or `no_route`, and `route` has the file to `start` from and the `steps` |
-| `GET /endangered` | library | Each item that has no safe file with all of its essential features, and its plan |
+| `GET /endangered` | library | Each item that has no usable safe file with all of its essential features, and its risk and plan. The risk is `critical` if no usable file has them all |
+| `GET /damaged` | library | `{id, library, name, files}` for each item that has marked files |
 | `GET /healthz` | anyone | Whether the server is ready |
 
-A list is `{items, next}`, and takes a `limit` of up to 200. Pass `next` as `from` until it's null, even after a short or empty page. `/items` and `/endangered` also take `library`, which has to be an account's id, as a login returns it. An error is `{error, message}`.
+A list is `{items, next}`, and takes a `limit` of up to 200. Pass `next` as `from` until it's null, even after a short or empty page. `/items`, `/endangered` and `/damaged` also take `library`, which has to be an account's id, as a login returns it. An error is `{error, message}`.
 
 Names in the catalog are up to 64 of a-z, 0-9, `.`, `_` and `-`, and begin with a letter or digit. Registering any other gets 400 `bad_name`. A password may be from 8 characters to 4,096 bytes. A file may be 1 GiB, an item may have 200 copies, and an account may store 1 TiB in a million files. Items' records are kept in memory, at about 4 KB for one that lists 40 features, and uploads get 507 once three quarters of it (or of `STET_MEMORY`) is in use. One library can bring that about while inside its quota.
 
@@ -78,34 +84,41 @@ These are about the calls that return, and take the store library's word for wha
 
 - No request replaces or removes the record of an original or of a copy. Nothing leaves the catalog, and a converter keeps its formats and its losses.
 - Only a curator changes the catalog, marks a feature essential or changes an item's features. Only a library or a curator deposits an item, and only that item's library or a curator adds a copy. Each file names the account that added it.
+- Only an item's library or a curator withdraws or reinstates its copies. A withdrawal is of a copy, and records its maker and whether they were then a curator. Only a curator lifts a curator's withdrawal, or clears a damaged file's mark.
 - Every format, feature and converter that's saved in an item or a converter is registered. What's marked essential for an item is among its features, and a copy's converter leads from its parent's format to its own.
 - Every item gains a feature when it's registered. Until an item's list is saved again, nothing else gives it a feature or takes one away. (As a change is made, only the numbering behind this is checked.)
 
-**Of two requests.**
+**Of particular changes.**
 
 - Marks that are sent without a list replace the item's own marks, and leave its features as they were (src/curation.stet).
 - Nobody below a head curator gives a role above `library` (src/accounts.stet). The limits in package.stet keep other modules from setting an account's role. That joining makes an applicant is only tested.
+- Withdrawing or reinstating a copy changes nothing in its item but that copy's own withdrawal, and doing one and then the other leaves the item as it was (src/withdrawals.stet).
+- Saving a report of damage marks just that file, clearing a mark removes just that one, and neither changes anything else in the item (src/damage.stet). Which downloads make a report is only tested.
 
 These proofs start from the account and the role that a change is made for. Signing in and whose role a curator may change are only tested, and so is accepting a valid request and saving what it asked for.
 
 **Of the answers.**
 
 - Every copy's parents lead back to its own item's original. A file has lost just what the conversions between it and the original lose, so a loss is in all of its descendants (src/lineage.stet). That a parent is an earlier file is checked at run time.
-- A reply gives each file its own name, format, size, SHA-256, uploader, parent and converter, as they were saved (src/replies.stet).
+- Every descendant of a withdrawn copy is withdrawn, and an original never is (src/lineage.stet).
+- A reply gives each file its own name, format, size, SHA-256, uploader, parent, converter and mark of damage, as they were saved, and its nearest withdrawal (src/replies.stet).
 - A file's `lost` has just those of the item's features, and its `preserves` has the rest (src/replies.stet). The same goes for the file that a plan ends in (src/curation.stet).
-- A proposed route starts from a file that has every essential feature, uses available converters that fit together and lose none, and ends in a safe format. If there's such a route, one is proposed, and none is shorter (src/planning.stet).
-- No route of that length starts from a more faithful file, or branches off by a step that loses fewer of the remaining features.
-- An item's risk is that of its safest file that has every essential feature (src/fidelity.stet). A plan's `status` is `safe` exactly when that risk is, and `no_route` exactly when there's no acceptable route.
-- Of the items that a page of `/endangered` looks at, it leaves out just those whose risk is `safe` (src/curation.stet). That the pages reach every item and keep each entry is only tested.
-- If a reader can open any file, the most faithful of those is chosen, by the whole order in NOTES.md, ties included. If they can open the original, that's the one.
+- A proposed route starts from a usable file that has every essential feature, uses available converters that fit together and lose none, and ends in a safe format. If there's such a route, one is proposed, and none is shorter (src/planning.stet).
+- No route of that length starts from a more faithful usable file, or branches off by a step that loses fewer of the remaining features.
+- An item's risk is that of its safest usable file that has every essential feature, and is `critical` exactly when there's none (src/fidelity.stet). A plan's `status` is `safe` exactly when that risk is, and `no_route` exactly when there's no acceptable route.
+- Of the items that a page of `/endangered` looks at, it leaves out just those whose risk is `safe` (src/curation.stet). A page of `/damaged` leaves out just those with no marked file, and gives the marked files' numbers in order (src/damage.stet). That the pages reach every item and keep each entry is only tested.
+- If a reader can open any usable file, the most faithful of those is chosen, by the whole order in NOTES.md, ties included. If they can open the original and it isn't marked, that's the one. A withdrawn or marked file is never chosen.
 
 These proofs stop at the records that a reply is made from. That a route uses the right item and file, and sends that record as JSON, is tested by comparing the server's replies with a slow model on generated collections (src/replies.tests).
 
 ## What's only tested
 
 - A download is the bytes that were uploaded, with that file's name and media type. A stored file that's damaged or missing is never sent as if it were whole, which rests on the checksums that the store tests as it sends (src/reading.tests).
+- Such a download marks its file within a second, and a reader who hangs up doesn't (src/damage.tests, test/set_aside.py). A mark waits while the disk is full, and if the server is killed before it's saved, the next download makes it.
+- Withdrawals and marks survive a restart, and undoing them brings back the same replies. Earlier data opens with nothing set aside (src/set_aside.tests).
+- A new copy can't name a withdrawn parent (src/withdrawals.tests).
 - An acknowledged original or copy survives a crash, a power loss or a full disk, and a retry with the same `idempotency-key` adds no other (src/uploads.tests).
-- Uploads at the same time are all kept. One that's under way is refused if its uploader is dismissed, its item gets a 200th copy or its account's quota is used up. Quotas are tested at a few bytes and files, and not at their real size.
+- Uploads at the same time are all kept. One that's under way is refused if its uploader is dismissed, its parent is withdrawn, its item gets a 200th copy or its account's quota is used up. Quotas are tested at a few bytes and files, and not at their real size.
 - A list that's just been saved gives an item those features and no others, and lists from before features were numbered keep their meaning (src/features.tests).
 - A new password ends all of the account's earlier sessions, and a refusal changes nothing. Of two changes at the same time, just one is made (src/passwords.tests).
 - Paging, the work that goes into a page, the order of lists, and the codes of refusals.
