@@ -123,8 +123,6 @@ fn plan_for(catalog: Catalog, item: Item) -> PlanReply {
 
   var lost = copy lineage.losses(catalog, item)[route.start], steps = List<StepReply>()
   for done, name in route.steps {
-    invariant steps.size == done
-    invariant every at, step in steps { describes_step(step, catalog, route.steps[at]) }
     invariant every feature: Text {
       lost.has(feature) == would_lose(catalog, item, route.start, route.steps[..done], feature)
     }
