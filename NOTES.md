@@ -1,7 +1,7 @@
 # Notes
 
 ## Open questions about the spec
-None.
+- Should a repair ever take bytes other than those that were first uploaded, such as a copy that's been converted afresh? The ticket on repairs doesn't say. They're refused, since they'd replace an original (rule 1) or rewrite a copy's history (rule 2). A fresh conversion can be added as a new copy.
 
 ## Rules that must always hold
 1. My original is never replaced or removed, and I get back the bytes that I uploaded.
@@ -19,6 +19,9 @@ None.
 13. No reader is directed to a withdrawn or damaged file, no plan starts from one, and none lowers its item's risk.
 14. Every descendant of a withdrawn copy is withdrawn, and an original never is.
 15. Setting a file aside deletes nothing and rewrites no history, and undoing it brings back the answers from before.
+16. Only my library or a curator can repair my item's files, and only those that are marked.
+17. A repair that's refused or breaks off changes nothing, and one that succeeds leaves the item's other files as they were.
+18. A download that began before a repair never marks the repaired file.
 
 ## Other rules
 - No item or copy is ever deleted. A file is usable if it's neither withdrawn nor damaged. One that isn't keeps its number, parent and losses, can be downloaded by its number, and counts toward the 200 copies and the quota.
@@ -36,12 +39,15 @@ None.
 - An upload gets 400 `unknown_field` if its query has a field that the route doesn't take.
 - An empty file is refused. The service never looks inside a file, so its format is the uploader's word.
 - Uploading the same bytes twice makes two items, unless both requests have the same `idempotency-key` header.
-- A file counts against the quota of whoever uploads it, even a curator's copy of a library's item. Too many bytes get 403 `over_quota`, and too many files get 507 `too_many_files`.
-- An upload is judged again when it ends, so it's refused if its uploader's role was lowered, its parent was withdrawn or a limit was reached meanwhile.
+- A file counts against the quota of whoever uploads it, even a curator's copy of a library's item, and stays there whoever repairs it. Too many bytes get 403 `over_quota`, and too many files get 507 `too_many_files`.
+- An upload is judged again when it ends, so it's refused if its uploader's role was lowered, its parent was withdrawn, a limit was reached or the file that it repairs lost its mark meanwhile.
 - A download has its format's media type, except that one that a browser could run, such as HTML, is sent as text/plain. A `range` is honored only along with `if-range`.
 - A download of a damaged or missing file gets 503, or breaks off if it has begun. Within a second, that file is marked damaged, and its descendants aren't. A `HEAD` that finds the damage marks it too. Nothing else does, such as a reader who hangs up, or a file that can't be opened or read for another reason.
 - A mark that can't be saved, as on a full disk, is tried again until it is. If the server is killed first, the next download marks the file.
-- Only a curator clears a mark, even if the file now downloads whole. The bytes aren't checked then, so if they're still bad, the next download marks the file again. An unmarked file gets 409 `not_damaged`.
+- Only a curator clears a mark without a repair, even if the file now downloads whole. The bytes aren't checked then, so if they're still bad, the next download marks the file again. An unmarked file gets 409 `not_damaged`.
+- A repair has to have the size and SHA-256 that the file was first uploaded with, even from a curator. Other bytes get 422 `wrong_bytes`, and the file stays marked.
+- A repair removes the file's mark, and changes nothing else that's shown, so a withdrawn copy stays withdrawn. No record is kept of who made it. The damaged bytes are deleted, so a download that had begun may fail.
+- A repair adds no file, so neither 200 copies nor a quota that's just full stops it.
 - The limit of 200 copies binds curators too. An endangered item that has reached it is still offered a route, but its original has to be deposited again to follow it.
 - A copy may name a converter that's unavailable or loses an essential feature. It needn't follow a proposed route.
 - When a curator adds a loss to a converter, it applies to the copies that were already made with it, and to their descendants.
