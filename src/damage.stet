@@ -2,6 +2,7 @@
 import error
 import json { Json }
 import tasks
+import server/attachments
 import server/http { Request, Response, Staff }
 import server/rules
 import server/verbs { Verbs }
@@ -21,9 +22,10 @@ pub fn add_routes(edit router: http.Router<Text>) {
 // ## Marking
 // A download may not save anything, so it leaves a report for a background task to save.
 
-data Report { id: Text, number: Int }
+// `content` is what the download read, which a repair may since have replaced.
+data Report { id: Text, number: Int, content: attachments.File }
 
-// There's at most one for each file.
+// There's at most one for each stored file.
 pub port type UnsavedReports { reports: Set<Report> = Set() }
 
 pub locked port Reports = UnsavedReports
@@ -54,11 +56,14 @@ internal fn UnsavedReports.take_batch(edit self) -> List<Report> {
 internal fn UnsavedReports.is_empty(self) -> Bool { @reports.is_empty() }
 
 // A marked file isn't reported again, so readers can't make the server write by asking for it.
-pub fn report(id: Str, number: Int) {
-  if not database.state().item(id).damaged.has(number) { Reports.add(Report { id, number }) }
+pub fn report(id: Str, number: Int, content: attachments.File) {
+  if not database.state().item(id).damaged.has(number) {
+    Reports.add(Report { id, number, content })
+  }
 }
 
-// Just the reported files have gained a mark, and nothing else about any item has changed.
+// Just the files that still have their reported content have gained a mark, and nothing else about
+// any item has changed.
 spec fn has_marked(before: State, after: State, reports: [Report]) -> Bool {
   every id: Text {
     if before.items.row(id) is some(was) {
@@ -66,8 +71,12 @@ spec fn has_marked(before: State, after: State, reports: [Report]) -> Bool {
         and identical(now, Item { ..was, damaged: now.damaged })
         and every number: Int {
           now.damaged.has(number)
-            == (was.damaged.has(number)
-              or any found in reports { found.id == id and found.number == number })
+            == (was.damaged.has(number) or any found in reports {
+              found.id == id
+                and found.number == number
+                and was.has_file(number)
+                and found.content == was.file(number).content
+            })
         }
     } else {
       after.items.row(id) is none
@@ -83,6 +92,7 @@ fn mark_all(edit state: State, reports: [Report]) {
     invariant has_marked(old state, state, reports[..done])
 
     var item = state.item(found.id)
+    if item.file(found.number).content != found.content { continue }
     item.damaged.add(found.number)
     state.items.put(found.id, item)
   }

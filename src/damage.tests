@@ -5,6 +5,7 @@ import server/scenarios {
   anonymous, main_host, power_loss, remove_file, send_sigterm, set_disk_fault, start, wait,
   write_file,
 }
+import ./item { File }
 import ./scenes {
   StoredBytes, admit, clear_mark, convert, deposit_with_copies, expect_download_to_fail,
   format_body, listed_items, lose_files, mark_essential, marks_of, plan, refusal, set_up_catalog,
@@ -144,6 +145,22 @@ test "marks that the disk has no room for are saved once it has, even as the ser
 
     expect marks_of(item).size == files.size
   })
+}
+
+test "a report marks a file only if it's about the content that the file has now" {
+  (content, was_read) = (attachments.fake_file("now"), attachments.fake_file(each("now", "once")))
+  original = File {
+    name: "a",
+    format: "odt",
+    content,
+    uploaded_by: "ann",
+    uploaded_at: Moment.epoch(),
+  }
+
+  var state = State {}
+  state.items.put("letter", Item { original })
+  mark_all(edit state, [Report { id: "letter", number: 0, content: was_read }])
+  expect state.item("letter").damaged.has(0) == (was_read == content)
 }
 
 test "a curator clears just one mark, and a file that's still bad is marked again" {

@@ -53,7 +53,7 @@ fn download(_: Anyone, edit out: http.Stream, request: Request, id: Str, number:
     edit out,
   ) catch e {
     // A missing file has this cause too. A reader who hangs up, or a busy disk, has another.
-    if e.cause is :damaged { damage.report(id, number) }
+    if e.cause is :damaged { damage.report(id, number, file.content) }
     fail e
   }
 }
