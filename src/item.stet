@@ -52,3 +52,9 @@ pub fn Item.file(self, number: Int) -> read File {
 
   if number == 0 { @original } else { @copies[number - 1].file }
 }
+
+pub fn Item.set_content(edit self, number: Int, take content: attachments.File) {
+  require @has_file(number)
+
+  if number == 0 { @original.content = content } else { @copies[number - 1].file.content = content }
+}

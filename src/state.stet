@@ -5,7 +5,7 @@ import server/store
 import ./access
 import ./catalog { Catalog }
 import ./features { has_feature }
-import ./item { Item }
+import ./item { File, Item }
 
 pub data ItemIndexes { library: store.Index<Text> }
 
@@ -55,6 +55,19 @@ spec fn items_follow_catalog(before: State, after: State) -> Bool {
       }
     }
   }
+}
+
+// A repair stores the same bytes anew, so `content` may differ, but not in its size or its hash.
+fn is_same_file(was: File, now: File) -> Bool {
+  now == File { ..was, content: now.content }
+    and now.content.blob.size == was.content.blob.size
+    and now.content.sha256 == was.content.sha256
+}
+
+fn is_stored_anew(was: Item, now: Item, number: Int) -> Bool {
+  was.has_file(number)
+    and now.has_file(number)
+    and now.file(number).content != was.file(number).content
 }
 
 pub State is saved_state.Stored {
@@ -116,7 +129,7 @@ pub State is saved_state.Stored {
 
     originals_stay = items.all_changes(before.items, (_, old_row, new_row) => {
       was = old_row else return true
-      new_row is some(now) and now.original == was.original
+      new_row is some(now) and is_same_file(was.original, now.original)
     })
 
     kept_originals_stay = tx.keeps_rule("an original is never replaced or removed", originals_stay)
@@ -139,9 +152,11 @@ pub State is saved_state.Stored {
 
     history_stays = items.all_changes(before.items, (_, old_row, new_row) => {
       was = old_row else return true
-      new_row is some(now)
-        and now.copies.size >= was.copies.size
-        and now.copies[..was.copies.size] == was.copies[..]
+      new_row is some(now) and now.copies.size >= was.copies.size and every at, made in was.copies {
+        now.copies[at].parent == made.parent
+          and now.copies[at].converter == made.converter
+          and is_same_file(made.file, now.copies[at].file)
+      }
     })
 
     kept_history_stays = tx.keeps_rule("a copy is never changed or removed", history_stays)
@@ -222,11 +237,36 @@ pub State is saved_state.Stored {
 
     damage_stays = items.all_changes(before.items, (_, old_row, new_row) => {
       was = old_row else return true
-      is_curator or (new_row is some(now) and now.damaged.has_all(was.damaged))
+      is_curator or was.damaged.all(number => {
+        new_row is some(now) and (now.damaged.has(number) or is_stored_anew(was, now, number))
+      })
     })
 
-    kept_damage_stays = tx.keeps_rule("only a curator clears a damaged file's mark", damage_stays)
+    kept_damage_stays = tx.keeps_rule("only a curator clears a mark without a repair", damage_stays)
     proved require kept_damage_stays
+
+    own_repairs = items.all_changes(before.items, (_, old_row, new_row) => {
+      (some(was), some(now)) = (old_row, new_row) else return true
+      is_curator
+        or (access.is_member(tx.role) and was.original.uploaded_by == tx.user_id)
+        or every number in 0..=was.copies.size { not is_stored_anew(was, now, number) }
+    })
+
+    kept_own_repairs =
+      tx.keeps_rule("only an item's library or a curator repairs a file", own_repairs)
+    proved require kept_own_repairs
+
+    repairs_are_needed = items.all_changes(before.items, (_, old_row, new_row) => {
+      (some(was), some(now)) = (old_row, new_row) else return true
+      every number in 0..=was.copies.size {
+        not is_stored_anew(was, now, number)
+          or (was.damaged.has(number) and not now.damaged.has(number))
+      }
+    })
+
+    kept_repairs_are_needed =
+      tx.keeps_rule("a repair is of a marked file, and removes its mark", repairs_are_needed)
+    proved require kept_repairs_are_needed
 
     curated_features = items.all_changes(before.items, (_, old_row, new_row) => {
       is_curator or match (old_row, new_row) {

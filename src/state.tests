@@ -1,6 +1,8 @@
 // These tests break each rule in `State.rules` on purpose. The routes never do, so nothing else
 // would notice if a rule were weakened or removed.
+import system { FakeDisk }
 import server/attachments
+import server/rules
 import ./access { Role }
 import ./catalog { Converter, Feature, Format }
 import ./item { ConvertedCopy, File, Withdrawal }
@@ -30,7 +32,7 @@ fn troubled_letter() -> Item {
   Item {
     ..letter(List.filled(3, stripped())),
     withdrawals: Map.of_pairs([(1, withdrawal("ann", false)), (2, withdrawal("cora", true))]),
-    damaged: Set.of([0]),
+    damaged: Set.of([0, 3]),
   }
 }
 
@@ -136,8 +138,10 @@ test "an original's format is in the catalog" {
 test "a copy is never changed or removed" {
   forged = ConvertedCopy { ..stripped(), file: file("txt", contents: "forged") }
   changed = each(letter([]), letter([forged]), letter([forged, stripped()]))
-  expect broken_by_curator(state => state.items.put("letter", changed))
-    == "a copy is never changed or removed"
+  rule = "a copy is never changed or removed"
+  expect broken_by_curator(state => state.items.put("letter", changed)) == rule
+  expect broken_by_edit("cora", :curator, item => item.copies[2].parent = 1) == rule
+  expect broken_by_edit("cora", :curator, item => item.copies[2].converter = "lift") == rule
 }
 
 fn add_copy(edit state: State, uploaded_by: Str) {
@@ -210,10 +214,67 @@ test "only a curator lifts a curator's withdrawal" {
     == rule
 }
 
-test "only a curator clears a damaged file's mark" {
+test "only a curator clears a mark without a repair" {
   expect broken_by_edit("cora", :curator, item => item.damaged = Set()) is none
   expect broken_by_edit(each("ann", ""), :library, item => item.damaged = Set.of([1]))
-    == "only a curator clears a damaged file's mark"
+    == "only a curator clears a mark without a repair"
+}
+
+// Fake files with the same bytes are equal, so this one comes from a real store.
+fn stored_anew(contents: Str) -> attachments.File {
+  with Fs, Disk, FileInfo, FileControl = FakeDisk.new() {
+    with saved_state.Store = database.open() {
+      attachments.create_many(
+        rules.no_caller(),
+        "ann",
+        database.upload_folder(),
+        [contents.bytes],
+        database,
+        (_, _, files) => copy files[0],
+      )
+    }
+  }
+}
+
+fn repair(edit item: Item, number: Int, take content: attachments.File) {
+  item.set_content(number, content)
+  _ = item.damaged.swap_remove(number)
+}
+
+test "only an item's library or a curator repairs a file" {
+  (number, content) = (each(0, 3), stored_anew("text"))
+  expect broken_by_edit("ann", :library, item => repair(edit item, number, content)) is none
+  expect broken_by_edit("cora", :curator, item => repair(edit item, number, content)) is none
+
+  (user, role) = each(("bo", Role.library), ("ann", Role.applicant))
+  expect broken_by_edit(user, role, item => repair(edit item, number, content))
+    == "only an item's library or a curator repairs a file"
+}
+
+test "a repair is of a marked file, and removes its mark" {
+  (rule, content) = ("a repair is of a marked file, and removes its mark", stored_anew("text"))
+  expect broken_by_edit("cora", :curator, item => repair(edit item, 1, content)) == rule
+  expect broken_by_edit("cora", :curator, item => item.set_content(each(0, 3), content)) == rule
+}
+
+test "a repair keeps its file's bytes and record, and clears no other mark" {
+  (same, other) = (stored_anew("text"), stored_anew("tent"))
+  for (number, rule) in [
+    (0, "an original is never replaced or removed"),
+    (3, "a copy is never changed or removed"),
+  ] {
+    expect broken_by_edit("cora", :curator, item => repair(edit item, number, other)) == rule
+    expect broken_by_edit("cora", :curator, item => {
+      repair(edit item, number, same)
+      edit record = if number == 0 { item.original } else { item.copies[number - 1].file }
+      record.uploaded_by = "cora"
+    }) == rule
+  }
+
+  expect broken_by_edit("ann", :library, item => {
+    repair(edit item, 0, same)
+    item.damaged = Set()
+  }) == "only a curator clears a mark without a repair"
 }
 
 test "only a curator changes an item's features" {
