@@ -47,8 +47,8 @@ pub fn check_may_give(tx: Tx, role: Role) {
   }
 }
 
-// Readers are served an item's copies, so no other library may add, withdraw or reinstate one. A
-// curator may, as when the item's library has left.
+// Readers are served an item's copies, so no other library may add, withdraw or reinstate one, or
+// repair any of its files. A curator may, as when the item's library has left.
 pub fn may_manage_copies(tx: Tx, item: Item) -> Bool {
   is_curator(tx.role) or (is_member(tx.role) and item.library() == tx.user_id)
 }

@@ -133,8 +133,14 @@ fn save_marks_as_reported() {
 
 // ## Clearing
 
+pub fn check_marked(item: Item, number: Int) {
+  if not item.damaged.has(number) {
+    fail error.conflict("That file isn't marked as damaged.", code: "not_damaged")
+  }
+}
+
 // The item as it is once this file's mark has been cleared.
-fn cleared(item: Item, number: Int) -> Item {
+pub fn cleared(item: Item, number: Int) -> Item {
   claim succeeds == item.damaged.has(number)
   claim if succeeds {
     identical(result, Item { ..item, damaged: result.damaged }) and every other: Int {
@@ -142,10 +148,7 @@ fn cleared(item: Item, number: Int) -> Item {
     }
   }
 
-  if not item.damaged.has(number) {
-    fail error.conflict("That file isn't marked as damaged.", code: "not_damaged")
-  }
-
+  check_marked(item, number)
   var next = copy item
   _ = next.damaged.swap_remove(number)
   next

@@ -8,7 +8,7 @@ import ./catalog { is_name }
 import ./scenes {
   admit, change_password, clear_mark, convert, convert_all, converter_body, deposit,
   deposit_with_copies, format_body, listed_items, log_in, lose_files, mark_essential, plan,
-  set_role, set_up_catalog, sign_up, upload, with_server, withdraw, reinstate,
+  set_role, set_up_catalog, sign_up, upload, with_server, withdraw, reinstate, refusal, repair,
 }
 
 with scenarios
@@ -197,7 +197,8 @@ test "anyone gets back the bytes that a library uploaded" {
     expect download.bytes() == contents and download.header("content-type") == "application/x-test"
     expect anonymous().get("{item}/files/{each(-1, 1)}").status() == 404
     expect anonymous().get("/items/none").status() == 404
-    expect ann.call(each("PUT", "DELETE"), "{item}/files/0", "").status() == 405
+    expect ann.delete("{item}/files/0").status() == 405
+    expect refusal(repair(ann, item, 0, "forged")) == "409 not_damaged"
   })
 }
 
@@ -561,7 +562,8 @@ fn set_up_customer(name: Str) -> Customer {
   renewed = change_password(admit(cora, name), "{name} password", "{name} password")
   (owner, spare) = (as_user(name).with_login(renewed), log_in(name))
   (item, files) = deposit_with_copies(owner, [(0, "lift")])
-  lose_files(item, files, [1])
+  lose_files(item, files, [0, 1])
+  expect repair(owner, item, 0, "the original").status() == 200
   files[1].restore()
   expect clear_mark(cora, item, 1).status() == 200
   mark_essential(cora, item, ["fonts"])

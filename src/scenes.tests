@@ -133,6 +133,10 @@ pub fn clear_mark(client: TestClient, item: Str, number: Int) -> Reply {
   client.delete("{item}/files/{number}/damage")
 }
 
+pub fn repair(client: TestClient, item: Str, number: Int, contents: Str) -> Reply {
+  client.call_with_bytes("PUT", "{item}/files/{number}", contents)
+}
+
 // The status and the error's code.
 pub fn refusal(reply: Reply) -> Text { "{reply.status()} {reply.text_at("error")}" }
 

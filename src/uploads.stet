@@ -8,6 +8,7 @@ import server/rules
 import server/saved_state { Tx }
 import server/verbs { Verbs }
 import ./access { Library }
+import ./damage
 import ./item { ConvertedCopy, File, Item, max_copies }
 import ./replies
 import ./state { State, database }
@@ -25,6 +26,7 @@ pub fn add_routes(edit router: http.Router<Text>) {
   router.with(http.Options { max_body: max_file_bytes, stream_body: true }, group => {
     group.write_stream("POST /items", add_original)
     group.write_stream("POST /items/:id/files", add_copy)
+    group.write_stream("PUT /items/:id/files/:number", repair_file)
   })
 }
 
@@ -33,10 +35,14 @@ type FileName = Text
       and it.char_list().all(char => char != '/' and not char.is_unsafe_to_print()),
     "must be 1 to 255 bytes, with no slash or control character"
 
-fn new_file(tx: Tx, name: Str, format: Str, take content: attachments.File) -> File {
-  // An empty copy would pass for one that preserves its parent, and it's what a failed converter or
-  // a forgotten body leaves.
+// An empty copy would pass for one that preserves its parent, and it's what a failed converter or
+// a forgotten body leaves.
+fn check_not_empty(content: attachments.File) {
   error.check(content.blob.size > 0, "The file is empty.", code: "empty_file")
+}
+
+fn new_file(tx: Tx, name: Str, format: Str, take content: attachments.File) -> File {
+  check_not_empty(content)
   File { name, format, content, uploaded_by: tx.user_id, uploaded_at: tx.now }
 }
 
@@ -147,6 +153,60 @@ fn add_copy(library: Library, edit out: http.Stream, request: Request, id: Str, 
       item.copies.push(ConvertedCopy { parent: new.parent, converter: new.converter, file })
       state.items.put(id, item)
       Created(replies.file(state.catalog, item, item.copies.size)).respond()
+    },
+  )
+}
+
+// Fails unless the caller may repair this file.
+fn check_repair(tx: Tx, item: Item, number: Int) {
+  if not access.may_manage_copies(tx, item) {
+    fail error.forbidden(
+      "Only the item's library or a curator can repair a file.",
+      code: "not_your_item",
+    )
+  }
+
+  damage.check_marked(item, number)
+}
+
+// The item as it is once this file has been stored anew.
+fn repaired(tx: Tx, item: Item, number: Int, content: attachments.File) -> Item {
+  require item.has_file(number)
+
+  // Each upload is stored under a new name, which is how a late report of damage is told apart.
+  require content != item.file(number).content
+
+  check_repair(tx, item, number)
+  check_not_empty(content)
+  first = item.file(number).content
+  if content.blob.size != first.blob.size or content.sha256 != first.sha256 {
+    fail error.new(422, "Those aren't the bytes that were first uploaded.", code: "wrong_bytes")
+  }
+
+  var next = damage.cleared(item, number)
+  next.set_content(number, content)
+  next
+}
+
+fn repair_file(library: Library, edit out: http.Stream, request: Request, id: Str, number: Int) {
+  check_query_has_only(request, [])
+  attachments.receive(
+    request,
+    rules.caller(library.caller),
+    database.upload_folder(),
+    max_file_bytes,
+    edit out,
+    database,
+    // The new content takes the place of the old in its first uploader's quota.
+    (state, tx) => {
+      item = state.item_with_file(id, number)
+      check_repair(tx, item, number)
+      item.file(number).uploaded_by
+    },
+    (state, tx, content) => {
+      item = repaired(tx, state.item_with_file(id, number), number, content)
+      state.items.put(id, item)
+      http.json_of(200, replies.item(state.catalog, id, item))
     },
   )
 }
