@@ -1,8 +1,10 @@
 // Repairing a damaged file by uploading it again, through the real server.
-import server/scenarios { anonymous, power_loss, remove_file, start, wait }
+import tasks
+import server/scenarios { anonymous, power_loss, remove_file, set_disk_fault, start, wait }
 import ./scenes {
   admit, deposit_with_copies, expect_download_to_fail, lose_files, marks_of, refusal, repair,
-  set_role, set_up_catalog, stored_by, uploads_on_disk, with_server,
+  set_role, set_up_catalog, stored_by, uploads_on_disk, with_server, interrupted, clear_mark,
+  convert_all, sign_up, withdraw, withdrawals_of,
 }
 
 with scenarios
@@ -83,5 +85,142 @@ test "only an item's library, while it's a member, or a curator repairs a marked
     expect set_role(cora, "ann", "applicant") == 200
     expect repair(ann, item, 1, contents[1]).status() == 403
     expect ann.get(item).body == before and uploads_on_disk() == stored
+  })
+}
+
+// ## Faults
+
+test "whatever fails, a repair is whole or not made, and is kept once it's answered" {
+  with_server(() => {
+    ann = admit(set_up_catalog(), "ann")
+    (item, files) = deposit_with_copies(ann, [])
+    before = ann.get(item).body
+    files[0].flip_bit(3)
+    expect_download_to_fail(item, 0)
+    wait(1s)
+
+    sender = ann.with_header("idempotency-key", "key")
+    reply = simulate(() => repair(sender, item, 0, contents[0]))
+    power_loss()
+    start([])
+    if marks_of(item).is_empty() {
+      expect anonymous().get("{item}/files/0").body == contents[0]
+    } else {
+      expect reply.end is not :status(200) and uploads_on_disk().has(files[0].path)
+    }
+
+    expect repair(sender, item, 0, contents[0]).body == before
+    expect anonymous().get("{item}/files/0").body == contents[0]
+  })
+}
+
+// ## While a repair is under way
+
+test "a repair is refused if its sender's role is lowered, or its mark is cleared, meanwhile" {
+  with_server(() => {
+    cora = set_up_catalog()
+    (ann, carl) = (admit(cora, "ann"), sign_up("carl"))
+    expect set_role(cora, "carl", "curator") == 200
+    (item, files) = deposit_with_copies(ann, [])
+    lose_files(item, files, [0])
+    for (sender, role) in [(carl, "library"), (ann, "applicant")] {
+      refused = interrupted(
+        sender,
+        slow => repair(slow, item, 0, contents[0]),
+        () => { expect set_role(cora, sender.name, role) == 200 },
+      )
+
+      expect refused.status() == 403 and marks_of(item) == [0]
+    }
+
+    too_late = interrupted(
+      cora,
+      slow => repair(slow, item, 0, contents[0]),
+      () => { expect clear_mark(cora, item, 0).status() == 200 },
+    )
+
+    expect refusal(too_late) == "409 not_damaged" and uploads_on_disk().is_empty()
+  })
+}
+
+test "a repair undoes nothing that was done to its item meanwhile" {
+  with_server(() => {
+    cora = set_up_catalog()
+    ann = admit(cora, "ann")
+    (item, files) = deposit_with_copies(ann, conversions)
+    lose_files(item, files, [1])
+    reply = interrupted(
+      ann,
+      slow => repair(slow, item, 1, contents[1]),
+      () => {
+        convert_all(cora, item, [(0, "strip")])
+        expect withdraw(cora, item, 1).status() == 200
+        lose_files(item, files, [2])
+      },
+    )
+
+    expect reply.status() == 200 and reply.body == ann.get(item).body
+    expect marks_of(item) == [2] and withdrawals_of(item) == "- 1 1 -"
+  })
+}
+
+test "of repairs that arrive together, one is made for each file" {
+  with_server(() => {
+    cora = set_up_catalog()
+    ann = admit(cora, "ann")
+    (item, files) = deposit_with_copies(ann, conversions)
+    lose_files(item, files, [0, 1])
+    senders = [(ann, 0), (cora, 0), (ann, 1)]
+    statuses = simulate(only: [], () => tasks.map_index(3, i => {
+      (sender, number) = senders[i]
+      repair(sender, item, number, contents[number]).status()
+    }))
+
+    expect statuses[..2].sorted() == [200, 409] and statuses[2] == 200
+    for at, text in contents { expect anonymous().get("{item}/files/{at}").body == text }
+    expect marks_of(item).is_empty() and uploads_on_disk().size == 3
+  })
+}
+
+// ## Downloads that began earlier
+
+test "downloads that race with a repair never mark the repaired file" {
+  with_server(() => {
+    cora = set_up_catalog()
+    (item, files) = deposit_with_copies(cora, [])
+    files[0].flip_bit(3)
+    simulate(only: [], () => {
+      tasks.each_index(3, i => {
+        if i == 0 {
+          while repair(cora, item, 0, contents[0]).status() == 409 {}
+        } else {
+          while anonymous().get("{item}/files/0").status() == 503 {}
+        }
+      })
+    })
+
+    wait(1m)
+    expect marks_of(item).is_empty()
+  })
+}
+
+test "a download that's held up until after a repair fails, and doesn't mark the repaired file" {
+  with_server(() => {
+    cora = set_up_catalog()
+    (item, files) = deposit_with_copies(cora, [])
+    files[0].flip_bit(3)
+    expect_download_to_fail(item, 0)
+    set_disk_fault(:stalled(files[0].path))
+    _ = tasks.all(
+      () => expect_download_to_fail(item, 0),
+      () => {
+        wait(1s)
+        expect repair(cora, item, 0, contents[0]).status() == 200
+        set_disk_fault(:ok)
+      },
+    )
+
+    wait(1m)
+    expect marks_of(item).is_empty()
   })
 }

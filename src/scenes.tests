@@ -1,5 +1,6 @@
 // Helpers for the tests that run the real server on a simulated network, disk and clock.
 import json
+import tasks
 import server/attachments
 import server/scenarios {
   Reply, TestClient, anonymous, as_user, main_host, read_file_bytes, remove_file, wait, write_file,
@@ -188,6 +189,26 @@ pub fn uploads_on_disk() -> List<Text> {
 
   // The names that begin with a dash are the store's own bookkeeping.
   paths.filter(path => path.starts_with("data/blobs/") and not path.starts_with("data/blobs/-"))
+}
+
+// Runs `interrupt` after the server has begun to store what `send` uploads, and before it has all
+// of it. `send` is given a slow version of the client.
+pub fn interrupted(
+  client: TestClient,
+  send: concurrent fn(TestClient) -> Reply,
+  interrupt: concurrent fn(),
+) -> Reply {
+  stored = uploads_on_disk().size
+  (reply, _) = tasks.all(
+    () => send(client.with_slow_body(4s)),
+    () => {
+      wait(1s)
+      expect uploads_on_disk().size == stored + 1
+      interrupt()
+    },
+  )
+
+  reply
 }
 
 // `on_disk` is what the store wrote at `path`, which includes its checksums.

@@ -4,7 +4,7 @@ import server/scenarios { Reply, TestClient, anonymous, power_loss, start, wait 
 import ./scenes {
   admit, convert, convert_all, converter_body, deposit, mark_essential, put_feature, set_role,
   set_up_catalog, sign_up, upload, uploads_on_disk, with_quota, with_server, refusal, withdraw,
-  withdrawals_of,
+  withdrawals_of, interrupted,
 }
 
 with scenarios
@@ -122,19 +122,8 @@ test "copies that arrive together are all kept, each under its own number" {
   })
 }
 
-// Runs `interrupt` after the server has begun to store the upload, and before it has all of it.
 fn interrupted_upload(client: TestClient, path: Str, interrupt: concurrent fn()) -> Reply {
-  stored = uploads_on_disk().size
-  (reply, _) = tasks.all(
-    () => upload(client.with_slow_body(4s), path, "a slow upload"),
-    () => {
-      wait(1s)
-      expect uploads_on_disk().size == stored + 1
-      interrupt()
-    },
-  )
-
-  reply
+  interrupted(client, slow => upload(slow, path, "a slow upload"), interrupt)
 }
 
 test "a library that's dismissed during an upload stores nothing" {
