@@ -1,10 +1,12 @@
-// One item's story, as its files are withdrawn, damaged and brought back.
-import server/scenarios { TestClient, anonymous, kill, start, wait }
+// One item's story, as its files are withdrawn, damaged and brought back, and another's, as they're
+// repaired.
+import server/scenarios { TestClient, anonymous, kill, remove_file, start, wait }
 import ./main
 import ./scenes {
   StoredBytes, admit, clear_mark, convert, converter_body, deposit_with_copies,
   expect_download_to_fail, format_body, log_in, lose_files, marks_of, plan, put_feature, refusal,
-  reinstate, with_server, withdraw, withdrawals_of,
+  reinstate, with_server, withdraw, withdrawals_of, interrupted, repair, stored_by, upload,
+  uploads_on_disk,
 }
 
 with scenarios
@@ -17,7 +19,6 @@ fn register_catalog(cora: TestClient) {
   put_feature(cora, "layout", essential: false)
   put_feature(cora, "notes", essential: true)
   for (name, body) in [
-    ("quick", converter_body("wpd", "odt", ["notes"])),
     ("lift", converter_body("wpd", "rtf", [])),
     ("modern", converter_body("rtf", "odt", ["layout"])),
   ] {
@@ -127,6 +128,7 @@ test "an item's answers follow its files as they're set aside and brought back" 
   with_server(() => {
     cora = log_in("cora")
     register_catalog(cora)
+    expect cora.put("/converters/quick", converter_body("wpd", "odt", ["notes"])).status() == 200
     ann = admit(cora, "ann")
     (item, files) = deposit_with_copies(
       ann,
@@ -168,5 +170,129 @@ test "data from before files could be set aside opens with none set aside" {
     story = Story { cora: hedda, ann: hedda, item }
     expect story.outlook() == "safe: safe 2"
     story.withdraw_a_parent()
+
+    before = story.answers()
+    for path in uploads_on_disk() { remove_file(path) }
+    expect_download_to_fail(item, 0)
+    wait(1s)
+    expect repair(hedda, item, 0, "the original").status() == 200 and story.answers() == before
+    expect anonymous().get("{item}/files/0").body == "the original"
+  })
+}
+
+// ## Repairs
+
+const letter: List<Text> = ["the letter", "the letter as rtf", "the letter as odt"]
+
+// Returns the item's path, and each file's bytes.
+fn deposit_letter(ann: TestClient) -> (Text, List<StoredBytes>) {
+  var item = ""
+  original = stored_by(() => {
+    created = upload(ann, "/items?name=a&format=wpd&feature=layout&feature=notes", letter[0])
+    item = "/items/{created.text_at("id")}"
+  })
+
+  var files: List<StoredBytes> = [original]
+  for parent, converter in ["lift", "modern"] {
+    path = "{item}/files?name=b&parent={parent}&converter={converter}"
+    files.push(stored_by(() => { expect upload(ann, path, letter[parent + 1]).status() == 201 }))
+  }
+
+  (item, files)
+}
+
+fn Story.damage(self, files: [StoredBytes], number: Int) {
+  files[number].flip_bit(0)
+  expect_download_to_fail(@item, number)
+  wait(1s)
+}
+
+fn Story.is_whole(self, number: Int) -> Bool {
+  anonymous().get("{@item}/files/{number}").body == letter[number]
+    and not marks_of(@item).has(number)
+}
+
+fn Story.repair_the_safe_copy(self, edit files: List<StoredBytes>) {
+  @damage(files, 2)
+  expect @outlook() == "at_risk: planned 1 modern" and @listed_damage() == "[2]"
+  files[2] = stored_by(() => {
+    reply = repair(@ann, @item, 2, letter[2])
+    expect reply.status() == 200 and reply.int_at("files.size") == 3
+    expect reply.body == anonymous().get(@item).body
+  })
+
+  before_and_after_restart(() => {
+    expect @is_whole(2) and @outlook() == "safe: safe 2"
+    for list in ["/damaged", "/endangered"] { expect @ann.get(list).int_at("items.size") == 0 }
+  })
+}
+
+fn Story.be_refused_repairs(self, files: [StoredBytes]) {
+  lose_files(@item, files, [0])
+  expect @best("opens=wpd") is none
+  before = @answers()
+  expect repair(anonymous(), @item, 0, letter[0]).status() == 401
+  expect refusal(repair(admit(@cora, "bo"), @item, 0, letter[0])) == "403 not_your_item"
+  expect repair(@ann, @item, 9, letter[0]).status() == 404
+  expect refusal(@ann.call_with_bytes("PUT", "{@item}/files/0?name=x", letter[0]))
+    == "400 unknown_field"
+  expect refusal(repair(@ann, @item, 1, letter[1])) == "409 not_damaged"
+  expect clear_mark(@ann, @item, 0).status() == 403
+  expect @listed_damage() == "[0]" and @answers() == before
+}
+
+fn Story.have_a_curator_repair_the_original(self) {
+  (before, retrier) = (@ann.get(@item), @cora.with_header("idempotency-key", "key"))
+  (reply, again) = (repair(retrier, @item, 0, letter[0]), repair(retrier, @item, 0, letter[0]))
+  expect reply.status() == 200 and again.status() == 200 and again.body == reply.body
+  expect refusal(repair(@cora, @item, 0, letter[0])) == "409 not_damaged"
+  expect refusal(repair(retrier, @item, 0, "the latter")) == "409 key_reused"
+
+  (shown, anns_id) = (@ann.get(@item), @cora.get("/accounts/ann").text_at("id"))
+  expect shown.text_at("library") == anns_id and shown.text_at("files.0.uploaded_by") == anns_id
+  expect shown.text_at("files.0.uploaded_at") == before.text_at("files.0.uploaded_at")
+  expect @is_whole(0) and @best("opens=wpd") == 0
+}
+
+fn Story.repair_a_withdrawn_copy(self, files: [StoredBytes]) {
+  expect withdraw(@ann, @item, 1).status() == 200
+  for number in [1, 2] { @damage(files, number) }
+  expect repair(@ann, @item, 1, letter[1]).status() == 200 and @is_whole(1)
+  expect withdrawals_of(@item) == "- 1 1" and @listed_damage() == "[2]"
+  expect @outlook() == "obsolete: planned 0 lift modern"
+}
+
+fn Story.hang_up_and_be_overtaken(self) {
+  (before, stored) = (@answers(), uploads_on_disk())
+  hung_up = interrupted(@ann.with_timeout(2s), slow => repair(slow, @item, 2, letter[2]), () => {})
+  wait(1m)
+  expect hung_up.end is :gave_up
+  expect marks_of(@item) == [2] and @answers() == before and uploads_on_disk() == stored
+
+  overtaken = interrupted(
+    @ann,
+    slow => repair(slow, @item, 2, letter[2]),
+    () => { expect repair(@cora, @item, 2, letter[2]).status() == 200 },
+  )
+
+  expect refusal(overtaken) == "409 not_damaged" and @is_whole(2)
+}
+
+// A reader can't pause on the simulated network, so test/set_aside.py goes on from here.
+test "an item's answers follow its files as they're damaged and repaired" {
+  with_server(() => {
+    cora = log_in("cora")
+    register_catalog(cora)
+    ann = admit(cora, "ann")
+    (item, stored) = deposit_letter(ann)
+    story = Story { cora, ann, item }
+    expect story.outlook() == "safe: safe 2"
+
+    var files = stored
+    story.repair_the_safe_copy(edit files)
+    story.be_refused_repairs(files)
+    story.have_a_curator_repair_the_original()
+    story.repair_a_withdrawn_copy(files)
+    story.hang_up_and_be_overtaken()
   })
 }

@@ -4,7 +4,7 @@ import server/scenarios { Reply, TestClient, anonymous, power_loss, start, wait 
 import ./scenes {
   admit, convert, convert_all, converter_body, deposit, mark_essential, put_feature, set_role,
   set_up_catalog, sign_up, upload, uploads_on_disk, with_quota, with_server, refusal, withdraw,
-  withdrawals_of, interrupted,
+  withdrawals_of, interrupted, deposit_with_copies, expect_download_to_fail, repair, stored_by,
 }
 
 with scenarios
@@ -279,5 +279,46 @@ test "of two uploads that each fit the quota alone, only the first to finish is 
 
     expect refused.text_at("error") == "over_quota"
     expect uploads_on_disk().size == 2 and download_all(item) == ["the original", "by lift"]
+  })
+}
+
+test "a repair needs no room in the item or in a quota, and leaves each quota as it was" {
+  bytes = "the original".size + 200 * "by lift".size
+  with_quota(attachments.Options { max_bytes_per_owner: bytes, max_files_per_owner: 201 }, () => {
+    cora = set_up_catalog()
+    ann = admit(cora, "ann")
+    (item, files) = deposit_with_copies(ann, List.filled(200, (0, "lift")))
+    var last = copy files[200]
+    for sender in [ann, cora] {
+      last.flip_bit(0)
+      expect_download_to_fail(item, 200)
+      wait(1s)
+      last = stored_by(() => {
+        expect repair(sender, item, 200, "by lift").int_at("files.size") == 201
+      })
+
+      expect refusal(upload(ann, new_item, "1")) == "403 over_quota"
+    }
+
+    // The curator still has every byte and every file.
+    _ = deposit_with_copies(cora, List.filled(200, (0, "lift")))
+    expect refusal(upload(cora, new_item, "1")) == "403 over_quota"
+  })
+}
+
+test "a curator's copy stays in the curator's quota when the item's library repairs it" {
+  with_quota(attachments.Options { ..quota, max_files_per_owner: 2 }, () => {
+    cora = set_up_catalog()
+    ann = admit(cora, "ann")
+    (item, _) = (deposit(ann), deposit(cora))
+    stored_by(() => convert_all(cora, item, [(0, "lift")])).flip_bit(0)
+    expect_download_to_fail(item, 1)
+    wait(1s)
+    expect repair(ann, item, 1, "by lift").status() == 200
+
+    power_loss()
+    start([])
+    expect refusal(upload(cora, new_item, "1")) == "507 too_many_files"
+    expect upload(ann, new_item, "1").status() == 201
   })
 }
