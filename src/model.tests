@@ -87,6 +87,12 @@ fn World.usable(self) -> List<ModelFile> { @files().filter(file => file.is_usabl
 
 pub fn World.with_nothing_set_aside(self) -> World { World { ..self, withdrawals: [], decays: [] } }
 
+// A repair takes away its file's mark, and changes nothing else.
+pub fn World.with_repaired(self, number: Int) -> World {
+  decays = @decays.first_items(2).filter(pick => Int(pick) % @uploaded().size != number)
+  World { ..self, decays }
+}
+
 // Applies every converter to every file that could exist, round after round, until one is good.
 fn World.fewest_steps(self, starts: [ModelFile]) -> Int? {
   var possible = Set.of(starts.map(file => (file.format, file.lost)))

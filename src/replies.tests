@@ -5,7 +5,7 @@ import server/scenarios { Reply, TestClient, anonymous }
 import ./model { ModelFile, World, names }
 import ./scenes {
   StoredBytes, clear_mark, convert, converter_body, deposit_with_copies, format_body, log_in,
-  lose_files, mark_essential, put_feature, reinstate, stored_by, with_server, withdraw,
+  lose_files, mark_essential, put_feature, reinstate, stored_by, with_server, withdraw, repair,
 }
 
 with scenarios
@@ -132,6 +132,14 @@ fn expect_answers(cora: TestClient, item: Str, world: World) {
   expect_best_file(item, world, [1, 2, 3, 4, 5])
 }
 
+fn set_aside(cora: TestClient, item: Str, files: [StoredBytes], world: World) {
+  for number in world.withdrawn() {
+    expect withdraw(cora, item, number, "reason {number}").status() == 200
+  }
+
+  lose_files(item, files, world.damaged().keys())
+}
+
 // Compares them before any file is set aside, while some are, and once that's been undone.
 fn expect_replies(world: World) {
   (cora, whole) = (log_in("cora"), world.with_nothing_set_aside())
@@ -139,11 +147,7 @@ fn expect_replies(world: World) {
   expect_answers(cora, item, whole)
   before = anonymous().get(item).body
 
-  for number in world.withdrawn() {
-    expect withdraw(cora, item, number, "reason {number}").status() == 200
-  }
-
-  lose_files(item, files, world.damaged().keys())
+  set_aside(cora, item, files, world)
   expect_answers(cora, item, world)
 
   for number in world.withdrawn() { expect reinstate(cora, item, number).status() == 200 }
@@ -158,4 +162,24 @@ test "the server's replies agree with the model" (world: World) {
 
 test "they also agree where there are many ties to break" (world: World) {
   with_server(() => expect_replies(world.with_ties()))
+}
+
+test "they also agree after each repair" (drawn: World, decay: u8) {
+  with_server(() => {
+    var world = World { ..drawn, decays: [decay] + drawn.decays }
+    cora = log_in("cora")
+    (item, files) = set_up(cora, world.with_nothing_set_aside())
+    set_aside(cora, item, files, world)
+    for number in world.damaged() {
+      contents: Text = if number == 0 {
+        "the original"
+      } else {
+        "by {world.files()[number].converter}"
+      }
+
+      world = world.with_repaired(number)
+      expect_item(repair(cora, item, number, contents), world)
+      expect_answers(cora, item, world)
+    }
+  })
 }
