@@ -46,23 +46,35 @@ def stored_files():
     return set(glob.glob("data/blobs/[!-]*"))
 
 
+def sha256_of(blocks):
+    digest = hashlib.sha256()
+    for block in blocks:
+        digest.update(block)
+    return digest.hexdigest()
+
+
+def sha256_of_download(path):
+    response = send("GET", path, 200)
+    return sha256_of(iter(lambda: response.read(1 << 20), b""))
+
+
+def mark_by_download(path):
+    response = send("GET", path, 200)
+    with contextlib.suppress(ConnectionResetError):
+        while response.read(1 << 20):
+            pass
+    assert response.length > 0, "the download didn't break off"
+    connection.close()
+    time.sleep(1)
+
+
 def largest_file():
     put_format("raw", "safe")
-    block, sent = os.urandom(1 << 20), hashlib.sha256()
-
-    def blocks():
-        for _ in range(MAX_FILE_BYTES // len(block)):
-            sent.update(block)
-            yield block
-
+    blocks = [os.urandom(1 << 20)] * (MAX_FILE_BYTES >> 20)
     path = "/items?name=scan&format=raw"
-    item = json.load(send("POST", path, 201, blocks(), {"content-length": MAX_FILE_BYTES}))
-    assert item["files"][0]["sha256"] == sent.hexdigest()
-
-    response, received = send("GET", f"/items/{item['id']}/files/0", 200), hashlib.sha256()
-    while chunk := response.read(1 << 20):
-        received.update(chunk)
-    assert received.digest() == sent.digest()
+    item = json.load(send("POST", path, 201, blocks, {"content-length": MAX_FILE_BYTES}))
+    original, sent = f"/items/{item['id']}/files/0", sha256_of(blocks)
+    assert item["files"][0]["sha256"] == sent and sha256_of_download(original) == sent
 
     send("POST", path, 413, b"", {"content-length": MAX_FILE_BYTES + 1})
     connection.close()
@@ -71,14 +83,14 @@ def largest_file():
     with open(stored, "r+b") as file:
         changed = os.pread(file.fileno(), 1, MAX_FILE_BYTES - 1)[0] ^ 1
         os.pwrite(file.fileno(), bytes([changed]), MAX_FILE_BYTES - 1)
-    response = send("GET", f"/items/{item['id']}/files/0", 200)
-    with contextlib.suppress(ConnectionResetError):
-        while response.read(1 << 20):
-            pass
-    assert response.length > 0, "the download didn't break off"
+    mark_by_download(original)
+    call("DELETE", f"{original}/damage")
+
+    mark_by_download(original)
+    send("PUT", original, 413, b"", {"content-length": MAX_FILE_BYTES + 1})
     connection.close()
-    time.sleep(1)
-    call("DELETE", f"/items/{item['id']}/files/0/damage")
+    assert json.load(send("PUT", original, 200, blocks, {"content-length": MAX_FILE_BYTES})) == item
+    assert sha256_of_download(original) == sent
 
 
 def fullest_item():
@@ -104,6 +116,8 @@ def fullest_item():
     assert call("GET", f"{item}/plan")["status"] == "no_route"
     set_everything_aside(item, stored_files() - others)
     assert call("GET", item) == shown
+    repair_everything(item)
+    assert call("GET", item) == shown
 
 
 def set_everything_aside(item, stored):
@@ -124,6 +138,17 @@ def set_everything_aside(item, stored):
         send("DELETE", f"{item}/files/{number}/withdrawal", 200).read()
     for number in numbers:
         send("DELETE", f"{item}/files/{number}/damage", 200).read()
+
+
+def repair_everything(item):
+    files = [f"{item}/files/{number}" for number in range(MAX_COPIES + 1)]
+    for path in files:  # Their marks have been cleared, but they're still missing.
+        call("GET", path, 503)
+    time.sleep(1)
+    for path in files:
+        send("PUT", path, 200, b"x").read()
+    for path in files:
+        assert send("GET", path, 200).read() == b"x"
 
 
 def long_route():

@@ -1,5 +1,6 @@
 #!/usr/bin/env python3
-"""What a scene can't show about files that are set aside, on the built server."""
+"""What a scene can't show about files that are set aside or repaired, on the built server."""
+import contextlib
 import glob
 import http.client
 import json
@@ -53,6 +54,23 @@ def hang_up_partway(path):
         assert reader.recv(1000).startswith(b"HTTP/1.1 200")
 
 
+def change_stored_byte(data, at):
+    [stored] = glob.glob(f"{data}/blobs/[!-]*")
+    with open(stored, "r+b") as file:
+        changed = os.pread(file.fileno(), 1, at)[0] ^ 1
+        os.pwrite(file.fileno(), bytes([changed]), at)
+
+
+def expect_download_to_break_off(path):
+    download = send("GET", path)
+    assert download.status == 200
+    try:
+        download.read()
+        assert False, "the download didn't break off"
+    except (http.client.IncompleteRead, ConnectionResetError):
+        time.sleep(1)
+
+
 def broken_downloads():
     cora = log_in("cora")
     call("PUT", "/formats/odt", {"media_type": "application/x-test", "risk": "safe"}, cora)
@@ -62,20 +80,35 @@ def broken_downloads():
     time.sleep(1)
     assert call("GET", item) == created
 
-    [stored] = glob.glob("new/blobs/[!-]*")
-    with open(stored, "r+b") as file:
-        changed = os.pread(file.fileno(), 1, 4_000_000)[0] ^ 1
-        os.pwrite(file.fileno(), bytes([changed]), 4_000_000)
-    download = send("GET", f"{item}/files/0")
-    assert download.status == 200
-    try:
-        download.read()
-        assert False, "the download didn't break off"
-    except (http.client.IncompleteRead, ConnectionResetError):
-        time.sleep(1)
+    change_stored_byte("new", 4_000_000)
+    expect_download_to_break_off(f"{item}/files/0")
     assert call("GET", item)["files"][0]["damaged"]
     assert [entry["files"] for entry in call("GET", "/damaged", token=cora)["items"]] == [[0]]
     assert [entry["risk"] for entry in call("GET", "/endangered", token=cora)["items"]] == ["critical"]
+
+
+def repair_during_a_download():
+    cora, backup = log_in("cora"), os.urandom(64_000_000)
+    call("PUT", "/formats/odt", {"media_type": "application/x-test", "risk": "safe"}, cora)
+    ann = call("POST", "/join", {"name": "ann", "password": "ann password"})["token"]
+    call("PUT", "/accounts/ann/role", {"role": "library"}, cora)
+    created = call("POST", "/items?name=b&format=odt", backup, ann, 201)
+    item = f"/items/{created['id']}"
+    change_stored_byte("repaired", 63_999_000)
+
+    paused = send("GET", f"{item}/files/0")
+    assert paused.read(1000) == backup[:1000]
+    expect_download_to_break_off(f"{item}/files/0")
+    assert call("GET", item)["files"][0]["damaged"]
+    assert [entry["risk"] for entry in call("GET", "/endangered", token=ann)["items"]] == ["critical"]
+    assert call("PUT", f"{item}/files/0", backup, ann) == created
+
+    with contextlib.suppress(http.client.IncompleteRead, ConnectionResetError):
+        assert paused.read() == backup[1000:]  # It may break off, but mustn't end with bad bytes.
+    time.sleep(1)
+    assert call("GET", item) == created
+    assert call("GET", f"{item}/plan", token=ann)["status"] == "safe"
+    assert send("GET", f"{item}/files/0").read() == backup
 
 
 def withdrawal_after_upgrade():
@@ -88,5 +121,6 @@ def withdrawal_after_upgrade():
 
 
 with_server("new", broken_downloads)
+with_server("repaired", repair_during_a_download)
 shutil.copytree(os.path.join(os.path.dirname(__file__), "../src/before_set_aside/data"), "earlier")
 with_server("earlier", withdrawal_after_upgrade)
