@@ -169,12 +169,38 @@ fn check_repair(tx: Tx, item: Item, number: Int) {
   damage.check_marked(item, number)
 }
 
+spec fn is_same_but_for_content(was: Item, now: Item, number: Int) -> Bool {
+  identical(now, Item { ..was, original: now.original, copies: now.copies, damaged: now.damaged })
+    and now.copies.size == was.copies.size
+    and identical(now.file(number), File { ..was.file(number), content: now.file(number).content })
+    and (every other in 0..=was.copies.size {
+      other == number or identical(now.file(other), was.file(other))
+    })
+    and every at, made in was.copies {
+      now.copies[at].parent == made.parent and now.copies[at].converter == made.converter
+    }
+}
+
 // The item as it is once this file has been stored anew.
 fn repaired(tx: Tx, item: Item, number: Int, content: attachments.File) -> Item {
   require item.has_file(number)
 
   // Each upload is stored under a new name, which is how a late report of damage is told apart.
   require content != item.file(number).content
+
+  claim succeeds
+    == (access.may_manage_copies(tx, item)
+      and item.damaged.has(number)
+      and content.blob.size > 0
+      and content.blob.size == item.file(number).content.blob.size
+      and content.sha256 == item.file(number).content.sha256)
+  claim if succeeds { is_same_but_for_content(item, result, number) }
+  claim if succeeds { result.file(number).content == content }
+  claim if succeeds {
+    every other: Int {
+      result.damaged.has(other) == (item.damaged.has(other) and other != number)
+    }
+  }
 
   check_repair(tx, item, number)
   check_not_empty(content)
