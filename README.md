@@ -40,7 +40,7 @@ curl -s -H "$ann" $api/endangered; echo
 curl -sL "$api/items/$item/best?opens=odt&opens=pdf"; echo
 ```
 
-Data from an earlier version opens as it is, but an earlier version can't open what this one has saved.
+Data from an earlier version opens as it is, but a version from before files could be set aside can't open what this one has saved.
 
 ## Routes
 
@@ -59,10 +59,11 @@ Whoever joins is an `applicant`, until a curator makes them a `library`. Only a 
 | `GET /formats`, `/features`, `/converters` | anyone | The catalog |
 | `POST /items?name=&format=&feature=` | library | Uploads the body as an original. Repeat `feature` for each that it has |
 | `POST /items/:id/files?name=&parent=&converter=` | the item's library, or a curator | Uploads the body as a copy of file number `parent`. The original is 0 |
+| `PUT /items/:id/files/:number` | the item's library, or a curator | Repairs a file that's marked damaged, and removes its mark. The body has to be the bytes that were first uploaded, or it gets 422 `wrong_bytes`. An unmarked file gets 409 `not_damaged`. Answers with the item |
 | `PUT /items/:id/features` | curator | `{features, essential}` replaces the item's list and its own marks. If `features` is left out or null, its features stay as they are. Marking one that it lacks gets 422 `not_a_feature` |
 | `PUT /items/:id/files/:number/withdrawal` | the item's library, or a curator | `{reason}`, of 1 to 500 bytes, withdraws a copy and its descendants. Answers with the item |
 | `DELETE /items/:id/files/:number/withdrawal` | the same, but only a curator if a curator withdrew it | Lifts the copy's own withdrawal. Answers with the item |
-| `DELETE /items/:id/files/:number/damage` | curator | Clears the file's mark, once its stored bytes have been restored. Answers with the item |
+| `DELETE /items/:id/files/:number/damage` | curator | Clears the file's mark without a repair, once its stored bytes have been restored by hand. Answers with the item |
 | `GET /items` | anyone | All items, oldest first |
 | `GET /items/:id` | anyone | Each file, with its parent, its SHA-256, what it `preserves` and has `lost`, whether it's `damaged`, and `withdrawn`, which is null or the nearest withdrawal's `{file, by, at, reason}` |
 | `GET /items/:id/files/:number` | anyone | A file's bytes, even if it isn't usable. If they're found damaged or missing, the download fails and the file is marked |
@@ -82,9 +83,10 @@ These are about the calls that return, and take the store library's word for wha
 
 **Of every change to the saved data** (src/state.stet). These are also checked as each change is made.
 
-- No request replaces or removes the record of an original or of a copy. Nothing leaves the catalog, and a converter keeps its formats and its losses.
+- No request removes the record of an original or of a copy, or changes anything in it but where its bytes are stored. So a repaired file keeps its size and its SHA-256. Nothing leaves the catalog, and a converter keeps its formats and its losses.
 - Only a curator changes the catalog, marks a feature essential or changes an item's features. Only a library or a curator deposits an item, and only that item's library or a curator adds a copy. Each file names the account that added it.
-- Only an item's library or a curator withdraws or reinstates its copies. A withdrawal is of a copy, and records its maker and whether they were then a curator. Only a curator lifts a curator's withdrawal, or clears a damaged file's mark.
+- Only an item's library or a curator withdraws or reinstates its copies. A withdrawal is of a copy, and records its maker and whether they were then a curator. Only a curator lifts a curator's withdrawal.
+- Only an item's library or a curator repairs its files. A repair is of a marked file, and removes the mark. Only a curator clears a mark without one.
 - Every format, feature and converter that's saved in an item or a converter is registered. What's marked essential for an item is among its features, and a copy's converter leads from its parent's format to its own.
 - Every item gains a feature when it's registered. Until an item's list is saved again, nothing else gives it a feature or takes one away. (As a change is made, only the numbering behind this is checked.)
 
@@ -93,7 +95,8 @@ These are about the calls that return, and take the store library's word for wha
 - Marks that are sent without a list replace the item's own marks, and leave its features as they were (src/curation.stet).
 - Nobody below a head curator gives a role above `library` (src/accounts.stet). The limits in package.stet keep other modules from setting an account's role. That joining makes an applicant is only tested.
 - Withdrawing or reinstating a copy changes nothing in its item but that copy's own withdrawal, and doing one and then the other leaves the item as it was (src/withdrawals.stet).
-- Saving a report of damage marks just that file, clearing a mark removes just that one, and neither changes anything else in the item (src/damage.stet). Which downloads make a report is only tested.
+- Saving a report of damage marks just that file, and only if the report is about the stored bytes that the file has now, and not those from before a repair. Clearing a mark removes just that one, and neither changes anything else in the item (src/damage.stet). Which downloads make a report, and that it names what they read, is only tested.
+- A repair gives its file the uploaded bytes, removes its mark, and changes nothing else in the item (src/uploads.stet). That they're stored under a new name is checked on every call.
 
 These proofs start from the account and the role that a change is made for. Signing in and whose role a curator may change are only tested, and so is accepting a valid request and saving what it asked for.
 
@@ -116,6 +119,8 @@ These proofs stop at the records that a reply is made from. That a route uses th
 - A download is the bytes that were uploaded, with that file's name and media type. A stored file that's damaged or missing is never sent as if it were whole, which rests on the checksums that the store tests as it sends (src/reading.tests).
 - Such a download marks its file within a second, and a reader who hangs up doesn't (src/damage.tests, test/set_aside.py). A mark waits while the disk is full, and if the server is killed before it's saved, the next download makes it.
 - Withdrawals and marks survive a restart, and undoing them brings back the same replies. Earlier data opens with nothing set aside (src/set_aside.tests).
+- A repaired file downloads whole, and a download that began earlier doesn't mark it. A repair that's refused or breaks off changes nothing, and one that's answered survives a crash, a power loss or a full disk. Of two repairs of a file at the same time, just one is made (src/repairs.tests, src/set_aside.tests, test/set_aside.py).
+- A repaired file counts once, against its first uploader's quota, even if that's just full (src/uploads.tests).
 - A new copy can't name a withdrawn parent (src/withdrawals.tests).
 - An acknowledged original or copy survives a crash, a power loss or a full disk, and a retry with the same `idempotency-key` adds no other (src/uploads.tests).
 - Uploads at the same time are all kept. One that's under way is refused if its uploader is dismissed, its parent is withdrawn, its item gets a 200th copy or its account's quota is used up. Quotas are tested at a few bytes and files, and not at their real size.
