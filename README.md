@@ -79,40 +79,42 @@ Names in the catalog are up to 64 of a-z, 0-9, `.`, `_` and `-`, and begin with 
 
 ## What's proved
 
-These are about the calls that return, and take the store library's word for what it does.
+The proofs are about the service's records, and not the bytes on disk. So a file that has decayed counts as usable, and can keep its item `safe`, until a download marks it as damaged. The proofs trust the store library, and don't show that a request finishes, or how soon.
 
-**Of every change to the saved data** (src/state.stet). These are also checked as each change is made.
+**Of every change to the saved data** (src/state.stet). All but the last are also checked as each change is made.
 
-- No request removes the record of an original or of a copy, or changes anything in it but where its bytes are stored. So a repaired file keeps its size and its SHA-256. Nothing leaves the catalog, and a converter keeps its formats and its losses.
+- No request, not even a repair, removes a file's record or changes its name, format, size, SHA-256, uploader, time of upload, parent or converter.
+- Nothing leaves the catalog. A converter keeps its formats, and its losses can only grow.
 - Only a curator changes the catalog, marks a feature essential or changes an item's features. Only a library or a curator deposits an item, and only that item's library or a curator adds a copy. Each file names the account that added it.
 - Only an item's library or a curator withdraws or reinstates its copies. A withdrawal is of a copy, and records its maker and whether they were then a curator. Only a curator lifts a curator's withdrawal.
 - Only an item's library or a curator repairs its files. A repair is of a marked file, and removes the mark. Only a curator clears a mark without one.
 - Every format, feature and converter that's saved in an item or a converter is registered. What's marked essential for an item is among its features, and a copy's converter leads from its parent's format to its own.
-- Every item gains a feature when it's registered. Until an item's list is saved again, nothing else gives it a feature or takes one away. (As a change is made, only the numbering behind this is checked.)
+- When a feature is registered, every item gains it. Otherwise an item's features change only when a curator saves a new list for it.
 
 **Of particular changes.**
 
-- Marks that are sent without a list replace the item's own marks, and leave its features as they were (src/curation.stet).
+- Sending `essential` without `features` replaces what's marked essential for that item, and leaves its features as they were (src/curation.stet).
 - Nobody below a head curator gives a role above `library` (src/accounts.stet). The limits in package.stet keep other modules from setting an account's role. That joining makes an applicant is only tested.
-- Withdrawing or reinstating a copy changes nothing in its item but that copy's own withdrawal, and doing one and then the other leaves the item as it was (src/withdrawals.stet).
-- Saving a report of damage marks just that file, and only if the report is about the stored bytes that the file has now, and not those from before a repair. Clearing a mark removes just that one, and neither changes anything else in the item (src/damage.stet). Which downloads make a report, and that it names what they read, is only tested.
+- Withdrawing or reinstating a copy changes nothing in its item but that copy's own withdrawal. Withdrawing it and then reinstating it leaves the item as it was (src/withdrawals.stet).
+- When a download's report of damage is saved, it marks that file and changes nothing else. A report about the bytes from before a repair marks nothing (src/damage.stet). Which downloads make a report, and that it names the bytes that they read, is only tested.
+- Clearing a file's mark changes nothing else in its item (src/damage.stet).
 - A repair gives its file the uploaded bytes, removes its mark, and changes nothing else in the item (src/uploads.stet). That they're stored under a new name is checked on every call.
 
-These proofs start from the account and the role that a change is made for. Signing in and whose role a curator may change are only tested, and so is accepting a valid request and saving what it asked for.
+Both groups take the caller's account and role as given. Signing in is only tested, and so is whose role a curator may change. It's also only tested that a valid request is accepted, and that the change is saved to the item and file that it names.
 
 **Of the answers.**
 
-- Every copy's parents lead back to its own item's original. A file has lost just what the conversions between it and the original lose, so a loss is in all of its descendants (src/lineage.stet). That a parent is an earlier file is checked at run time.
+- Every copy's parents lead back to its own item's original. A file has lost just what the catalog says is lost by the converters between it and the original, so a loss is in all of its descendants (src/lineage.stet). That a parent is an earlier file is checked at run time.
 - Every descendant of a withdrawn copy is withdrawn, and an original never is (src/lineage.stet).
 - A reply gives each file its own name, format, size, SHA-256, uploader, parent, converter and mark of damage, as they were saved, and its nearest withdrawal (src/replies.stet).
-- A file's `lost` has just those of the item's features, and its `preserves` has the rest (src/replies.stet). The same goes for the file that a plan ends in (src/curation.stet).
-- A proposed route starts from a usable file that has every essential feature, uses available converters that fit together and lose none, and ends in a safe format. If there's such a route, one is proposed, and none is shorter (src/planning.stet).
-- No route of that length starts from a more faithful usable file, or branches off by a step that loses fewer of the remaining features.
+- A file's `lost` lists the item's features that it has lost, and its `preserves` lists the rest (src/replies.stet). The same goes for the file that a plan ends in (src/curation.stet).
+- A proposed route starts from a usable file that has every essential feature, uses available converters that fit together and lose nothing essential, and ends in a safe format. If there's such a route, one is proposed, and none is shorter (src/planning.stet).
+- Of the shortest such routes, the one that's proposed starts from the most faithful file. Where it has a choice of steps, it takes the one that loses the fewest of the remaining features. Another may still lose fewer inessential features in all.
 - An item's risk is that of its safest usable file that has every essential feature, and is `critical` exactly when there's none (src/fidelity.stet). A plan's `status` is `safe` exactly when that risk is, and `no_route` exactly when there's no acceptable route.
-- Of the items that a page of `/endangered` looks at, it leaves out just those whose risk is `safe` (src/curation.stet). A page of `/damaged` leaves out just those with no marked file, and gives the marked files' numbers in order (src/damage.stet). That the pages reach every item and keep each entry is only tested.
+- An item qualifies for `/endangered` exactly when its risk isn't `safe` (src/curation.stet). It qualifies for `/damaged` exactly when it has marked files, and its entry gives their numbers in order (src/damage.stet). That the pages show every item that qualifies, for all libraries or for one, is only tested.
 - If a reader can open any usable file, the most faithful of those is chosen, by the whole order in NOTES.md, ties included. If they can open the original and it isn't marked, that's the one. A withdrawn or marked file is never chosen.
 
-These proofs stop at the records that a reply is made from. That a route uses the right item and file, and sends that record as JSON, is tested by comparing the server's replies with a slow model on generated collections (src/replies.tests).
+These proofs cover working out an answer. That the server answers about the item and file that were asked for, and sends that answer as JSON, is only tested, mostly by comparing its replies with a slow model on generated collections (src/replies.tests).
 
 ## What's only tested
 
