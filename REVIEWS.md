@@ -35,3 +35,40 @@ All of it was on the built server.
 - Withdrawals by a stranger and by another library. An `idempotency-key` used with other bytes, and by another account.
 - Names of files and accounts in other scripts, malformed and repeated query fields, the largest file numbers, and chunked, compressed, partial and multipart bodies.
 - Paging through 25,000 items, and 16 callers at once on `/endangered` with the largest catalog above.
+
+## 2027-01-08, a second review, of 00ace99
+
+This looked where the first didn't. The code hasn't changed, so that one's findings stand. One more bug was found, and it took unusually full items to show it.
+
+### Bug: marks fall behind when many files of full items are found missing, and a clean stop loses them
+- **Input.** Register wpd (obsolete), odt (safe) and a converter between them that loses nothing. Deposit 100 wpd originals, give each 200 copies by that converter, and remove all of the stored files. As one reader, who needn't sign in, download file 0 of every item, then file 1 of every item, and so on. All 20,100 downloads get 503, in under 3 s. Wait a second.
+- **Right answer.** Every file is marked, so each plan is `no_route`, `best` gets 406, and any file can be repaired. README.md and NOTES.md say that a mark is made within a second, and make exceptions only for a mark that can't be saved, as on a full disk, and for a server that's killed.
+- **What it did.** Only 4,227 files were marked. All 100 plans were still `safe`, `best` redirected to a file whose download had failed, and a repair with the right bytes got 409 `not_damaged`. The marks were complete 14 s after the last download. With 500 such items that took 62 s, and with 100 read in a random order it took 8 s.
+- **With a clean stop.** SIGTERM at that point ended the server with exit code 0, and the log said only that a background task had run out of time. After a restart, 8,005 files were marked and all 100 plans were `safe`, though every file of theirs had been found missing.
+- **Where it didn't show.** The marks kept up when the files were read an item at a time, and in either order with 20 copies to an item. With 500 items of 50 copies, about 3,500 of 25,500 marks were late.
+
+### For the owner to decide
+Each of these was seen. They're numbered on from the first review's.
+
+12. **The server starts as usual when its folder of stored files is empty,** as it would be if a disk weren't mounted. The log gave no warning, `/healthz` got 200, and a deposit got 201. With the real folder back in its place, that original got 503.
+13. **A library's list overrides a feature that's essential for the whole collection.** A wpd that listed only `layout` was offered a converter that loses `notes`, and its plan said that nothing is lost. The library got 403 when it tried to correct its own list.
+14. **A feature that's registered during an upload isn't protected for that item.** An essential `macros` was registered after the list had been sent, and the item was offered a converter that loses it. NOTES.md allows this, but the library couldn't have listed it.
+15. **Adding a loss to an unavailable converter makes it available again,** unless the curator repeats `"available": false`. The next plan proposed it.
+16. **A library can undo the effect of a curator's withdrawal.** It uploaded the withdrawn copy's bytes again, with the same parent and converter. The item was `safe` by the new copy, and readers were sent to it.
+17. **A copy that's byte for byte its parent counts as converted.** The wpd's own bytes, uploaded as the rtf and then as the odt, made the item `safe`.
+18. **An upload's own checksum is ignored.** A body that matched neither its `content-digest` nor its `content-md5` got 201, and an original can't be taken back.
+19. **When memory is full, a library can't withdraw a botched copy.** That got 507, which README.md mentions only for uploads. A curator's withdrawal got 200 on one full server and 507 on another.
+20. **Putting the library's own file in a stored file's place doesn't restore it.** A stored file has extra bytes at its end. Clearing the mark got 200, and the next download got 503. README.md doesn't say that restoring by hand needs a backup of the server's own file.
+21. **A second repair under the first one's `idempotency-key` seems to work, and does nothing.** The file had been damaged again. The reply was the first 200, with `damaged` false, and only its `x-already-done` header showed that it was a repeat.
+22. **A cursor that isn't one can give an empty list with no error.** `/endangered?from=null` and `?from=1` both gave no items and a null `next`, while items were endangered.
+
+### Also tried, with nothing wrong
+All of it was on the built server.
+- Upgrades from builds of af104d6, c13cbea and 6b256f4, each killed with 150 random items. Items, plans, chosen files, downloads, sessions and an `idempotency-key` all carried over. Every item gained a later feature, and files marked earlier were repaired.
+- A logout, a new password, a raised or lowered role, and SIGTERM, each during an upload. Bodies that were cut short, and an upload and a download that took 100 s.
+- Twelve uploads at once under one key, a retry while the first try was stalled, a key reused for another name or item, and 300 uploads at once.
+- About 300 ranges, including the edges of blocks, and conditional downloads. Repairs under paused downloads, and hundreds of paused readers with few file descriptors or little memory.
+- The data folder and the journal replaced while in use, after which deposits got 503. Older or missing records beside newer stored files, which weren't deleted at the start.
+- 20,000 originals damaged, marked and repaired, 16 at a time.
+- 2,200 `feature` or `opens` fields in a query, paging through as many features, JSON fields that were repeated, null or misspelled, and punctuation in the names of files and accounts.
+- A dismissed library's requests, a curator's changes to their own, a peer's and the head curator's role, and a `CURATOR_NAME` that a library already had.
