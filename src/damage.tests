@@ -3,13 +3,13 @@ import json
 import tasks
 import server/scenarios {
   anonymous, main_host, power_loss, remove_file, send_sigterm, set_disk_fault, start, wait,
-  write_file,
+  write_file, checkpoint,
 }
 import ./item { File }
 import ./scenes {
   StoredBytes, admit, clear_mark, convert, deposit_with_copies, expect_download_to_fail,
   format_body, listed_items, lose_files, mark_essential, marks_of, plan, refusal, set_up_catalog,
-  sign_up, stored_by, upload, with_server, withdraw, withdrawals_of,
+  sign_up, stored_by, upload, with_server, withdraw, withdrawals_of, uploads_on_disk,
 }
 
 with scenarios
@@ -144,6 +144,63 @@ test "marks that the disk has no room for are saved once it has, even as the ser
     }
 
     expect marks_of(item).size == files.size
+  })
+}
+
+type SyncSeconds = Int where 0 <= it <= 4
+type Pick = Int where 0 <= it < 3
+
+test "a clean stop saves every mark, whatever was read and however slow the disk is" (
+  downloads: List<(Pick, Pick)>,
+  was_full: Bool,
+  sync_seconds: SyncSeconds,
+) {
+  with_server(() => {
+    cora = set_up_catalog()
+    deposits = List.filled_by(3, _ => deposit_with_copies(cora, [(0, "lift"), (0, "strip")]))
+    for path in uploads_on_disk() { remove_file(path) }
+    slow = scenarios.DiskFault.slow(1s * sync_seconds)
+    set_disk_fault(if was_full { :full } else { slow }, optional: true)
+    for (at, number) in downloads { expect_download_to_fail(deposits[at].0, number) }
+    set_disk_fault(slow, optional: true)
+    since = checkpoint()
+    send_sigterm()
+    expect since.exit_codes() == [0]
+
+    set_disk_fault(:ok)
+    start([])
+    for at, (item, _) in deposits {
+      expect marks_of(item)
+        == [0, 1, 2].filter(number => downloads.any(pick => pick.0 == at and pick.1 == number))
+    }
+  })
+}
+
+// The journal is padded with zeros.
+fn bytes_in_journal() -> Int {
+  main_host().edit_disk(disk => {
+    disk.files.keys()
+      .filter(path => path.starts_with("data/state."))
+      .sum(path => disk.files[path].count(byte => byte != 0))
+  })
+}
+
+type Copies = Int where 0 <= it <= 20
+
+// Marks keep up with downloads only if each is cheap, and a scene's clock doesn't count work. So
+// this counts bytes, and test/many_marks.py times the fullest items.
+test "a mark is a small write, however full its item is and whichever file is read" (
+  copies: Copies,
+  picks: List<u8>,
+) {
+  with_server(() => {
+    (item, files) = deposit_with_copies(set_up_catalog(), List.filled(copies, (0, "lift")))
+    for pick in picks {
+      (number, before) = (Int(pick) % files.size, bytes_in_journal())
+      lose_files(item, files, [number])
+      expect bytes_in_journal() - before <= 512
+      expect marks_of(item).has(number)
+    }
   })
 }
 

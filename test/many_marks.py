@@ -2,6 +2,7 @@
 """Has the built server find that every file of 100 full items is missing."""
 import glob
 import os
+import random
 import shutil
 import time
 
@@ -40,11 +41,13 @@ with serving("lost"):
 for stored in glob.glob("lost/blobs/[!-]*"):
     os.remove(stored)
 by_number = [f"/items/{item}/files/{number}" for number in NUMBERS for item in ids]
+shuffled = random.Random(1).sample(by_number, len(by_number))
 
-with serving(shutil.copytree("lost", "by_number")):
-    download(by_number)
-    time.sleep(1)
-    expect_all_marked(Client(anns_token))
+for name, files, readers in [("by_number", by_number, 1), ("shuffled", shuffled, 4)]:
+    with serving(shutil.copytree("lost", name)):
+        download(files, readers)
+        time.sleep(1)
+        expect_all_marked(Client(anns_token))
 
 with serving(shutil.copytree("lost", "stopped")):
     download(by_number)
