@@ -22,6 +22,7 @@
 16. Only my library or a curator can repair my item's files, and only those that are marked.
 17. A repair that's refused or breaks off changes nothing, and one that succeeds leaves the item's other files as they were.
 18. A download that began before a repair never marks the repaired file.
+19. A file that a download has found damaged or missing is still known to be so after a clean stop.
 
 ## Other rules
 - No item or copy is ever deleted. A file is usable if it's neither withdrawn nor damaged. One that isn't keeps its number, parent and losses, can be downloaded by its number, and counts toward the 200 copies and the quota.
@@ -42,8 +43,8 @@
 - A file counts against the quota of whoever uploads it, even a curator's copy of a library's item, and stays there whoever repairs it. Too many bytes get 403 `over_quota`, and too many files get 507 `too_many_files`.
 - An upload is judged again when it ends, so it's refused if its uploader's role was lowered, its parent was withdrawn, a limit was reached or the file that it repairs lost its mark meanwhile.
 - A download has its format's media type, except that one that a browser could run, such as HTML, is sent as text/plain. A `range` is honored only along with `if-range`.
-- A download of a damaged or missing file gets 503, or breaks off if it has begun. Within a second, that file is marked damaged, and its descendants aren't. A `HEAD` that finds the damage marks it too. Nothing else does, such as a reader who hangs up, or a file that can't be opened or read for another reason.
-- A mark that can't be saved, as on a full disk, is tried again until it is. If the server is killed first, the next download marks the file.
+- A download of a damaged or missing file gets 503, or breaks off if it has begun. Within a second, however full its item is, that file is marked damaged, and its descendants aren't. A `HEAD` that finds the damage marks it too. Nothing else does, such as a reader who hangs up, or a file that can't be opened or read for another reason.
+- A mark that can't be saved, as on a full disk, is tried again until it is. A clean stop saves every mark that's waiting, however long that takes. If the server is killed first, or a mark still can't be saved as it stops, the next download marks the file.
 - Only a curator clears a mark without a repair, even if the file now downloads whole. The bytes aren't checked then, so if they're still bad, the next download marks the file again. An unmarked file gets 409 `not_damaged`.
 - A repair has to have the size and SHA-256 that the file was first uploaded with, even from a curator. Other bytes get 422 `wrong_bytes`, and the file stays marked.
 - A repair removes the file's mark, and changes nothing else that's shown, so a withdrawn copy stays withdrawn. No record is kept of who made it. The damaged bytes are deleted, so a download that had begun may fail.

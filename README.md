@@ -40,7 +40,7 @@ curl -s -H "$ann" $api/endangered; echo
 curl -sL "$api/items/$item/best?opens=odt&opens=pdf"; echo
 ```
 
-Data from an earlier version opens as it is, but a version from before files could be set aside can't open what this one has saved.
+Data from an earlier version opens as it is, but an earlier version may refuse what this one has saved.
 
 ## Routes
 
@@ -119,7 +119,7 @@ These proofs cover working out an answer. That the server answers about the item
 ## What's only tested
 
 - A download is the bytes that were uploaded, with that file's name and media type. A stored file that's damaged or missing is never sent as if it were whole, which rests on the checksums that the store tests as it sends (src/reading.tests).
-- Such a download marks its file within a second, and a reader who hangs up doesn't (src/damage.tests, test/set_aside.py). A mark waits while the disk is full, and if the server is killed before it's saved, the next download makes it.
+- Such a download marks its file within a second, and a reader who hangs up doesn't (src/damage.tests, test/set_aside.py). A clean stop saves every mark that's waiting. Both are tried on all the files of 100 full items (test/many_marks.py). A mark waits while the disk is full, and if the server is killed or the disk is still full when it stops, the next download makes it.
 - Withdrawals and marks survive a restart, and undoing them brings back the same replies. Earlier data opens with nothing set aside (src/set_aside.tests).
 - A repaired file downloads whole, and a download that began earlier doesn't mark it. A repair that's refused or breaks off changes nothing, and one that's answered survives a crash, a power loss or a full disk. Of two repairs of a file at the same time, just one is made (src/repairs.tests, src/set_aside.tests, test/set_aside.py).
 - A repaired file counts once, against its first uploader's quota, even if that's just full (src/uploads.tests).

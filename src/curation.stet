@@ -59,7 +59,7 @@ fn set_features(curator: Staff<Text>, request: Request, id: Str, body: FeaturesB
   database.write(request, curator, (state, tx) => {
     access.check_curator(tx)
     item = curated(state.catalog, state.item(id), body)
-    state.items.put(id, item)
+    state.put_item(id, item)
     http.json_of(200, replies.item(state.catalog, id, item))
   })
 }

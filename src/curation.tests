@@ -9,7 +9,7 @@ data Shape { formats: Scale, features: Scale, converters: Scale, has_copies: Boo
 
 // A collection of 200 endangered items.
 fn Shape.state(self) -> State {
-  var state = State {}
+  var state = State()
   for n in 0..4.pow(@formats) {
     state.catalog.formats.put("{n}", Format { media_type: "a/b", risk: :obsolete })
   }
@@ -25,7 +25,7 @@ fn Shape.state(self) -> State {
   file = File { name: "a", format: "0", content, uploaded_by: "ann", uploaded_at: Moment.epoch() }
   copies = List.filled(@files_per_item() - 1, ConvertedCopy { parent: 0, converter: "0", file })
   for n in 0..200 {
-    state.items.put(n.zero_pad(3), Item { original: file, copies })
+    state.put_item(n.zero_pad(3), Item { original: file, copies })
   }
 
   state

@@ -39,8 +39,8 @@ internal fn UnsavedReports.add(edit self, take report: Report) uses tasks {
   reported.wake_all()
 }
 
-// A change writes the whole of each item that it marks, so it takes only so many.
-const reports_per_change = 100
+// Other writers wait for a change, so it takes only so many.
+const reports_per_change = 10_000
 
 internal fn UnsavedReports.take_batch(edit self) -> List<Report> {
   var batch = List<Report>()
@@ -65,36 +65,33 @@ pub fn report(id: Str, number: Int, content: attachments.File) {
 // Just the files that still have their reported content have gained a mark, and nothing else about
 // any item has changed.
 spec fn has_marked(before: State, after: State, reports: [Report]) -> Bool {
-  every id: Text {
-    if before.items.row(id) is some(was) {
-      after.items.row(id) is some(now)
-        and identical(now, Item { ..was, damaged: now.damaged })
-        and every number: Int {
-          now.damaged.has(number)
-            == (was.damaged.has(number) or any found in reports {
-              found.id == id
-                and found.number == number
-                and was.has_file(number)
-                and found.content == was.file(number).content
-            })
-        }
-    } else {
-      after.items.row(id) is none
+  identical(after.items, before.items) and every id: Text {
+    every number: Int {
+      after.has_mark(id, number)
+        == (before.has_mark(id, number) or any found in reports {
+          found.id == id
+            and found.number == number
+            and before.items.row(id) is some(was)
+            and was.has_file(number)
+            and found.content == was.file(number).content
+        })
     }
   }
 }
 
 fn mark_all(edit state: State, reports: [Report]) {
   claim identical(state.catalog, (old state).catalog)
-  claim if succeeds { has_marked(old state, state, reports) }
+  claim has_marked(old state, state, reports)
 
   for done, found in reports {
     invariant has_marked(old state, state, reports[..done])
 
-    var item = state.item(found.id)
-    if item.file(found.number).content != found.content { continue }
-    item.damaged.add(found.number)
-    state.items.put(found.id, item)
+    // Unlike `State.item`, this doesn't copy the item.
+    is_current = state.items.read(
+      found.id,
+      item => item.file(found.number).content == found.content,
+    ) else panic("a report is about an item, and none is ever removed")
+    if is_current { state.mark(found.id, found.number) }
   }
 }
 
@@ -127,8 +124,9 @@ fn save_marks_as_reported() {
     is_retrying = false
   }
 
-  // The server is stopping, and its last downloads may have left reports.
-  tasks.uncanceled(2s, save_marks)
+  // The server is stopping, and its last downloads may have left reports. A deadline here would
+  // lose marks that can be saved.
+  tasks.uncanceled(forever, save_marks)
 }
 
 // ## Clearing
@@ -158,7 +156,7 @@ fn delete_mark(curator: Staff<Text>, request: Request, id: Str, number: Int) -> 
   database.write(request, curator, (state, tx) => {
     access.check_curator(tx)
     item = cleared(state.item_with_file(id, number), number)
-    state.items.put(id, item)
+    state.put_item(id, item)
     http.json_of(200, replies.item(state.catalog, id, item))
   })
 }

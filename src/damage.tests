@@ -204,6 +204,15 @@ test "a mark is a small write, however full its item is and whichever file is re
   })
 }
 
+test "reports that don't fit in one change are left for the next" {
+  var unsaved = UnsavedReports.new()
+  content = attachments.fake_file("x")
+  for n in 0..=reports_per_change { unsaved.add(Report { id: "{n}", number: 0, content }) }
+  (first, second) = (unsaved.take_batch(), unsaved.take_batch())
+  expect first.size == reports_per_change and second.size == 1 and not first.has(second[0])
+  expect unsaved.is_empty()
+}
+
 test "a report marks a file only if it's about the content that the file has now" {
   (content, was_read) = (attachments.fake_file("now"), attachments.fake_file(each("now", "once")))
   original = File {
@@ -214,8 +223,8 @@ test "a report marks a file only if it's about the content that the file has now
     uploaded_at: Moment.epoch(),
   }
 
-  var state = State {}
-  state.items.put("letter", Item { original })
+  var state = State()
+  state.put_item("letter", Item { original })
   mark_all(edit state, [Report { id: "letter", number: 0, content: was_read }])
   expect state.item("letter").damaged.has(0) == (was_read == content)
 }

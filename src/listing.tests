@@ -10,7 +10,7 @@ test "the pages have each wanted item once, however early they end" (
   max_files: Few,
   only_anns: Bool,
 ) {
-  var state = State {}, expected = List<Text>()
+  var state = State(), expected = List<Text>()
   for at, deposit in deposits {
     original = File {
       name: if deposit.is_wanted { "wanted" } else { "other" },
@@ -20,7 +20,7 @@ test "the pages have each wanted item once, however early they end" (
       uploaded_at: Moment.epoch(),
     }
 
-    state.items.put(at.zero_pad(6), Item { original })
+    state.put_item(at.zero_pad(6), Item { original })
     if deposit.is_wanted and (deposit.is_anns or not only_anns) { expected.push(at.zero_pad(6)) }
   }
 

@@ -13,21 +13,60 @@ pub ItemIndexes is store.Indexes<Text, Item> {
   fn add_keys(edit self, _id: Text, item: Item) { @library.add(item.library()) }
 }
 
+// A change writes the whole of each row that it touches, which for a full item takes longer than a
+// download does. So a new mark of damage is saved in `new_marks`, under its item's id, and moves
+// into the item when that's next saved. Read an item with `State.item`, which has all of its marks.
 pub type State {
   pub catalog: Catalog = Catalog {},
-  pub items: store.Table<Text, Item, store.InMemory, ItemIndexes> = store.Table(),
+  pub readonly items: store.Table<Text, Item, store.InMemory, ItemIndexes> = store.Table(),
+  pub readonly new_marks: store.Table<Text, Set<Int>> = store.Table(),
 }
 
 pub State is store.Tables
 
 pub const database = saved_state.Database<State>.new()
 
-pub fn State.item(self, id: Str) -> Item { error.found(@items.get(id)) }
+pub fn State.new() -> State { State {} }
+
+pub spec fn State.has_mark(self, id: Text, number: Int) -> Bool {
+  (@items.row(id) is some(item) and item.damaged.has(number))
+    or (@new_marks.row(id) is some(numbers) and numbers.has(number))
+}
+
+fn State.new_marks_of(self, id: Str) -> Set<Int> { @new_marks.get(id) else Set() }
+
+pub fn State.item(self, id: Str) -> Item {
+  claim succeeds == (@items.row(id) is not none)
+  claim if succeeds {
+    @items.row(id) is some(row)
+      and identical(result, Item { ..row, damaged: result.damaged })
+      and every number: Int { result.damaged.has(number) == @has_mark(id, number) }
+  }
+
+  var item = error.found(@items.get(id))
+  item.damaged.add_all(@new_marks_of(id))
+  item
+}
 
 pub fn State.item_with_file(self, id: Str, number: Int) -> Item {
   item = @item(id)
   if not item.has_file(number) { fail error.not_found() }
   item
+}
+
+pub fn State.insert_item(edit self, id: Str, take item: Item) { @items.insert(id, item) }
+
+pub fn State.put_item(edit self, id: Str, item: Item) {
+  claim every number: Int { @has_mark(id, number) == item.damaged.has(number) }
+
+  @items.put(id, item)
+  @new_marks.remove(id)
+}
+
+pub fn State.mark(edit self, id: Str, number: Int) {
+  var numbers = @new_marks_of(id)
+  numbers.add(number)
+  @new_marks.put(id, numbers)
 }
 
 // No list speaks for a feature that's yet to be registered.
@@ -77,7 +116,7 @@ pub State is saved_state.Stored {
   // This runs after every change, whichever route made it. If a rule is broken, nothing is saved.
   fn rules(before: State, after: State, edit tx: Tx) {
     // A new table won't compile until it's listed here.
-    State { catalog: Catalog { formats, features, converters }, items } = after
+    State { catalog: Catalog { formats, features, converters }, items, new_marks } = after
     is_curator = access.is_curator(tx.role)
 
     only_curators = formats.all_changes(before.catalog.formats, (_, _, _) => is_curator)
@@ -242,7 +281,17 @@ pub State is saved_state.Stored {
       })
     })
 
-    kept_damage_stays = tx.keeps_rule("only a curator clears a mark without a repair", damage_stays)
+    new_marks_stay = new_marks.all_changes(before.new_marks, (id, old_row, new_row) => {
+      marked = old_row else return true
+      if is_curator or (new_row is some(numbers) and numbers.has_all(marked)) { return true }
+      (some(was), some(now)) = (before.items.get(id), items.get(id)) else return false
+      marked.all(number => now.damaged.has(number) or is_stored_anew(was, now, number))
+    })
+
+    kept_damage_stays = tx.keeps_rule(
+      "only a curator clears a mark without a repair",
+      damage_stays and new_marks_stay,
+    )
     proved require kept_damage_stays
 
     own_repairs = items.all_changes(before.items, (_, old_row, new_row) => {
@@ -256,11 +305,12 @@ pub State is saved_state.Stored {
       tx.keeps_rule("only an item's library or a curator repairs a file", own_repairs)
     proved require kept_own_repairs
 
-    repairs_are_needed = items.all_changes(before.items, (_, old_row, new_row) => {
+    repairs_are_needed = items.all_changes(before.items, (id, old_row, new_row) => {
       (some(was), some(now)) = (old_row, new_row) else return true
       every number in 0..=was.copies.size {
         not is_stored_anew(was, now, number)
-          or (was.damaged.has(number) and not now.damaged.has(number))
+          or ((was.damaged.has(number) or before.new_marks_of(id).has(number))
+            and not (now.damaged.has(number) or after.new_marks_of(id).has(number)))
       }
     })
 

@@ -46,6 +46,8 @@ fn sample_state() -> State {
   state.items.put("marked", Item { ..letter([stripped()]), marked_essential: Set.of(["notes"]) })
   state.items.put("listed", Item { ..letter([]), features: Set(), listed_through: 1 })
   state.items.put("troubled", troubled_letter())
+  state.items.put("lost", letter([stripped()]))
+  for number in [0, 1] { state.mark("lost", number) }
   state
 }
 
@@ -275,6 +277,25 @@ test "a repair keeps its file's bytes and record, and clears no other mark" {
     repair(edit item, 0, same)
     item.damaged = Set()
   }) == "only a curator clears a mark without a repair"
+}
+
+test "a mark that's saved apart from its item follows the same rules" {
+  rule = "only a curator clears a mark without a repair"
+  (marked, unmarked) = (sample_state().item("lost"), letter([stripped()]))
+  expect marked.damaged == Set.of([0, 1])
+  expect broken_rule("ann", :library, state => state.put_item("lost", marked)) is none
+  expect broken_by_curator(state => state.put_item("lost", unmarked)) is none
+  expect broken_rule("ann", :library, state => state.put_item("lost", unmarked)) == rule
+  expect broken_rule("", :library, state => state.new_marks.put("lost", Set.of([1]))) == rule
+
+  var repaired = copy marked
+  repair(edit repaired, 0, stored_anew("text"))
+  expect broken_rule("ann", :library, state => state.put_item("lost", repaired)) is none
+  expect broken_by_curator(state => state.items.put("lost", repaired))
+    == "a repair is of a marked file, and removes its mark"
+
+  repaired.damaged = Set()
+  expect broken_rule("ann", :library, state => state.put_item("lost", repaired)) == rule
 }
 
 test "only a curator changes an item's features" {

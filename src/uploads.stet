@@ -91,7 +91,7 @@ fn add_original(library: Library, edit out: http.Stream, request: Request, new: 
         listed_through: state.catalog.features.size(),
       }
 
-      state.items.insert(id, item)
+      state.insert_item(id, item)
       Created(replies.item(state.catalog, id, item)).respond()
     },
   )
@@ -151,7 +151,7 @@ fn add_copy(library: Library, edit out: http.Stream, request: Request, id: Str, 
       var item = state.item(id)
       file = new_file(tx, new.name, check_copy(state, tx, item, new), content)
       item.copies.push(ConvertedCopy { parent: new.parent, converter: new.converter, file })
-      state.items.put(id, item)
+      state.put_item(id, item)
       Created(replies.file(state.catalog, item, item.copies.size)).respond()
     },
   )
@@ -231,7 +231,7 @@ fn repair_file(library: Library, edit out: http.Stream, request: Request, id: St
     },
     (state, tx, content) => {
       item = repaired(tx, state.item_with_file(id, number), number, content)
-      state.items.put(id, item)
+      state.put_item(id, item)
       http.json_of(200, replies.item(state.catalog, id, item))
     },
   )

@@ -92,7 +92,7 @@ fn put_withdrawal(
 ) -> Response {
   database.write(request, library.caller, (state, tx) => {
     item = withdrawn(tx, state.item_with_file(id, number), number, body.reason)
-    state.items.put(id, item)
+    state.put_item(id, item)
     http.json_of(200, replies.item(state.catalog, id, item))
   })
 }
@@ -100,7 +100,7 @@ fn put_withdrawal(
 fn delete_withdrawal(library: Library, request: Request, id: Str, number: Int) -> Response {
   database.write(request, library.caller, (state, tx) => {
     item = reinstated(tx, state.item_with_file(id, number), number)
-    state.items.put(id, item)
+    state.put_item(id, item)
     http.json_of(200, replies.item(state.catalog, id, item))
   })
 }
