@@ -1,6 +1,5 @@
-// One item's story, as its files are withdrawn, damaged and brought back, and another's, as they're
-// repaired.
-import server/scenarios { TestClient, anonymous, kill, remove_file, start, wait }
+// Stories of an item, as its files are withdrawn, damaged, brought back, repaired and sent again.
+import server/scenarios { Reply, TestClient, anonymous, kill, remove_file, start, wait }
 import ./main
 import ./scenes {
   StoredBytes, admit, clear_mark, convert, converter_body, deposit_with_copies,
@@ -294,5 +293,60 @@ test "an item's answers follow its files as they're damaged and repaired" {
     story.have_a_curator_repair_the_original()
     story.repair_a_withdrawn_copy(files)
     story.hang_up_and_be_overtaken()
+  })
+}
+
+// ## Sending a withdrawn copy again
+
+// Sends a copy of file 1.
+fn Story.send(self, client: TestClient, contents: Str, converter: Str = "modern") -> Reply {
+  upload(client, "{@item}/files?name=again&parent=1&converter={converter}", contents)
+}
+
+// The item's file 2 is "garbled", and a curator has withdrawn it.
+fn garbled_story() -> Story {
+  cora = log_in("cora")
+  register_catalog(cora)
+  ann = admit(cora, "ann")
+  (item, _) = deposit_with_copies(ann, [(0, "lift")], "format=wpd&feature=layout&feature=notes")
+  expect upload(ann, "{item}/files?name=first&parent=1&converter=modern", "garbled").status() == 201
+  expect withdraw(cora, item, 2).status() == 200
+  Story { cora, ann, item }
+}
+
+fn Story.be_refused_the_garbled_copy(self) {
+  before = @answers()
+  before_and_after_restart(() => {
+    expect refusal(@send(@ann, "garbled")) == "409 withdrawn_bytes"
+    expect @answers() == before and @ann.get(@item).int_at("files.size") == 3
+    expect @outlook() == "at_risk: planned 1 modern" and @best("opens=odt") is none
+    expect uploads_on_disk().size == 3
+  })
+
+  expect @send(@ann, letter[2]).status() == 201 and @outlook() == "safe: safe 3"
+}
+
+fn Story.send_other_copies_again(self) {
+  expect withdraw(@ann, @item, 3).status() == 200
+  expect @send(@ann, letter[2]).int_at("number") == 4
+  overtaken = interrupted(
+    @ann,
+    slow => @send(slow, letter[2]),
+    () => { expect withdraw(@cora, @item, 4).status() == 200 },
+  )
+
+  expect refusal(overtaken) == "409 withdrawn_bytes"
+  expect reinstate(@cora, @item, 4).status() == 200
+  expect @send(@ann, letter[2]).int_at("number") == 5
+  expect @send(@cora, "garbled").int_at("number") == 6
+  expect @cora.put("/converters/other", converter_body("rtf", "odt", [])).status() == 200
+  expect @send(@ann, "garbled", "other").int_at("number") == 7
+}
+
+test "a library can't send a copy again while a curator's withdrawal of it stands" {
+  with_server(() => {
+    story = garbled_story()
+    story.be_refused_the_garbled_copy()
+    story.send_other_copies_again()
   })
 }
