@@ -216,6 +216,15 @@ test "only a curator lifts a curator's withdrawal" {
     == rule
 }
 
+test "only a curator adds a copy that a curator has withdrawn" {
+  expect broken_by_edit("ann", :library, item => item.copies.push(stripped()))
+    == "only a curator adds a copy that a curator has withdrawn"
+  expect broken_by_edit("ann", :curator, item => item.copies.push(stripped())) is none
+
+  fresh = ConvertedCopy { ..stripped(), file: file("txt", contents: "tent") }
+  expect broken_by_edit("ann", :library, item => item.copies.push(fresh)) is none
+}
+
 test "only a curator clears a mark without a repair" {
   expect broken_by_edit("cora", :curator, item => item.damaged = Set()) is none
   expect broken_by_edit(each("ann", ""), :library, item => item.damaged = Set.of([1]))
