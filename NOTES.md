@@ -1,7 +1,7 @@
 # Notes
 
 ## Open questions about the spec
-- Should a repair ever take bytes other than those that were first uploaded, such as a copy that's been converted afresh? The ticket on repairs doesn't say. They're refused, since they'd replace an original (rule 1) or rewrite a copy's history (rule 2). A fresh conversion can be added as a new copy.
+None.
 
 ## Rules that must always hold
 1. My original is never replaced or removed, and I get back the bytes that I uploaded.
@@ -32,6 +32,7 @@
 - Only a curator lifts a withdrawal that was made by someone who was then a curator, whatever their role is now. A library gets 403 `outranked`.
 - A withdrawal's reason is public, like the rest of its item. An unknown file gets 404 before another library gets 403 `not_your_item`.
 - A new copy can't name a withdrawn parent (422 `withdrawn_parent`), but may name a damaged one.
+- A library's new copy gets 409 `withdrawn_bytes` if the item has one with the same parent, converter, size and SHA-256 whose own withdrawal only a curator can lift. That's judged when the upload ends, after the other refusals. It doesn't bind a curator or a repair, or touch a copy that's already stored.
 - Nothing leaves the catalog. A converter's formats are fixed, and its losses can only grow, so one that was registered wrongly, or has been improved, is made unavailable and registered again under a new name.
 - A curator can change the role only of someone below them, and give only `applicant` or `library`. A head curator can give any role to anyone below them. Anything else gets 403 `outranked`. So only a head curator can dismiss a curator, and a head curator can't be dismissed.
 - Whoever runs the server can add a head curator without any request, by starting it with a new `CURATOR_NAME`. `CURATOR_PASSWORD` never resets an existing account's password.
@@ -47,7 +48,7 @@
 - A download of a damaged or missing file gets 503, or breaks off if it has begun. Within a second, however full its item is, that file is marked damaged, and its descendants aren't. A `HEAD` that finds the damage marks it too. Nothing else does, such as a reader who hangs up, or a file that can't be opened or read for another reason.
 - A mark that can't be saved, as on a full disk, is tried again until it is. A clean stop saves every mark that's waiting, however long that takes. If the server is killed first, or a mark still can't be saved as it stops, the next download marks the file.
 - Only a curator clears a mark without a repair, even if the file now downloads whole. The bytes aren't checked then, so if they're still bad, the next download marks the file again. An unmarked file gets 409 `not_damaged`.
-- A repair has to have the size and SHA-256 that the file was first uploaded with, even from a curator. Other bytes get 422 `wrong_bytes`, and the file stays marked.
+- A repair has to have the size and SHA-256 that the file was first uploaded with, even from a curator. Other bytes get 422 `wrong_bytes`, and the file stays marked. A fresh conversion is a new copy.
 - A repair removes the file's mark, and changes nothing else that's shown, so a withdrawn copy stays withdrawn. No record is kept of who made it. The damaged bytes are deleted, so a download that had begun may fail.
 - A repair adds no file, so neither 200 copies nor a quota that's just full stops it.
 - The limit of 200 copies binds curators too. An endangered item that has reached it is still offered a route, but its original has to be deposited again to follow it.

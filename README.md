@@ -58,7 +58,7 @@ Whoever joins is an `applicant`, until a curator makes them a `library`. Only a 
 | `PUT /converters/:name` | curator | `{from, to, loses}`, and `"available": false` to stop it being proposed |
 | `GET /formats`, `/features`, `/converters` | anyone | The catalog |
 | `POST /items?name=&format=&feature=` | library | Uploads the body as an original. Repeat `feature` for each that it has |
-| `POST /items/:id/files?name=&parent=&converter=` | the item's library, or a curator | Uploads the body as a copy of file number `parent`. The original is 0 |
+| `POST /items/:id/files?name=&parent=&converter=` | the item's library, or a curator | Uploads the body as a copy of file number `parent`. The original is 0. A library that sends a copy again after a curator has withdrawn it gets 409 `withdrawn_bytes` |
 | `PUT /items/:id/files/:number` | the item's library, or a curator | Repairs a file that's marked damaged, and removes its mark. The body has to be the bytes that were first uploaded, or it gets 422 `wrong_bytes`. An unmarked file gets 409 `not_damaged`. Answers with the item |
 | `PUT /items/:id/features` | curator | `{features, essential}` replaces the item's list and its own marks. If `features` is left out or null, its features stay as they are. Marking one that it lacks gets 422 `not_a_feature` |
 | `PUT /items/:id/files/:number/withdrawal` | the item's library, or a curator | `{reason}`, of 1 to 500 bytes, withdraws a copy and its descendants. Answers with the item |
@@ -75,6 +75,8 @@ Whoever joins is an `applicant`, until a curator makes them a `library`. Only a 
 
 A list is `{items, next}`, and takes a `limit` of up to 200. Pass `next` as `from` until it's null, even after a short or empty page. `/items`, `/endangered` and `/damaged` also take `library`, which has to be an account's id, as a login returns it. An error is `{error, message}`.
 
+A curator's withdrawal keeps out only the same bytes, from the same parent and by the same converter. Other bytes, or another parent or converter, are still taken on the uploader's word. If the item already has the same copy twice, each needs its own withdrawal.
+
 Names in the catalog are up to 64 of a-z, 0-9, `.`, `_` and `-`, and begin with a letter or digit. Registering any other gets 400 `bad_name`. A password may be from 8 characters to 4,096 bytes. A file may be 1 GiB, an item may have 200 copies, and an account may store 1 TiB in a million files. Items' records are kept in memory, at about 4 KB for one that lists 40 features, and uploads get 507 once three quarters of it (or of `STET_MEMORY`) is in use. One library can bring that about while inside its quota.
 
 ## What's proved
@@ -87,6 +89,7 @@ The proofs are about the service's records, and not the bytes on disk. So a file
 - Nothing leaves the catalog. A converter keeps its formats, and its losses can only grow.
 - Only a curator changes the catalog, marks a feature essential or changes an item's features. Only a library or a curator deposits an item, and only that item's library or a curator adds a copy. Each file names the account that added it.
 - Only an item's library or a curator withdraws or reinstates its copies. A withdrawal is of a copy, and records its maker and whether they were then a curator. Only a curator lifts a curator's withdrawal.
+- While a curator's withdrawal of a copy stands, no library adds one to that item with the same parent, converter, size and SHA-256.
 - Only an item's library or a curator repairs its files. A repair is of a marked file, and removes the mark. Only a curator clears a mark without one.
 - Every format, feature and converter that's saved in an item or a converter is registered. What's marked essential for an item is among its features, and a copy's converter leads from its parent's format to its own.
 - When a feature is registered, every item gains it. Otherwise an item's features change only when a curator saves a new list for it.

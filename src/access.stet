@@ -53,8 +53,12 @@ pub fn may_manage_copies(tx: Tx, item: Item) -> Bool {
   is_curator(tx.role) or (is_member(tx.role) and item.library() == tx.user_id)
 }
 
+pub fn may_lift(tx: Tx, withdrawal: Withdrawal) -> Bool {
+  is_curator(tx.role) or not withdrawal.was_curator
+}
+
 pub fn check_may_lift(tx: Tx, withdrawal: Withdrawal) {
-  if withdrawal.was_curator and not is_curator(tx.role) {
+  if not may_lift(tx, withdrawal) {
     fail error.forbidden("Only a curator can lift a curator's withdrawal.", code: "outranked")
   }
 }

@@ -133,6 +133,24 @@ fn check_copy(state: State, tx: Tx, item: Item, new: NewCopy) -> Text {
   converter.to
 }
 
+fn is_same_copy(a: ConvertedCopy, b: ConvertedCopy) -> Bool {
+  a.parent == b.parent
+    and a.converter == b.converter
+    and a.file.content.blob.size == b.file.content.blob.size
+    and a.file.content.sha256 == b.file.content.sha256
+}
+
+// Adding a withdrawn copy again would be as good as lifting its withdrawal.
+fn is_kept_out(tx: Tx, item: Item, added: ConvertedCopy) -> Bool {
+  any at, made in item.copies {
+    item.withdrawals.get(at + 1) is some(withdrawal)
+      and not access.may_lift(tx, withdrawal)
+      and is_same_copy(added, made)
+  }
+}
+
+const kept_out_message: Literal = "A curator has withdrawn that same copy."
+
 fn add_copy(library: Library, edit out: http.Stream, request: Request, id: Str, new: NewCopy) {
   check_query_has_only(request, ["name", "parent", "converter"])
   attachments.receive(
@@ -150,11 +168,27 @@ fn add_copy(library: Library, edit out: http.Stream, request: Request, id: Str, 
     (state, tx, content) => {
       var item = state.item(id)
       file = new_file(tx, new.name, check_copy(state, tx, item, new), content)
-      item.copies.push(ConvertedCopy { parent: new.parent, converter: new.converter, file })
+      added = ConvertedCopy { parent: new.parent, converter: new.converter, file }
+
+      // The store judges the quota once this function has returned, and that refusal comes first.
+      // So this leaves its own refusal to the end of the change.
+      tx.guard_rule(
+        "a withdrawn copy isn't sent again",
+        not is_kept_out(tx, item, added),
+        kept_out_message,
+      )
+      item.copies.push(added)
       state.put_item(id, item)
       Created(replies.file(state.catalog, item, item.copies.size)).respond()
     },
-  )
+  ) catch e {
+    // A rule's refusal has no code of its own.
+    if e.public_message() == kept_out_message {
+      fail error.conflict("{kept_out_message}", code: "withdrawn_bytes")
+    }
+
+    fail e
+  }
 }
 
 // Fails unless the caller may repair this file.

@@ -171,7 +171,8 @@ test "a copy is refused if its parent is withdrawn during the upload" {
 
 test "an upload is refused if another becomes the item's 200th copy first" {
   with_server(() => {
-    ann = admit(set_up_catalog(), "ann")
+    cora = set_up_catalog()
+    ann = admit(cora, "ann")
     item = deposit(ann)
     convert_all(ann, item, List.filled(199, (0, "lift")))
     refused = interrupted_upload(ann, new_copy(item), () => {
@@ -183,7 +184,31 @@ test "an upload is refused if another becomes the item's 200th copy first" {
     expect ann.get("{item}/files/200").body == "by strip"
 
     expect withdraw(ann, item, 200).status() == 200
+    expect withdraw(cora, item, 1).status() == 200
+    expect refusal(convert(ann, item, 0, "lift")) == "409 too_many_copies"
     expect refusal(convert(ann, item, 0, "strip")) == "409 too_many_copies"
+  })
+}
+
+test "a withdrawn copy that's sent again gets any other refusal first" {
+  with_quota(attachments.Options { max_bytes_per_owner: 100, max_files_per_owner: 5 }, () => {
+    cora = set_up_catalog()
+    ann = admit(cora, "ann")
+    item = deposit(ann)
+    convert_all(ann, item, [(0, "lift"), (1, "modernize")])
+    expect withdraw(cora, item, 2).status() == 200
+    expected = each("422 withdrawn_parent", "403 over_quota", "507 too_many_files")
+    refused = interrupted(
+      ann,
+      slow => convert(slow, item, 1, "modernize"),
+      () => match expected {
+        "422 withdrawn_parent" => { expect withdraw(ann, item, 1).status() == 200 }
+        "403 over_quota" => { expect upload(ann, new_item, "x".repeat(60)).status() == 201 }
+        else => { _ = (deposit(ann), deposit(ann)) }
+      },
+    )
+
+    expect refusal(refused) == expected
   })
 }
 
@@ -254,6 +279,19 @@ test "a withdrawn copy still counts toward the quota" {
       expect refusal(upload(ann, new_copy(item), "1")) == "403 over_quota"
     },
   )
+}
+
+test "a withdrawn copy that's sent again uses no more of the quota" {
+  bytes = "the original".size + "by lift".size + "by strip".size
+  with_quota(attachments.Options { max_bytes_per_owner: bytes, max_files_per_owner: 3 }, () => {
+    cora = set_up_catalog()
+    ann = admit(cora, "ann")
+    item = deposit(ann)
+    convert_all(ann, item, [(0, "lift")])
+    expect withdraw(cora, item, 1).status() == 200
+    expect refusal(convert(ann, item, 0, "lift")) == "409 withdrawn_bytes"
+    expect convert(ann, item, 0, "strip").status() == 201
+  })
 }
 
 test "an account that has all the files that it may adds no more" {

@@ -3,7 +3,7 @@ import tasks
 import server/scenarios { TestClient, anonymous, power_loss, start, wait }
 import ./scenes {
   admit, convert, convert_all, deposit, refusal, reinstate, set_role, set_up_catalog, withdraw,
-  withdrawals_of, with_server,
+  withdrawals_of, with_server, deposit_with_copies, lose_files, repair,
 }
 
 with scenarios
@@ -83,6 +83,39 @@ test "no copy is made from a withdrawn one or its descendants, until it's reinst
   })
 }
 
+test "a curator's withdrawal doesn't keep out the same bytes from another parent or item" {
+  with_server(() => {
+    (cora, ann, item) = set_up_chain()
+    expect withdraw(cora, item, 2).status() == 200
+    expect refusal(convert(ann, item, 1, "modernize")) == "409 withdrawn_bytes"
+    convert_all(ann, item, [(4, "modernize")])
+    convert_all(ann, deposit(ann), [(0, "lift"), (1, "modernize")])
+  })
+}
+
+test "a copy is kept out if a curator has withdrawn either of two that are the same" {
+  with_server(() => {
+    (cora, ann, item) = set_up_chain()
+    (number, twin) = each((1, 4), (4, 1))
+    expect withdraw(cora, item, number).json_at("files.{twin}.withdrawn") == "null"
+    expect refusal(convert(ann, item, 0, "lift")) == "409 withdrawn_bytes"
+    expect withdraw(ann, item, twin).status() == 200
+    expect refusal(convert(ann, item, 0, "lift")) == "409 withdrawn_bytes"
+  })
+}
+
+test "a library still repairs a copy that a curator has withdrawn" {
+  with_server(() => {
+    cora = set_up_catalog()
+    ann = admit(cora, "ann")
+    (item, files) = deposit_with_copies(ann, [(0, "lift")])
+    lose_files(item, files, [1])
+    expect withdraw(cora, item, 1).status() == 200
+    expect repair(ann, item, 1, "by lift").status() == 200 and withdrawals_of(item) == "- 1"
+    expect refusal(convert(ann, item, 0, "lift")) == "409 withdrawn_bytes"
+  })
+}
+
 test "a reason is 1 to 500 bytes" {
   with_server(() => {
     (_, ann, item) = set_up_chain()
@@ -103,6 +136,7 @@ test "who may lift a withdrawal goes by its maker's role at the time" {
     expect set_role(cora, "ann", "library") == 200
 
     expect refusal(reinstate(ann, item, 4)) == "403 outranked"
+    expect refusal(convert(ann, item, 0, "lift")) == "409 withdrawn_bytes"
     expect reinstate(ann, item, 1).status() == 200 and withdrawals_of(item) == "- - - - 4"
     expect reinstate(cora, item, 4).status() == 200 and withdrawals_of(item) == "- - - - -"
   })
