@@ -24,6 +24,7 @@ None.
 18. A download that began before a repair never marks the repaired file.
 19. A file that a download has found damaged or missing is still known to be so after a clean stop.
 20. While a curator's withdrawal stands, no library can add that same copy again.
+21. A converter's availability changes only when a curator's request says so.
 
 ## Other rules
 - No item or copy is ever deleted. A file is usable if it's neither withdrawn nor damaged. One that isn't keeps its number, parent and losses, can be downloaded by its number, and counts toward the 200 copies and the quota.

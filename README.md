@@ -55,7 +55,7 @@ Whoever joins is an `applicant`, until a curator makes them a `library`. Only a 
 | `PUT /accounts/:name/role` | curator | `{role}` |
 | `PUT /formats/:name` | curator | `{media_type, risk}`, where risk is `safe`, `at_risk` or `obsolete` |
 | `PUT /features/:name` | curator | `{essential}`, for every item that has the feature |
-| `PUT /converters/:name` | curator | `{from, to, loses}`, and `"available": false` to stop it being proposed |
+| `PUT /converters/:name` | curator | `{from, to, loses}`, and `"available": false` to stop it being proposed. If `available` is left out, a registered converter stays as it was, and a new one is available. Null gets 400 |
 | `GET /formats`, `/features`, `/converters` | anyone | The catalog |
 | `POST /items?name=&format=&feature=` | library | Uploads the body as an original. Repeat `feature` for each that it has |
 | `POST /items/:id/files?name=&parent=&converter=` | the item's library, or a curator | Uploads the body as a copy of file number `parent`. The original is 0. A library that sends a copy again after a curator has withdrawn it gets 409 `withdrawn_bytes` |
@@ -130,6 +130,7 @@ These proofs cover working out an answer. That the server answers about the item
 - An acknowledged original or copy survives a crash, a power loss or a full disk, and a retry with the same `idempotency-key` adds no other (src/uploads.tests).
 - Uploads at the same time are all kept. One that's under way is refused if its uploader is dismissed, its parent is withdrawn, its item gets a 200th copy or its account's quota is used up. Quotas are tested at a few bytes and files, and not at their real size.
 - A list that's just been saved gives an item those features and no others, and lists from before features were numbered keep their meaning (src/features.tests).
+- A converter's availability is what a curator last said it was (src/catalog_routes.tests).
 - A new password ends all of the account's earlier sessions, and a refusal changes nothing. Of two changes at the same time, just one is made (src/passwords.tests).
 - Paging, the work that goes into a page, the order of lists, and the codes of refusals.
 

@@ -88,7 +88,9 @@ fn put_feature(
 // ## Converters
 
 // `loses` has no default, so that a converter isn't taken to be lossless by an oversight.
-data ConverterBody is Json { from: Text, to: Text, loses: List<Text>, available: Bool = true }
+data ConverterBody { from: Text, to: Text, loses: List<Text>, available: Bool? }
+ConverterBody is Json { null_is_none = false }
+
 data ConverterReply is Json { name: Text, from: Text, to: Text, loses: List<Text>, available: Bool }
 
 fn converter_reply(name: Str, converter: Converter) -> ConverterReply {
@@ -115,20 +117,20 @@ fn put_converter(
   body: ConverterBody,
 ) -> Response {
   check_name(name.text)
-  converter = Converter {
-    from: body.from,
-    to: body.to,
-    loses: Set.of(body.loses),
-    is_available: body.available,
-  }
-
   database.write(request, curator, (state, tx) => {
     access.check_curator(tx)
+    registered = state.catalog.converters.get(name.text)
+    converter = Converter {
+      from: body.from,
+      to: body.to,
+      loses: Set.of(body.loses),
+      is_available: body.available else registered?.is_available else true,
+    }
+
     state.catalog.check_format(converter.from)
     state.catalog.check_format(converter.to)
     state.catalog.check_features(converter.loses)
-    if state.catalog.converters.get(name.text) is some(current)
-        and not current.may_become(converter) {
+    if registered is some(current) and not current.may_become(converter) {
       fail error.conflict(
         "A converter keeps its formats and its losses. Register a different one under a new name.",
         code: "converter_is_fixed",
