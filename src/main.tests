@@ -553,6 +553,29 @@ test "a library's list is complete, and one for anything but an account's id is 
   })
 }
 
+test "a cursor that isn't an item's id is refused, and doesn't give an empty list" {
+  with_server(() => {
+    ann = admit(set_up_catalog(), "ann")
+    ids = List.filled_by(3, _ => copy deposit(ann).trim_prefix("/items/"))
+    for list in ["/endangered", "/items", "/damaged"] {
+      for from in ["null", "1", "0", ids[1][..ids[1].size - 1], "a".repeat(10_000)] {
+        expect refusal(ann.get("{list}?from={from}")) == "400 bad_cursor"
+      }
+
+      expect refusal(ann.get("{list}?library=nobody&from=null")) == "422 unknown_library"
+    }
+
+    for (from, left) in [("", ids[..]), (ids[0], ids[1..]), (ids[2], ids[3..])] {
+      page = ann.get("/endangered?from={from}")
+      expect page.int_at("items.size") == left.size and page.json_at("next") == "null"
+      for at, id in left { expect page.text_at("items.{at}.id") == id }
+    }
+
+    expect ann.get("/damaged?from={ids[0]}").body == `{"items":[],"next":null}`
+    expect ann.get("/formats?from=null").body == ann.get("/formats").body
+  })
+}
+
 // ## Every route
 // These two tests find the routes by themselves. If one of them can't make a request work, send
 // that route one here.
