@@ -73,7 +73,7 @@ Whoever joins is an `applicant`, until a curator makes them a `library`. Only a 
 | `GET /damaged` | library | `{id, library, name, files}` for each item that has marked files |
 | `GET /healthz` | anyone | Whether the server is ready |
 
-A list is `{items, next}`, and takes a `limit` of up to 200. Pass `next` as `from` until it's null, even after a short or empty page. `/items`, `/endangered` and `/damaged` also take `library`, which has to be an account's id, as a login returns it. An error is `{error, message}`.
+A list is `{items, next}`, and takes a `limit` of up to 200. Pass `next` as `from` until it's null, even after a short or empty page. `/items`, `/endangered` and `/damaged` also take `library`, which has to be an account's id, as a login returns it, or it gets 422 `unknown_library`. After that, a `from` that's neither empty nor some item's id gets 400 `bad_cursor` on those three. An error is `{error, message}`.
 
 A curator's withdrawal keeps out only the same bytes, from the same parent and by the same converter. Other bytes, or another parent or converter, are still taken on the uploader's word. If the item already has the same copy twice, each needs its own withdrawal.
 

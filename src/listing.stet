@@ -25,6 +25,13 @@ pub fn page<T: Owned + Copy>(
   max_files: Size = files_per_page,
   to_entry: fn(Str, Item) -> T?,
 ) -> Page<T> {
+  // No item is ever removed, so a `next` stays good.
+  error.check(
+    wanted.from.is_empty() or state.items.has(wanted.from),
+    "`from` has to be empty, or an item's id.",
+    code: "bad_cursor",
+  )
+
   // Each item has a file, so the last of these can only show that there's more.
   ids = if wanted.library is some(library) {
     state.items
