@@ -49,3 +49,35 @@ test "a page's work is bounded whatever the catalog, and a small catalog gets a 
   expect (plans - 1) * shape.files_per_item() * feature_count <= 1_000_000
   if catalog_rows <= 250 { expect plans == 200 }
 }
+
+type Stray = Int where 0 <= it < 1000
+type Link = between(Stray, Stray) | inward(Stray) | unavailable(Stray) | lossy(Stray)
+
+// The items are all in format "0". None of these takes them out of it by an acceptable route.
+fn Link.converter(self) -> Converter {
+  plain = Converter { from: "0", to: "0", loses: Set(), is_available: true }
+  match self {
+    :between(from, to) => Converter { ..plain, from: "stray-{from}", to: "stray-{to}" }
+    :inward(from) => Converter { ..plain, from: "stray-{from}" }
+    :unavailable(to) => Converter { ..plain, to: "stray-{to}", is_available: false }
+    :lossy(to) => Converter { ..plain, to: "stray-{to}", loses: Set.of(["0"]) }
+  }
+}
+
+test "formats and converters that the items can't reach leave their page as it was" (
+  links: List<Link>,
+) {
+  var state = Shape { formats: 0, features: 0, converters: 0, has_copies: false }.state()
+  state.catalog.put_feature("0", is_essential: true)
+  wanted = WantedItems { library: none, limit: 200 }
+  before = endangered_page(state, wanted)
+
+  for n in 0..1000 {
+    state.catalog.formats.put("stray-{n}", Format { media_type: "a/b", risk: :safe })
+  }
+
+  for at, link in links { state.catalog.converters.put("link-{at}", link.converter()) }
+  after = endangered_page(state, wanted)
+  expect after.items.size == 200
+  expect after == before
+}

@@ -484,6 +484,17 @@ test "of two converters, the one that loses less is proposed while it's availabl
   })
 }
 
+test "of converters that lose as much, the first by name is proposed" {
+  with_server(() => {
+    cora = set_up_catalog()
+    for (name, to) in [("b", "odt"), ("a", "txt"), ("c", "odt")] {
+      expect cora.put("/converters/{name}", converter_body("wpd", to, [])).status() == 200
+    }
+
+    expect plan(cora, deposit(cora)) == "planned 0 a"
+  })
+}
+
 // ## Lists
 
 test "items are listed in the order that they came, for all libraries or for one" {

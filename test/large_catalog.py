@@ -36,6 +36,17 @@ def add_converter(cora, n):
     cora.put_converter(f"c{n}", f"m{n}", f"m{n % SAFE_FORMATS}", ["layout"])
 
 
+def add_converter_to_odt(cora, n):
+    cora.put_converter(f"d{n}", f"m{n}", "odt", [])
+
+
+def add_converter_behind_a_barrier(cora, n):
+    hub = f"m{SAFE_FORMATS}"
+    if n == SAFE_FORMATS:
+        cora.put_converter("barrier", "wpd", hub, ["notes"])
+    cora.put_converter(f"e{n}", hub, f"m{n}", [])
+
+
 with serving("data"):
     set_up()
     coras_token, anns_token = log_in("cora").token, log_in("ann").token
@@ -45,11 +56,12 @@ with serving("data"):
     assert list(map(steps_of, before)) == [["lift", "modern"] if n % 100 else "no_route" for n in range(ITEMS)]
 
     share_out(range(FORMATS), add_format, 8, coras_token)
-    share_out(range(SAFE_FORMATS, FORMATS), add_converter, 8, coras_token)
-    after, time_now = timed_list()
-    print(f"the list took {usual_time:.2f} s, and then {time_now:.2f} s")
-    assert after == before
-    assert time_now <= 4 * usual_time
+    for add in [add_converter, add_converter_to_odt, add_converter_behind_a_barrier]:
+        share_out(range(SAFE_FORMATS, FORMATS), add, 8, coras_token)
+        after, time_now = timed_list()
+        print(f"{add.__name__}: the list took {usual_time:.2f} s, and now {time_now:.2f} s")
+        assert after == before
+        assert time_now <= 4 * usual_time
 
     Client(coras_token).put_converter("exact", "wpd", "odt", [])
     assert list(map(steps_of, Client(anns_token).whole_list("/endangered"))) == [["exact"]] * ITEMS
