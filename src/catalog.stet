@@ -43,11 +43,17 @@ pub FeatureIndexes is store.Indexes<Text, Feature> {
 // One that's no longer available isn't proposed, but still explains the copies that it made.
 pub data Converter { from: Text, to: Text, loses: Set<Text>, is_available: Bool }
 
+pub data ConverterIndexes { from: store.Index<Text> }
+
+pub ConverterIndexes is store.Indexes<Text, Converter> {
+  fn add_keys(edit self, _name: Text, converter: Converter) { @from.add(converter.from) }
+}
+
 // Each table is by name.
 pub data Catalog {
   formats: store.Table<Text, Format> = store.Table(),
   features: store.Table<Text, Feature, store.InMemory, FeatureIndexes> = store.Table(),
-  converters: store.Table<Text, Converter> = store.Table(),
+  converters: store.Table<Text, Converter, store.InMemory, ConverterIndexes> = store.Table(),
 }
 
 pub Catalog is store.Tables

@@ -73,8 +73,13 @@ data StepReply { converter: Text, from: Text, to: Text }
 // `preserves` and `lost` are those of the file that the route ends in.
 data RouteReply { start: Int, steps: List<StepReply>, preserves: List<Text>, lost: List<Text> }
 
-data PlanReply { status: PlanStatus, route: RouteReply? }
-PlanReply is Json { writes_null = true }
+// `rows_read` is the search's, and decides where a page of plans ends.
+data PlanReply { status: PlanStatus, route: RouteReply?, rows_read: Int = 0 }
+
+PlanReply is Json {
+  writes_null = true
+  skip rows_read
+}
 
 spec fn describes_step(reply: StepReply, catalog: Catalog, name: Text) -> Bool {
   catalog.converters.row(name) is some(converter)
@@ -98,7 +103,7 @@ spec fn describes_route(reply: RouteReply, catalog: Catalog, item: Item, route: 
 }
 
 fn plan_for(catalog: Catalog, item: Item) -> PlanReply {
-  claim if planning.shortest_route(catalog, item) is some(route) {
+  claim if planning.shortest_route(catalog, item).route is some(route) {
     result.route is some(shown) and describes_route(shown, catalog, item, route)
   } else {
     result.route is none
@@ -118,8 +123,9 @@ fn plan_for(catalog: Catalog, item: Item) -> PlanReply {
     }
   }
 
-  route = planning.shortest_route(catalog, item)
-    else return PlanReply { status: :no_route, route: none }
+  search = planning.shortest_route(catalog, item)
+  rows_read = search.rows_read
+  route = search.route else return PlanReply { status: :no_route, route: none, rows_read }
 
   var lost = copy lineage.losses(catalog, item)[route.start], steps = List<StepReply>()
   for done, name in route.steps {
@@ -141,6 +147,7 @@ fn plan_for(catalog: Catalog, item: Item) -> PlanReply {
       preserves: item_features.filter(feature => not lost.has(feature)),
       lost: item_features.filter(feature => lost.has(feature)),
     },
+    rows_read,
   }
 }
 
@@ -169,19 +176,22 @@ fn endangered_entry(catalog: Catalog, id: Str, item: Item) -> Endangered? {
   Endangered { id, library: item.library(), name: item.original.name, risk, plan }
 }
 
-// A plan searches the whole catalog, and tracing a file goes over every feature. So pages get
-// shorter as the catalog grows, or they'd run out of time.
+// A plan searches all that its item can reach in the catalog, and tracing a file goes over every
+// feature. So pages get shorter as those grow, or they'd run out of time.
 const rows_searched_per_page = 100_000
 const features_traced_per_page = 1_000_000
 
 fn endangered_page(state: State, wanted: WantedItems) -> Page<Endangered> {
   feature_count = max(state.catalog.features.size(), 1)
-  catalog_rows = state.catalog.formats.size() + state.catalog.converters.size() + feature_count
-  limit = (rows_searched_per_page / catalog_rows).clamp(1, wanted.limit)
   max_files = (features_traced_per_page / feature_count).clamp(1, listing.files_per_page)
-  listing.page(state, WantedItems { ..wanted, limit }, max_files, (id, item) => {
-    endangered_entry(state.catalog, id, item)
-  })
+  listing.page<Endangered>(
+    state,
+    wanted,
+    max_files,
+    ends_early: entries => entries.sum(entry => entry.plan.rows_read + feature_count)
+      >= rows_searched_per_page,
+    (id, item) => endangered_entry(state.catalog, id, item),
+  )
 }
 
 fn list_endangered(_: Library, request: Request, wanted: WantedItems) -> Page<Endangered> {

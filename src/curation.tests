@@ -18,8 +18,15 @@ fn Shape.state(self) -> State {
     state.catalog.features.put("{n}", Feature { is_essential: false })
   }
 
-  resave = Converter { from: "0", to: "0", loses: Set(), is_available: true }
-  for n in 0..4.pow(@converters) { state.catalog.converters.put("{n}", resave) }
+  for n in 0..4.pow(@converters) {
+    to = "{n % 4.pow(@formats)}"
+    state.catalog.converters.put("{n}", Converter {
+      from: "0",
+      to,
+      loses: Set(),
+      is_available: true,
+    })
+  }
 
   content = attachments.fake_file("x")
   file = File { name: "a", format: "0", content, uploaded_by: "ann", uploaded_at: Moment.epoch() }
@@ -44,8 +51,9 @@ test "a page's work is bounded whatever the catalog, and a small catalog gets a 
   expect plans >= 1 and page.next == if plans < 200 { some((plans - 1).zero_pad(3)) } else { none }
 
   feature_count = 4.pow(shape.features)
-  catalog_rows = 4.pow(shape.formats) + feature_count + 4.pow(shape.converters)
-  expect plans * catalog_rows <= 100_000
+  formats_reached = 4.pow(min(shape.formats, shape.converters))
+  catalog_rows = formats_reached + feature_count + 4.pow(shape.converters)
+  expect (plans - 1) * catalog_rows < 100_000
   expect (plans - 1) * shape.files_per_item() * feature_count <= 1_000_000
   if catalog_rows <= 250 { expect plans == 200 }
 }
@@ -79,5 +87,5 @@ test "formats and converters that the items can't reach leave their page as it w
   for at, link in links { state.catalog.converters.put("link-{at}", link.converter()) }
   after = endangered_page(state, wanted)
   expect after.items.size == 200
-  expect after == before
+  expect json.encode(after) == json.encode(before)
 }

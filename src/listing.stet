@@ -18,11 +18,15 @@ pub fn WantedItems.check_library(self) {
 // collection can't run out of time. It may then be short, or empty, and still have a `next`.
 pub const files_per_page = 10_000
 
+pub fn never_early<T>(_entries: [T]) -> Bool { false }
+
 // Returns the entries that `to_entry` makes. It returns none for an item to leave out.
+// `ends_early` is asked about the entries so far, for a list whose entries can be costly.
 pub fn page<T: Owned + Copy>(
   state: State,
   wanted: WantedItems,
   max_files: Size = files_per_page,
+  ends_early: fn([T]) -> Bool = never_early,
   to_entry: fn(Str, Item) -> T?,
 ) -> Page<T> {
   // No item is ever removed, so a `next` stays good.
@@ -48,7 +52,7 @@ pub fn page<T: Owned + Copy>(
     item = state.item(id)
     if to_entry(id, item) is some(entry) { items.push(entry) }
     files_seen += item.copies.size + 1
-    is_full = items.size == wanted.limit or files_seen >= max_files
+    is_full = items.size == wanted.limit or files_seen >= max_files or ends_early(items)
     if is_full and at + 1 < ids.size { return Page { items, next: id } }
   }
 

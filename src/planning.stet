@@ -87,23 +87,144 @@ type Usable = Map<Text, Converter>
 // left out.
 type Distances = Map<Text, Size>
 
-spec fn lists_usable(catalog: Catalog, item: Item, usable: Usable) -> Bool {
+// The part of the catalog that's within `radius` steps of an item's files. `depths` has the number
+// of steps to each of its formats, and `usable` has the converters that those steps can take.
+data Region {
+  depths: Map<Text, Size>,
+  radius: Size = 0,
+  usable: Usable = Usable(),
+  converters_read: Int = 0,  // including those that turned out not to be usable
+}
+
+// Whether the converters that read this format have been followed.
+spec fn is_inside(region: Region, format: Text) -> Bool {
+  region.depths.get(format) is some(depth) and depth < region.radius
+}
+
+// Whether every route of this length stays in the region.
+spec fn has_room_for(region: Region, length: Int) -> Bool {
+  length <= region.radius or every _, depth in region.depths { depth < region.radius }
+}
+
+spec fn lists_usable(catalog: Catalog, item: Item, region: Region) -> Bool {
   every name: Text {
-    if catalog.converters.row(name) is some(converter) and is_usable(catalog, item, converter) {
-      usable.get(name) is some(listed) and identical(listed, converter)
+    if catalog.converters.row(name) is some(converter)
+        and is_usable(catalog, item, converter)
+        and is_inside(region, converter.from) {
+      region.usable.get(name) is some(listed) and identical(listed, converter)
     } else {
-      not usable.has(name)
+      not region.usable.has(name)
     }
   }
 }
 
-fn usable_converters(catalog: Catalog, item: Item) -> Usable {
-  claim lists_usable(catalog, item, result)
+spec fn goes_deeper(depths: Map<Text, Size>, converter: Converter, format: Text) -> Bool {
+  converter.to == format
+    and depths.get(converter.from) is some(before)
+    and depths.get(format) is some(depth)
+    and before < depth
+}
+
+// No converter skips a depth, and one leads to each format that isn't at 0.
+spec fn has_true_depths(region: Region) -> Bool {
+  (every _, converter in region.usable {
+    region.depths.get(converter.from) is some(before)
+      and region.depths.get(converter.to) is some(depth)
+      and depth <= before + 1
+  })
+    and every format, depth in region.depths {
+      depth == 0
+        or any _, converter in region.usable { goes_deeper(region.depths, converter, format) }
+    }
+}
+
+// `edge` has just the formats that are the full radius away, and none is further.
+spec fn ends_at(region: Region, edge: [Text]) -> Bool {
+  (every _, depth in region.depths { depth <= region.radius }) and every format: Text {
+    edge.has(format) == (region.depths.get(format) == region.radius)
+  }
+}
+
+// Each format's converters are in the order of their names, which breaks the last tie between
+// steps.
+fn converters_from(catalog: Catalog, formats: [Text]) -> Map<Text, Converter> {
+  claim every name: Text {
+    if catalog.converters.row(name) is some(converter) and formats.has(converter.from) {
+      result.get(name) is some(listed) and identical(listed, converter)
+    } else {
+      not result.has(name)
+    }
+  }
+
+  var found = Map<Text, Converter>()
+  for format in formats {
+    for (name, converter) in take catalog.converters.all_with_key(it => it.from, format).to_list() {
+      found[name] = converter
+    }
+  }
+
+  found
+}
+
+// Takes one more step from the formats at the region's edge, and returns its new edge.
+fn widen(
+  edit region: Region,
+  catalog: Catalog,
+  item: Item,
+  essential: Set<Text>,
+  edge: [Text],
+) -> List<Text> {
+  proved require every feature: Text {
+    essential.has(feature) == is_essential(catalog, item, feature)
+  }
+
+  proved require lists_usable(catalog, item, region)
+    and has_true_depths(region)
+    and ends_at(region, edge)
+  claim lists_usable(catalog, item, region) and has_true_depths(region) and ends_at(region, result)
+  claim every format: Text {
+    (region.depths.get(format) == 0) == ((old region).depths.get(format) == 0)
+  }
+
+  var leaving = converters_from(catalog, edge), new_edge = List<Text>()
+  region.converters_read += leaving.size
+  leaving.retain(
+    (_, converter) => converter.is_available and not converter.loses.has_any(essential)
+  )
+  region.radius += 1
+  for name, converter in leaving {
+    region.usable[name] = converter
+    if not region.depths.has(converter.to) {
+      region.depths[converter.to] = region.radius
+      new_edge.push(converter.to)
+    }
+  }
+
+  new_edge
+}
+
+// Spreads out from these formats until it comes to a safe one, or can go no further. So the rest of
+// the catalog costs a plan nothing.
+fn region_around(catalog: Catalog, item: Item, firsts: [Text]) -> Region {
+  claim lists_usable(catalog, item, result) and has_true_depths(result)
+  claim every format: Text { (result.depths.get(format) == 0) == firsts.has(format) }
+  claim (every _, depth in result.depths { depth < result.radius })
+    or any format, depth in result.depths { depth == result.radius and is_safe(catalog, format) }
 
   essential = features.essential(catalog, item)
-  var usable = catalog.converters.all().to_map()
-  usable.retain((_, converter) => converter.is_available and not converter.loses.has_any(essential))
-  usable
+  var region = Region { depths: Map() }
+  for first in firsts { region.depths[first] = 0 }
+  var edge = region.depths.keys()
+  while not edge.is_empty() and not edge.any(name => catalog.format(name).risk is :safe) {
+    invariant lists_usable(catalog, item, region)
+      and has_true_depths(region)
+      and ends_at(region, edge)
+    invariant every format: Text { (region.depths.get(format) == 0) == firsts.has(format) }
+
+    edge = widen(edit region, catalog, item, essential, edge)
+  }
+
+  region
 }
 
 fn gets_closer(distances: Distances, converter: Converter, format: Str) -> Bool {
@@ -113,11 +234,14 @@ fn gets_closer(distances: Distances, converter: Converter, format: Str) -> Bool 
     and beyond < distance
 }
 
-// No distance is too short: only the safe formats are at 0, and each other one has a way down.
-spec fn are_reachable(catalog: Catalog, usable: Usable, distances: Distances) -> Bool {
-  (every format: Text { is_safe(catalog, format) == (distances.get(format) == 0) })
+// No distance is too short: only the region's safe formats are at 0, and the rest have a way down.
+spec fn are_reachable(catalog: Catalog, region: Region, distances: Distances) -> Bool {
+  (every format: Text {
+    (region.depths.has(format) and is_safe(catalog, format)) == (distances.get(format) == 0)
+  })
     and every format, distance in distances {
-      distance == 0 or any _, converter in usable { gets_closer(distances, converter, format) }
+      distance == 0
+        or any _, converter in region.usable { gets_closer(distances, converter, format) }
     }
 }
 
@@ -130,27 +254,31 @@ spec fn is_no_shortcut(distances: Distances, converter: Converter) -> Bool {
 }
 
 // Goes over the converters until none of them shortens a distance, which takes at most one pass
-// for each step of the longest route, and one more.
-fn distances_to_safety(catalog: Catalog, usable: Usable) -> Distances {
-  claim are_reachable(catalog, usable, result)
-  claim every _, converter in usable { is_no_shortcut(result, converter) }
+// for each step of the longest route, and one more. It usually takes far fewer, since it begins
+// with those that were found last.
+fn distances_to_safety(catalog: Catalog, region: Region) -> Distances {
+  claim are_reachable(catalog, region, result)
+  claim every _, converter in region.usable { is_no_shortcut(result, converter) }
 
   var distances = Distances()
-  for (name, format) in catalog.formats.all().to_list() {
-    if format.risk is :safe { distances[name] = 0 }
+  for name, _ in region.depths {
+    if catalog.format(name).risk is :safe { distances[name] = 0 }
   }
 
   loop {
     var is_settled = true
-    for _, converter in usable {
+    for at in reverse 0..region.usable.size {
       // A distance is only ever set by a converter that leads down from it.
-      invariant are_reachable(catalog, usable, distances)
+      invariant are_reachable(catalog, region, distances)
 
       // This is why a pass that changes nothing shows that no distance is too long.
       invariant if is_settled {
-        every name, done in usable { _rest.has(name) or is_no_shortcut(distances, done) }
+        every done in at..region.usable.size {
+          is_no_shortcut(distances, region.usable.value_at(done))
+        }
       }
 
+      converter = region.usable.value_at(at)
       beyond = distances.get(converter.to) else continue
       if distances.get(converter.from) is some(known) and known <= beyond + 1 { continue }
       distances[converter.from] = beyond + 1
@@ -183,11 +311,11 @@ fn steps_from(
   catalog: Catalog,
   item: Item,
   start: Size,
-  usable: Usable,
+  region: Region,
   distances: Distances,
 ) -> List<Text> {
   proved require item.has_file(start) and distances.has(item.file(start).format)
-  proved require lists_usable(catalog, item, usable) and are_reachable(catalog, usable, distances)
+  proved require lists_usable(catalog, item, region) and are_reachable(catalog, region, distances)
   claim leads_to_safety(catalog, item, item.file(start).format, result)
   claim result.size <= distances[item.file(start).format]
   claim every at in 0..result.size {
@@ -196,13 +324,14 @@ fn steps_from(
   }
 
   claim every at in 0..result.size {
-    every name, other in usable {
+    every name, other in region.usable {
       if gets_closer(distances, other, format_after(catalog, item.file(start).format, result, at)) {
         loses_no_more(catalog, item, start, result, at, name)
       }
     }
   }
 
+  usable = region.usable
   first = item.file(start).format
   lost = lineage.losses(catalog, item)[start]
   var preserved = features.all_of(catalog, item).filter(feature => not lost.has(feature))
@@ -257,25 +386,49 @@ fn steps_from(
   steps
 }
 
+proof fn a_chain_stays_in_its_region(
+  catalog: Catalog,
+  item: Item,
+  region: Region,
+  first: Text,
+  steps: [Text],
+  done: Int,
+) {
+  require lists_usable(catalog, item, region), has_true_depths(region)
+  require region.depths.get(first) == 0
+  require is_chain(catalog, item, first, steps), 0 <= done <= steps.size
+  require has_room_for(region, steps.size)
+  claim region.depths.get(format_after(catalog, first, steps, done)) is some(depth)
+    and depth <= done
+  decreases done
+
+  if done > 0 {
+    a_chain_stays_in_its_region(catalog, item, region, first, steps, done - 1)
+  }
+}
+
 // Whatever a route has left to do after `done` steps is at least the distance from there.
 proof fn no_route_beats_a_distance(
   catalog: Catalog,
   item: Item,
-  usable: Usable,
+  region: Region,
   distances: Distances,
   first: Text,
   steps: [Text],
   done: Int,
 ) {
-  require lists_usable(catalog, item, usable), are_reachable(catalog, usable, distances)
-  require every _, converter in usable { is_no_shortcut(distances, converter) }
+  require lists_usable(catalog, item, region), has_true_depths(region)
+  require are_reachable(catalog, region, distances)
+  require every _, converter in region.usable { is_no_shortcut(distances, converter) }
+  require region.depths.get(first) == 0, has_room_for(region, steps.size)
   require leads_to_safety(catalog, item, first, steps), 0 <= done <= steps.size
   claim distances.get(format_after(catalog, first, steps, done)) is some(distance)
     and distance <= steps.size - done
   decreases steps.size - done
 
+  a_chain_stays_in_its_region(catalog, item, region, first, steps, done)
   if done < steps.size {
-    no_route_beats_a_distance(catalog, item, usable, distances, first, steps, done + 1)
+    no_route_beats_a_distance(catalog, item, region, distances, first, steps, done + 1)
   }
 }
 
@@ -283,37 +436,62 @@ proof fn no_route_beats_a_distance(
 proof fn a_tight_step_gets_closer(
   catalog: Catalog,
   item: Item,
-  usable: Usable,
+  region: Region,
   distances: Distances,
   first: Text,
   steps: [Text],
   at: Int,
 ) {
-  require lists_usable(catalog, item, usable), are_reachable(catalog, usable, distances)
-  require every _, converter in usable { is_no_shortcut(distances, converter) }
+  require lists_usable(catalog, item, region), has_true_depths(region)
+  require are_reachable(catalog, region, distances)
+  require every _, converter in region.usable { is_no_shortcut(distances, converter) }
+  require region.depths.get(first) == 0, has_room_for(region, steps.size)
   require leads_to_safety(catalog, item, first, steps), 0 <= at < steps.size
   claim if distances.get(format_after(catalog, first, steps, at)) is some(distance)
       and distance >= steps.size - at {
-    usable.get(steps[at]) is some(converter)
+    region.usable.get(steps[at]) is some(converter)
       and gets_closer(distances, converter, format_after(catalog, first, steps, at))
   }
 
-  no_route_beats_a_distance(catalog, item, usable, distances, first, steps, at + 1)
+  a_chain_stays_in_its_region(catalog, item, region, first, steps, at)
+  no_route_beats_a_distance(catalog, item, region, distances, first, steps, at + 1)
 }
 
-// Returns none if there's no acceptable route. Of the files that are equally close to safety, it
-// starts from the most faithful.
-pub fn shortest_route(catalog: Catalog, item: Item) -> Route? {
-  claim if result is some(route) { is_acceptable(catalog, item, route) }
+spec fn has_start_within(region: Region, distances: Distances, length: Int) -> Bool {
+  any first, distance in distances { region.depths.get(first) == 0 and distance <= length }
+}
+
+// The steps to a format, and those from there to safety, make a route.
+proof fn a_way_in_extends_a_way_out(region: Region, distances: Distances, format: Text) {
+  require has_true_depths(region), region.depths.has(format), distances.has(format)
+  require every _, converter in region.usable { is_no_shortcut(distances, converter) }
+  claim has_start_within(region, distances, region.depths[format] + distances[format])
+  decreases region.depths[format]
+
+  prove every _, converter in region.usable {
+    if goes_deeper(region.depths, converter, format) {
+      has_start_within(region, distances, region.depths[format] + distances[format])
+    }
+  } by {
+    a_way_in_extends_a_way_out(region, distances, converter.from)
+  }
+}
+
+// `route` is none if there's no acceptable one. `rows_read` is how much of the catalog it took.
+pub data Search { route: Route?, rows_read: Int }
+
+// Of the files that are equally close to safety, it starts from the most faithful.
+pub fn shortest_route(catalog: Catalog, item: Item) -> Search {
+  claim if result.route is some(route) { is_acceptable(catalog, item, route) }
   claim every rival: Route {
     if is_acceptable(catalog, item, rival) {
-      result is some(route) and route.steps.size <= rival.steps.size
+      result.route is some(route) and route.steps.size <= rival.steps.size
     }
   }
 
   claim every rival: Route {
     if is_acceptable(catalog, item, rival)
-        and result is some(route)
+        and result.route is some(route)
         and rival.steps.size == route.steps.size {
       is_as_faithful(catalog, item, route.start, rival.start)
     }
@@ -322,7 +500,7 @@ pub fn shortest_route(catalog: Catalog, item: Item) -> Route? {
   // Where a route that's just as short branches off, its step doesn't lose less.
   claim every rival: Route {
     if is_acceptable(catalog, item, rival)
-        and result is some(route)
+        and result.route is some(route)
         and rival.start == route.start
         and rival.steps.size == route.steps.size {
       every at, other in rival.steps {
@@ -333,10 +511,13 @@ pub fn shortest_route(catalog: Catalog, item: Item) -> Route? {
     }
   }
 
-  usable = usable_converters(catalog, item)
-  distances = distances_to_safety(catalog, usable)
+  complete =
+    fidelity.grades(catalog, item).filter(grade => grade.is_usable and grade.essential_losses == 0)
+  region = region_around(catalog, item, complete.map(grade => copy item.file(grade.number).format))
+  rows_read = region.depths.size + region.converters_read
+  distances = distances_to_safety(catalog, region)
   prove every rival: Route {
-    if is_acceptable(catalog, item, rival) {
+    if is_acceptable(catalog, item, rival) and has_room_for(region, rival.steps.size) {
       distances.get(item.file(rival.start).format) is some(distance)
         and distance <= rival.steps.size
     }
@@ -344,7 +525,7 @@ pub fn shortest_route(catalog: Catalog, item: Item) -> Route? {
     no_route_beats_a_distance(
       catalog,
       item,
-      usable,
+      region,
       distances,
       item.file(rival.start).format,
       rival.steps,
@@ -352,15 +533,17 @@ pub fn shortest_route(catalog: Catalog, item: Item) -> Route? {
     )
   }
 
-  starts = fidelity.grades(catalog, item).filter(grade => {
-    grade.is_usable
-      and grade.essential_losses == 0
-      and distances.has(item.file(grade.number).format)
-  })
+  // This is why a route that's too long for the region can't be the shortest.
+  prove every format, depth in region.depths {
+    if is_safe(catalog, format) { has_start_within(region, distances, depth) }
+  } by {
+    a_way_in_extends_a_way_out(region, distances, format)
+  }
 
-  start =
-    try starts.min_by(grade => (distances[item.file(grade.number).format], grade.rank()))?.number
-  steps = steps_from(catalog, item, start, usable, distances)
+  starts = complete.filter(grade => distances.has(item.file(grade.number).format))
+  start = starts.min_by(grade => (distances[item.file(grade.number).format], grade.rank()))?.number
+    else return Search { route: none, rows_read }
+  steps = steps_from(catalog, item, start, region, distances)
   spec first = item.file(start).format
   prove every rival: Route {
     every at, other in rival.steps {
@@ -372,8 +555,8 @@ pub fn shortest_route(catalog: Catalog, item: Item) -> Route? {
     }
   } by {
     prove format_after(catalog, first, rival.steps, at) == format_after(catalog, first, steps, at)
-    a_tight_step_gets_closer(catalog, item, usable, distances, first, rival.steps, at)
+    a_tight_step_gets_closer(catalog, item, region, distances, first, rival.steps, at)
   }
 
-  Route { start, steps }
+  Search { route: Route { start, steps }, rows_read }
 }

@@ -52,7 +52,7 @@ fn World.item(self) -> Item {
 
 fn expect_shortest_route(generated: World) {
   for world in [generated.with_nothing_set_aside(), generated] {
-    found = shortest_route(world.catalog(), world.item())
+    found = shortest_route(world.catalog(), world.item()).route
     expect (found is not none) == world.has_route()
     if found is some(route) { _ = world.expect_best_route(route.start, route.steps) }
   }

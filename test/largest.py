@@ -152,7 +152,6 @@ def repair_everything(item):
 
 
 def long_route():
-    # The names sort against the search, which then needs a pass for each step.
     steps = [f"step-{n:04}" for n in range(CHAIN_LENGTH)]
     for n in range(CHAIN_LENGTH + 1):
         put_format(f"v{n}", "safe" if n == CHAIN_LENGTH else "obsolete")
@@ -164,7 +163,7 @@ def long_route():
     assert [step["converter"] for step in plan["route"]["steps"]] == steps
     assert call("GET", "/endangered")["items"][-1]["plan"] == plan
 
-    # Each of these plans takes about 50 ms, so a page of 200 runs out of time on a busy server.
+    # Each of these plans searches the whole chain, so their page ends early.
     for _ in range(200):
         call("POST", "/items?name=a&format=v0", 201, b"x")
     page = call("GET", "/endangered?limit=200")
