@@ -39,6 +39,13 @@ fn curated(catalog: Catalog, item: Item, body: FeaturesBody) -> Item {
     }
   }
 
+  claim if succeeds and result.features is some(listed) {
+    result.marked_essential.all(name => {
+      listed.has(name)
+        or (catalog.features.get(name) is some(row) and row.number > result.listed_through)
+    })
+  }
+
   var next = Item { ..item, marked_essential: Set.of(body.essential) }
   catalog.check_features(next.marked_essential)
   if body.features is some(names) {

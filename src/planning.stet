@@ -145,25 +145,36 @@ spec fn ends_at(region: Region, edge: [Text]) -> Bool {
   }
 }
 
-// Each format's converters are in the order of their names, which breaks the last tie between
-// steps.
-fn converters_from(catalog: Catalog, formats: [Text]) -> Map<Text, Converter> {
-  claim every name: Text {
+spec fn lists_readers(catalog: Catalog, formats: [Text], found: Map<Text, Converter>) -> Bool {
+  every name: Text {
     if catalog.converters.row(name) is some(converter) and formats.has(converter.from) {
-      result.get(name) is some(listed) and identical(listed, converter)
+      found.get(name) is some(listed) and identical(listed, converter)
     } else {
-      not result.has(name)
+      not found.has(name)
     }
   }
+}
+
+// Each format's converters are in order by name, which breaks the last tie between steps.
+fn converters_from(catalog: Catalog, formats: [Text]) -> Map<Text, Converter> {
+  claim lists_readers(catalog, formats, result)
 
   var found = Map<Text, Converter>()
-  for format in formats {
-    for (name, converter) in take catalog.converters.all_with_key(it => it.from, format).to_list() {
-      found[name] = converter
-    }
+  for done, format in formats {
+    invariant lists_readers(catalog, formats[..done], found)
+
+    add_all(edit found, catalog.converters.all_with_key(it => it.from, format).to_map())
   }
 
   found
+}
+
+fn add_all(edit converters: Map<Text, Converter>, more: Map<Text, Converter>) {
+  claim every name: Text {
+    identical(converters.get(name), more.get(name) else (old converters).get(name))
+  }
+
+  for name, converter in more { converters[name] = converter }
 }
 
 // Takes one more step from the formats at the region's edge, and returns its new edge.
@@ -192,12 +203,40 @@ fn widen(
     (_, converter) => converter.is_available and not converter.loses.has_any(essential)
   )
   region.radius += 1
-  for name, converter in leaving {
-    region.usable[name] = converter
+  add_all(edit region.usable, leaving)
+  for _, converter in leaving {
+    invariant every format: Text {
+      if (old region).depths.get(format) is some(depth) {
+        region.depths.get(format) == depth
+      } else if region.depths.get(format) is some(depth) {
+        depth == region.radius and any _, step in leaving { step.to == format }
+      } else {
+        true
+      }
+    }
+
+    invariant every format: Text {
+      new_edge.has(format) == (region.depths.get(format) == region.radius)
+    }
+
+    invariant every name, done in leaving { _rest.has(name) or region.depths.has(done.to) }
+
     if not region.depths.has(converter.to) {
       region.depths[converter.to] = region.radius
       new_edge.push(converter.to)
     }
+  }
+
+  // A format that was in the region still has the converter that led to it, and a new one has its
+  // own.
+  prove every name, converter in (old region).usable {
+    identical(region.usable.get(name), some(converter))
+  }
+
+  prove every name, converter in leaving {
+    identical(region.usable.get(name), some(converter))
+      and ((old region).depths.has(converter.to)
+        or goes_deeper(region.depths, converter, converter.to))
   }
 
   new_edge
@@ -516,6 +555,12 @@ pub fn shortest_route(catalog: Catalog, item: Item) -> Search {
   region = region_around(catalog, item, complete.map(grade => copy item.file(grade.number).format))
   rows_read = region.depths.size + region.converters_read
   distances = distances_to_safety(catalog, region)
+  prove every number in 0..=item.copies.size {
+    if is_usable_file(item, number) and keeps_essentials(catalog, item, number) {
+      region.depths.get(item.file(number).format) == 0
+    }
+  }
+
   prove every rival: Route {
     if is_acceptable(catalog, item, rival) and has_room_for(region, rival.steps.size) {
       distances.get(item.file(rival.start).format) is some(distance)
@@ -545,6 +590,13 @@ pub fn shortest_route(catalog: Catalog, item: Item) -> Search {
     else return Search { route: none, rows_read }
   steps = steps_from(catalog, item, start, region, distances)
   spec first = item.file(start).format
+  prove region.depths.get(first) == 0
+  prove every format, distance in distances {
+    if region.depths.get(format) == 0 { distances[first] <= distance }
+  }
+
+  prove has_room_for(region, distances[first])
+  prove has_room_for(region, steps.size)
   prove every rival: Route {
     every at, other in rival.steps {
       if leads_to_safety(catalog, item, first, rival.steps)

@@ -119,6 +119,9 @@ pub State is saved_state.Stored {
     State { catalog: Catalog { formats, features, converters }, items, new_marks } = after
     is_curator = access.is_curator(tx.role)
 
+    // A change that its route has refused by `guard_rule` still comes here, but is never saved.
+    is_refused = tx.broken_rule is not none
+
     only_curators = formats.all_changes(before.catalog.formats, (_, _, _) => is_curator)
       and features.all_changes(before.catalog.features, (_, _, _) => is_curator)
       and converters.all_changes(before.catalog.converters, (_, _, _) => is_curator)
@@ -274,20 +277,18 @@ pub State is saved_state.Stored {
       tx.keeps_rule("only a curator lifts a curator's withdrawal", curators_prevail)
     proved require kept_curators_prevail
 
-    // A change that has broken a rule is never saved, which is how `add_copy` refuses such a copy.
-    withdrawn_stay_out = tx.broken_rule is not none
-      or items.all_changes(before.items, (_, old_row, new_row) => {
-        (some(was), some(now)) = (old_row, new_row) else return true
-        is_curator or every added in was.copies.size..now.copies.size {
-          every at, made in was.copies {
-            was.withdrawals.get(at + 1)?.was_curator != true
-              or now.copies[added].parent != made.parent
-              or now.copies[added].converter != made.converter
-              or now.copies[added].file.content.blob.size != made.file.content.blob.size
-              or now.copies[added].file.content.sha256 != made.file.content.sha256
-          }
+    withdrawn_stay_out = is_refused or items.all_changes(before.items, (_, old_row, new_row) => {
+      (some(was), some(now)) = (old_row, new_row) else return true
+      is_curator or every added in was.copies.size..now.copies.size {
+        every at, made in was.copies {
+          was.withdrawals.get(at + 1)?.was_curator != true
+            or now.copies[added].parent != made.parent
+            or now.copies[added].converter != made.converter
+            or now.copies[added].file.content.blob.size != made.file.content.blob.size
+            or now.copies[added].file.content.sha256 != made.file.content.sha256
         }
-      })
+      }
+    })
 
     kept_withdrawn_stay_out =
       tx.keeps_rule("only a curator adds a copy that a curator has withdrawn", withdrawn_stay_out)

@@ -151,6 +151,14 @@ fn is_kept_out(tx: Tx, item: Item, added: ConvertedCopy) -> Bool {
 
 const kept_out_message: Literal = "A curator has withdrawn that same copy."
 
+// The store judges the quota once an upload's function has returned, and that refusal has to come
+// first. So this doesn't fail, but has the store refuse the change after that.
+fn refuse_at_end(edit tx: Tx) {
+  claim tx.broken_rule is not none
+
+  tx.guard_rule("a withdrawn copy isn't sent again", false, kept_out_message)
+}
+
 fn add_copy(library: Library, edit out: http.Stream, request: Request, id: Str, new: NewCopy) {
   check_query_has_only(request, ["name", "parent", "converter"])
   attachments.receive(
@@ -169,14 +177,7 @@ fn add_copy(library: Library, edit out: http.Stream, request: Request, id: Str, 
       var item = state.item(id)
       file = new_file(tx, new.name, check_copy(state, tx, item, new), content)
       added = ConvertedCopy { parent: new.parent, converter: new.converter, file }
-
-      // The store judges the quota once this function has returned, and that refusal comes first.
-      // So this leaves its own refusal to the end of the change.
-      tx.guard_rule(
-        "a withdrawn copy isn't sent again",
-        not is_kept_out(tx, item, added),
-        kept_out_message,
-      )
+      if is_kept_out(tx, item, added) { refuse_at_end(edit tx) }
       item.copies.push(added)
       state.put_item(id, item)
       Created(replies.file(state.catalog, item, item.copies.size)).respond()
