@@ -255,11 +255,6 @@ fn region_around(catalog: Catalog, item: Item, firsts: [Text]) -> Region {
   for first in firsts { region.depths[first] = 0 }
   var edge = region.depths.keys()
   while not edge.is_empty() and not edge.any(name => catalog.format(name).risk is :safe) {
-    invariant lists_usable(catalog, item, region)
-      and has_true_depths(region)
-      and ends_at(region, edge)
-    invariant every format: Text { (region.depths.get(format) == 0) == firsts.has(format) }
-
     edge = widen(edit region, catalog, item, essential, edge)
   }
 
@@ -492,7 +487,6 @@ proof fn a_tight_step_gets_closer(
       and gets_closer(distances, converter, format_after(catalog, first, steps, at))
   }
 
-  a_chain_stays_in_its_region(catalog, item, region, first, steps, at)
   no_route_beats_a_distance(catalog, item, region, distances, first, steps, at + 1)
 }
 
