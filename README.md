@@ -132,6 +132,7 @@ These proofs cover working out an answer. That the server answers about the item
 - A list that's just been saved gives an item those features and no others, and lists from before features were numbered keep their meaning (src/features.tests).
 - A converter's availability is what a curator last said it was (src/catalog_routes.tests).
 - A new password ends all of the account's earlier sessions, and a refusal changes nothing. Of two changes at the same time, just one is made (src/passwords.tests).
+- A catalog of 2,000 formats and 5,700 converters that no item can reach leaves the endangered list of 20,000 items the same, and at most four times as slow (test/large_catalog.py).
 - Paging, the work that goes into a page, the order of lists, and the codes of refusals.
 
 Nothing checks that a file is what its uploader says, or looks for decay in a file that nobody downloads.
