@@ -122,7 +122,7 @@ These proofs cover working out an answer. That the server answers about the item
 ## What's only tested
 
 - A download is the bytes that were uploaded, with that file's name and media type. A stored file that's damaged or missing is never sent as if it were whole, which rests on the checksums that the store tests as it sends (src/reading.tests).
-- Such a download marks its file within a second, and a reader who hangs up doesn't (src/damage.tests, test/set_aside.py). A clean stop saves every mark that's waiting. Both are tried on all the files of 100 full items (test/many_marks.py). A mark waits while the disk is full, and if the server is killed or the disk is still full when it stops, the next download makes it.
+- Such a download marks its file within a second, and a reader who hangs up doesn't (src/damage.tests, test/set_aside.py). A clean stop saves every mark that's waiting. Both are tried on all the files of 100 full items (test/many_marks.py). Marks can still use a small reserve when memory is too full for uploads (test/full_memory.py). A mark waits while the disk or that reserve is full. If the server is killed first, or there's still no room as it stops, the next download makes it.
 - Withdrawals and marks survive a restart, and undoing them brings back the same replies. Earlier data opens with nothing set aside (src/set_aside.tests).
 - A repaired file downloads whole, and a download that began earlier doesn't mark it. A repair that's refused or breaks off changes nothing, and one that's answered survives a crash, a power loss or a full disk. Of two repairs of a file at the same time, just one is made (src/repairs.tests, src/set_aside.tests, test/set_aside.py).
 - A repaired file counts once, against its first uploader's quota, even if that's just full (src/uploads.tests).

@@ -19,7 +19,8 @@ pub ItemIndexes is store.Indexes<Text, Item> {
 pub type State {
   pub catalog: Catalog = Catalog {},
   pub readonly items: store.Table<Text, Item, store.InMemory, ItemIndexes> = store.Table(),
-  pub readonly new_marks: store.Table<Text, Set<Int>> = store.Table(),
+  // The store packs a List and not a Set, and marks have to fit even when memory is nearly full.
+  pub readonly new_marks: store.Table<Text, List<Int>> = store.Table(),
 }
 
 pub State is store.Tables
@@ -33,7 +34,7 @@ pub spec fn State.has_mark(self, id: Text, number: Int) -> Bool {
     or (@new_marks.row(id) is some(numbers) and numbers.has(number))
 }
 
-fn State.new_marks_of(self, id: Str) -> Set<Int> { @new_marks.get(id) else Set() }
+fn State.new_marks_of(self, id: Str) -> List<Int> { @new_marks.get(id) else [] }
 
 pub fn State.item(self, id: Str) -> Item {
   claim succeeds == (@items.row(id) is not none)
@@ -44,7 +45,7 @@ pub fn State.item(self, id: Str) -> Item {
   }
 
   var item = error.found(@items.get(id))
-  item.damaged.add_all(@new_marks_of(id))
+  item.damaged.extend(@new_marks_of(id))
   item
 }
 
@@ -65,7 +66,7 @@ pub fn State.put_item(edit self, id: Str, item: Item) {
 
 pub fn State.mark(edit self, id: Str, number: Int) {
   var numbers = @new_marks_of(id)
-  numbers.add(number)
+  numbers.push_unique(number)
   @new_marks.put(id, numbers)
 }
 
@@ -303,7 +304,10 @@ pub State is saved_state.Stored {
 
     new_marks_stay = new_marks.all_changes(before.new_marks, (id, old_row, new_row) => {
       marked = old_row else return true
-      if is_curator or (new_row is some(numbers) and numbers.has_all(marked)) { return true }
+      if is_curator or (new_row is some(numbers) and marked.all(number => numbers.has(number))) {
+        return true
+      }
+
       (some(was), some(now)) = (before.items.get(id), items.get(id)) else return false
       marked.all(number => now.damaged.has(number) or is_stored_anew(was, now, number))
     })

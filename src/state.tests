@@ -295,7 +295,7 @@ test "a mark that's saved apart from its item follows the same rules" {
   expect broken_rule("ann", :library, state => state.put_item("lost", marked)) is none
   expect broken_by_curator(state => state.put_item("lost", unmarked)) is none
   expect broken_rule("ann", :library, state => state.put_item("lost", unmarked)) == rule
-  expect broken_rule("", :library, state => state.new_marks.put("lost", Set.of([1]))) == rule
+  expect broken_rule("", :library, state => state.new_marks.put("lost", [1])) == rule
 
   var repaired = copy marked
   repair(edit repaired, 0, stored_anew("text"))

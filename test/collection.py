@@ -12,14 +12,18 @@ class Client:
         self.token = token
         self.connection = http.client.HTTPConnection("127.0.0.1", int(os.environ["PORT"]), timeout=60)
 
-    def call(self, method, path, body=None, status=200):
+    def send(self, method, path, body=None):
         headers = {"authorization": f"Bearer {self.token}"} if self.token else {}
         if isinstance(body, dict):
             body, headers["content-type"] = json.dumps(body), "application/json"
         self.connection.request(method, path, body, headers)
         response = self.connection.getresponse()
-        assert response.status == status, (method, path, response.status, response.read(500))
-        return json.load(response)
+        return response.status, json.load(response)
+
+    def call(self, method, path, body=None, status=200):
+        got, reply = self.send(method, path, body)
+        assert got == status, (method, path, got, reply)
+        return reply
 
     def whole_list(self, path):
         entries, cursor = [], ""
