@@ -130,6 +130,15 @@ fn plan_for(catalog: Catalog, item: Item) -> PlanReply {
     }
   }
 
+  // A complete file in a safe format is a route with no steps, so no other can be the shortest.
+  prove every start in 0..=item.copies.size {
+    if fidelity.is_usable_file(item, start)
+        and fidelity.keeps_essentials(catalog, item, start)
+        and catalog.formats.row(item.file(start).format)?.risk == :safe {
+      planning.is_acceptable(catalog, item, Route { start, steps: [] })
+    }
+  }
+
   search = planning.shortest_route(catalog, item)
   rows_read = search.rows_read
   route = search.route else return PlanReply { status: :no_route, route: none, rows_read }
@@ -183,7 +192,7 @@ fn endangered_entry(catalog: Catalog, id: Str, item: Item) -> Endangered? {
   Endangered { id, library: item.library(), name: item.original.name, risk, plan }
 }
 
-// A plan searches all that its item can reach in the catalog, and tracing a file goes over every
+// A plan may search all that its item can reach in the catalog, and tracing a file goes over every
 // feature. So pages get shorter as those grow, or they'd run out of time.
 const rows_searched_per_page = 100_000
 const features_traced_per_page = 1_000_000
