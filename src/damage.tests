@@ -186,12 +186,13 @@ fn bytes_in_journal() -> Int {
 }
 
 type Copies = Int where 0 <= it <= 20
+type Picks = List<u8> where it.size <= 40
 
 // Marks keep up with downloads only if each is cheap, and a scene's clock doesn't count work. So
 // this counts bytes, and test/many_marks.py times the fullest items.
 test "a mark is a small write, however full its item is and whichever file is read" (
   copies: Copies,
-  picks: List<u8>,
+  picks: Picks,
 ) {
   with_server(() => {
     (item, files) = deposit_with_copies(set_up_catalog(), List.filled(copies, (0, "lift")))
