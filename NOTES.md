@@ -62,5 +62,5 @@ None.
 - The most faithful file is the one that has lost the fewest essential features, then the fewest features of any kind, then has been through the fewest conversions, and then is the newest. A reader who can open only copies that have lost an essential feature gets the best of those, and is told what it has lost.
 - A route's length is the number of conversions still to be made. It may start from any usable file that has all the essential features, and may pass through obsolete formats, but has to end in a safe one. An item that can get no further than `at_risk` has `no_route`.
 - Among routes of the same length, the one from the most faithful file is proposed, and each step takes the converter that loses the fewest of the remaining features. So another route of that length may lose fewer inessential features in all. Of converters that lose equally few, it takes the first by name.
-- A page of endangered items ends early once its plans have searched 100,000 formats, converters and features in all. Each plan counts every feature, and the formats and converters that its item can reach in as many steps as the nearest safe format. The rest of the catalog doesn't shorten a page or slow it.
+- A page of endangered items ends early once its plans have searched 100,000 formats, converters and features in all. Each plan counts every feature, the formats that its item can reach in as many steps as the nearest safe one, and the available converters that it considers on the way. The rest of the catalog doesn't shorten a page or slow it.
 - An item's risk is that of its safest usable file that has all the essential features. So a safe copy that has lost one doesn't take the item off the endangered list. If there's no such file, the risk is `critical`, which no format can have, and the plan is `no_route`.

@@ -43,10 +43,12 @@ pub FeatureIndexes is store.Indexes<Text, Feature> {
 // One that's no longer available isn't proposed, but still explains the copies that it made.
 pub data Converter { from: Text, to: Text, loses: Set<Text>, is_available: Bool }
 
-pub data ConverterIndexes { from: store.Index<Text> }
+pub data ConverterIndexes { available_from: store.Index<Text> }
 
 pub ConverterIndexes is store.Indexes<Text, Converter> {
-  fn add_keys(edit self, _name: Text, converter: Converter) { @from.add(converter.from) }
+  fn add_keys(edit self, _name: Text, converter: Converter) {
+    if converter.is_available { @available_from.add(converter.from) }
+  }
 }
 
 // Each table is by name.

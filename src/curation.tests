@@ -59,7 +59,7 @@ test "a page's work is bounded whatever the catalog, and a small catalog gets a 
 }
 
 type Stray = Int where 0 <= it < 1000
-type Link = between(Stray, Stray) | inward(Stray) | unavailable(Stray) | lossy(Stray)
+type Link = between(Stray, Stray) | inward(Stray) | unavailable(Stray)
 
 // The items are all in format "0". None of these takes them out of it by an acceptable route.
 fn Link.converter(self) -> Converter {
@@ -68,12 +68,12 @@ fn Link.converter(self) -> Converter {
     :between(from, to) => Converter { ..plain, from: "stray-{from}", to: "stray-{to}" }
     :inward(from) => Converter { ..plain, from: "stray-{from}" }
     :unavailable(to) => Converter { ..plain, to: "stray-{to}", is_available: false }
-    :lossy(to) => Converter { ..plain, to: "stray-{to}", loses: Set.of(["0"]) }
   }
 }
 
 test "formats and converters that the items can't reach leave their page as it was" (
   links: List<Link>,
+  entrance: Stray,
 ) {
   var state = Shape { formats: 0, features: 0, converters: 0, has_copies: false }.state()
   state.catalog.put_feature("0", is_essential: true)
@@ -85,7 +85,18 @@ test "formats and converters that the items can't reach leave their page as it w
   }
 
   for at, link in links { state.catalog.converters.put("link-{at}", link.converter()) }
+  lossy = Converter { from: "0", to: "stray-{entrance}", loses: Set.of(["0"]), is_available: true }
+  state.catalog.converters.put("lossy", lossy)
   after = endangered_page(state, wanted)
   expect after.items.size == 200
   expect json.encode(after) == json.encode(before)
+}
+
+test "many converters of the items' own format shorten their page only if they're available" {
+  var state = Shape { formats: 0, features: 0, converters: 0, has_copies: false }.state()
+  state.catalog.put_feature("0", is_essential: true)
+  lossy = Converter { from: "0", to: "0", loses: Set.of(["0"]), is_available: each(false, true) }
+  for n in 0..1000 { state.catalog.converters.put("lossy-{n}", lossy) }
+  page = endangered_page(state, WantedItems { library: none, limit: 200 })
+  expect page.items.size == if lossy.is_available { 100 } else { 200 }
 }

@@ -93,7 +93,7 @@ data Region {
   depths: Map<Text, Size>,
   radius: Size = 0,
   usable: Usable = Usable(),
-  converters_read: Int = 0,  // including those that turned out not to be usable
+  converters_read: Int = 0,  // including those that lose something essential
 }
 
 // Whether the converters that read this format have been followed.
@@ -145,9 +145,11 @@ spec fn ends_at(region: Region, edge: [Text]) -> Bool {
   }
 }
 
-spec fn lists_readers(catalog: Catalog, formats: [Text], found: Map<Text, Converter>) -> Bool {
+spec fn lists_available(catalog: Catalog, formats: [Text], found: Map<Text, Converter>) -> Bool {
   every name: Text {
-    if catalog.converters.row(name) is some(converter) and formats.has(converter.from) {
+    if catalog.converters.row(name) is some(converter)
+        and converter.is_available
+        and formats.has(converter.from) {
       found.get(name) is some(listed) and identical(listed, converter)
     } else {
       not found.has(name)
@@ -156,14 +158,14 @@ spec fn lists_readers(catalog: Catalog, formats: [Text], found: Map<Text, Conver
 }
 
 // Each format's converters are in order by name, which breaks the last tie between steps.
-fn converters_from(catalog: Catalog, formats: [Text]) -> Map<Text, Converter> {
-  claim lists_readers(catalog, formats, result)
+fn available_from(catalog: Catalog, formats: [Text]) -> Map<Text, Converter> {
+  claim lists_available(catalog, formats, result)
 
   var found = Map<Text, Converter>()
   for done, format in formats {
-    invariant lists_readers(catalog, formats[..done], found)
+    invariant lists_available(catalog, formats[..done], found)
 
-    add_all(edit found, catalog.converters.all_with_key(it => it.from, format).to_map())
+    add_all(edit found, catalog.converters.all_with_key(it => it.available_from, format).to_map())
   }
 
   found
@@ -197,11 +199,9 @@ fn widen(
     (region.depths.get(format) == 0) == ((old region).depths.get(format) == 0)
   }
 
-  var leaving = converters_from(catalog, edge), new_edge = List<Text>()
+  var leaving = available_from(catalog, edge), new_edge = List<Text>()
   region.converters_read += leaving.size
-  leaving.retain(
-    (_, converter) => converter.is_available and not converter.loses.has_any(essential)
-  )
+  leaving.retain((_, converter) => not converter.loses.has_any(essential))
   region.radius += 1
   add_all(edit region.usable, leaving)
   for _, converter in leaving {
