@@ -39,13 +39,10 @@ internal fn UnsavedReports.add(edit self, take report: Report) uses tasks {
   reported.wake_all()
 }
 
-// Other writers wait for a change, so it takes only so many.
-const reports_per_change = 10_000
-
-internal fn UnsavedReports.take_batch(edit self) -> List<Report> {
+internal fn UnsavedReports.take_batch(edit self, limit: Int) -> List<Report> {
   var batch = List<Report>()
   for report in @reports {
-    if batch.size == reports_per_change { break }
+    if batch.size == limit { break }
     batch.push(report)
   }
 
@@ -95,18 +92,28 @@ fn mark_all(edit state: State, reports: [Report]) {
   }
 }
 
+// Other writers wait for a change, so it takes only so many.
+const reports_per_change = 10_000
+
 // A report is taken out before its mark is saved. If that were done afterward, a curator could
 // clear the mark in between, and the next download's report would be removed in this one's place.
 fn save_marks() {
+  var limit = reports_per_change
   while not Reports.is_empty() {
-    batch = Reports.take_batch()
+    batch = Reports.take_batch(limit)
     database.change(rules.no_caller(), (state, tx) => {
       tx.allow_when_full()
       mark_all(edit state, batch)
     }) catch e {
       for found in batch { Reports.add(found) }
-      fail e
+
+      // A store that's short of room admits only small changes, so fewer marks may still fit.
+      if e.status != 507 or batch.size == 1 { fail e }
+      limit = batch.size / 2
+      continue
     }
+
+    limit = min(limit * 2, reports_per_change)
   }
 }
 

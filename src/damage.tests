@@ -208,9 +208,9 @@ test "a mark is a small write, however full its item is and whichever file is re
 test "reports that don't fit in one change are left for the next" {
   var unsaved = UnsavedReports.new()
   content = attachments.fake_file("x")
-  for n in 0..=reports_per_change { unsaved.add(Report { id: "{n}", number: 0, content }) }
-  (first, second) = (unsaved.take_batch(), unsaved.take_batch())
-  expect first.size == reports_per_change and second.size == 1 and not first.has(second[0])
+  for n in 0..3 { unsaved.add(Report { id: "{n}", number: 0, content }) }
+  (first, second) = (unsaved.take_batch(2), unsaved.take_batch(2))
+  expect first.size == 2 and second.size == 1 and not first.has(second[0])
   expect unsaved.is_empty()
 }
 
