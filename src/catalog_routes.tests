@@ -2,7 +2,8 @@
 import json
 import server/scenarios { kill, start }
 import ./scenes {
-  admit, convert, converter_body, deposit, format_body, set_up_catalog, with_server,
+  admit, convert, deposit, register_converter, register_feature, register_format, set_up_catalog,
+  with_server,
 }
 
 with scenarios
@@ -30,14 +31,13 @@ test "a converter's availability is what a curator last said, or true if none ha
     cora = set_up_catalog()
     ann = admit(cora, "ann")
     item = deposit(ann)
-    expect cora.put("/converters/lift", converter_body("wpd", "rtf", [], available: false)).status()
-      == 200
+    register_converter(cora, "lift", "wpd", "rtf", [], available: false)
     var expected = Map.of_pairs([(Name.lift, false)]), loses = List<Text>()
     for at, action in actions {
       match action {
         :put(put) => {
           if put.adds_loss {
-            scenes.put_feature(cora, "{at}", essential: false)
+            register_feature(cora, "{at}", essential: false)
             loses.push("{at}")
           }
 
@@ -51,9 +51,7 @@ test "a converter's availability is what a curator last said, or true if none ha
           }
         }
         :use(name) => { _ = convert(ann, item, 0, name.name) }
-        :change_format => {
-          expect cora.put("/formats/rtf", format_body("safe")).status() == 200
-        }
+        :change_format => { register_format(cora, "rtf", "safe") }
         :restart => {
           kill()
           start([])

@@ -2,14 +2,14 @@
 import json
 import tasks
 import server/scenarios {
-  anonymous, main_host, power_loss, remove_file, send_sigterm, set_disk_fault, start, wait,
-  write_file, checkpoint,
+  anonymous, checkpoint, main_host, power_loss, remove_file, send_sigterm, set_disk_fault, start,
+  wait, write_file,
 }
 import ./item { File }
 import ./scenes {
-  StoredBytes, admit, clear_mark, convert, deposit_with_copies, expect_download_to_fail,
-  format_body, listed_items, lose_files, mark_essential, marks_of, plan, refusal, set_up_catalog,
-  sign_up, stored_by, upload, with_server, withdraw, withdrawals_of, uploads_on_disk,
+  admit, clear_mark, convert, deposit_with_copies, expect_download_to_fail, format_body,
+  listed_items, lose_files, mark_essential, marks_of, plan, refusal, set_up_catalog, sign_up,
+  stored_by, upload, uploads_on_disk, with_server, withdraw, withdrawals_of,
 }
 
 with scenarios
@@ -17,7 +17,7 @@ with scenarios
 test "a download marks just the file that it finds bad, and the mark outlasts the damage" {
   with_server(() => {
     cora = set_up_catalog()
-    (item, files) = deposit_with_copies(cora, [(0, "lift"), (1, "modernize")])
+    (item, files) = deposit_with_copies(cora, [(0, "lift"), (1, "modern")])
     number = each(0..3)
     match each("flipped", "cut short", "missing") {
       "flipped" => files[number].flip_bit(3)
@@ -56,7 +56,7 @@ test "an item is critical if its safe original is damaged, and its copy lacks so
     lose_files(item, files, [0])
     expect plan(cora, item) == "safe 1" and cora.get("/endangered").int_at("items.size") == 0
 
-    mark_essential(cora, item, ["layout"])
+    mark_essential(cora, item, ["fonts"])
     expect plan(cora, item) == "no_route"
     expect cora.get("/endangered").text_at("items.0.risk") == "critical"
     expect anonymous().get("{item}/best?opens=odt").status() == 406
@@ -112,7 +112,7 @@ test "a link on another site still leads to a file, and marks it if it's bad" {
 test "downloads at once mark each file, and undo no other change" {
   with_server(() => {
     cora = set_up_catalog()
-    (item, files) = deposit_with_copies(cora, [(0, "lift"), (1, "modernize")])
+    (item, files) = deposit_with_copies(cora, [(0, "lift"), (1, "modern")])
     for number in [0, 2] { remove_file(files[number].path) }
     simulate(only: [], () => {
       tasks.each_index(5, i => match i {

@@ -4,7 +4,8 @@ import random { Rng }
 import server/scenarios { TestClient, anonymous, kill, start }
 import ./main
 import ./scenes {
-  admit, convert_all, converter_body, deposit, format_body, log_in, plan, put_feature, with_server,
+  admit, convert_all, deposit, log_in, plan, register_converter, register_feature, register_format,
+  set_up_small_catalog, with_server,
 }
 
 with scenarios
@@ -14,25 +15,14 @@ fn features_of(item: Str) -> Text { anonymous().get(item).json_at("features") }
 // A library deposits a wpd file that lists only layout, and a copy by quick. Only then is revisions
 // registered, which quick loses. Returns the curator and the item.
 fn set_up_late_feature() -> (TestClient, Text) {
-  cora = log_in("cora")
-  for (name, risk) in [("wpd", "obsolete"), ("rtf", "at_risk"), ("odt", "safe")] {
-    expect cora.put("/formats/{name}", format_body(risk)).status() == 200
-  }
-
-  for name in ["layout", "notes", "fonts"] { put_feature(cora, name, essential: false) }
-  for (name, from, to) in [
-    ("quick", "wpd", "odt"),
-    ("lift", "wpd", "rtf"),
-    ("modern", "rtf", "odt"),
-  ] {
-    expect cora.put("/converters/{name}", converter_body(from, to, [])).status() == 200
-  }
-
+  cora = set_up_small_catalog()
+  for name in ["fonts", "notes"] { register_feature(cora, name, essential: false) }
+  register_converter(cora, "quick", "wpd", "odt", [])
   ann = admit(cora, "ann")
   item = deposit(ann, "format=wpd&feature=layout")
   convert_all(ann, item, [(0, "quick")])
-  put_feature(cora, "revisions", essential: true)
-  expect cora.put("/converters/quick", converter_body("wpd", "odt", ["revisions"])).status() == 200
+  register_feature(cora, "revisions", essential: true)
+  register_converter(cora, "quick", "wpd", "odt", ["revisions"])
   (cora, item)
 }
 
@@ -56,12 +46,12 @@ test "a list speaks for the features that were registered by then, even if they'
     (cora, earlier) = set_up_late_feature()
     later = deposit(cora, "format=wpd&feature=layout")
     expect features_of(later) == `["layout"]` and plan(cora, later) == "planned 0 quick"
-    put_feature(cora, "notes", essential: true)
+    register_feature(cora, "notes", essential: true)
     expect features_of(earlier) == `["layout","revisions"]` and features_of(later) == `["layout"]`
 
     expect cora.put("{earlier}/features", `{"features":["layout"],"essential":[]}`).status() == 200
     expect plan(cora, earlier) == "safe 1"
-    put_feature(cora, "macros", essential: false)
+    register_feature(cora, "macros", essential: false)
     for item in [earlier, later] { expect features_of(item) == `["layout","macros"]` }
   })
 }
@@ -89,8 +79,8 @@ test "marking what's essential keeps the item's list, and can name only what the
   })
 }
 
-// The server wrote this before features were numbered, for the catalog and the item of
-// `set_up_late_feature`. Only its padding has been left out.
+// The server wrote this before features were numbered. It has the item of `set_up_late_feature`,
+// with the same features, and only its padding has been left out.
 const unnumbered_data = embed "unnumbered/"
 
 test "a list from before features were numbered speaks for all that were in its data" {
@@ -100,8 +90,8 @@ test "a list from before features were numbered speaks for all that were in its 
     item = "/items/{hedda.get("/items").text_at("items.0.id")}"
     expect features_of(item) == `["layout"]` and plan(hedda, item) == "safe 1"
 
-    put_feature(hedda, "notes", essential: true)
-    put_feature(hedda, "macros", essential: false)
+    register_feature(hedda, "notes", essential: true)
+    register_feature(hedda, "macros", essential: false)
     expect features_of(item) == `["layout","macros"]`
     kill()
     start([])
@@ -123,7 +113,7 @@ fn some_of(names: [Text], edit rng: Rng) -> List<Text> {
 
 fn History.register_or_change(edit self, curator: TestClient, edit rng: Rng) {
   name = "{rng.below(12)}"
-  put_feature(curator, name, essential: rng.chance(0.5))
+  register_feature(curator, name, essential: rng.chance(0.5))
   if @registered.has(name) { return }
   @registered.push(name)
   for at in 0..@items.size { @items[at].has.push(name) }
@@ -154,7 +144,7 @@ fn History.mark(self, curator: TestClient, edit rng: Rng) {
 test "an item has what its last list gave it, and all that's been registered since" (seed: u32) {
   with_server(() => {
     cora = log_in("cora")
-    expect cora.put("/formats/wpd", format_body("obsolete")).status() == 200
+    register_format(cora, "wpd", "obsolete")
     var history = History {}, rng = random.new(i128(seed))
     history.add_item(cora, edit rng)
     for _ in 0..40 {

@@ -3,12 +3,13 @@ import codec
 import sha256
 import server/access_test { Customer }
 import server/request_search
-import server/scenarios { TestClient, anonymous, as_user, kill, start }
+import server/scenarios { anonymous, as_user, kill, start }
 import ./catalog { is_name }
 import ./scenes {
   admit, change_password, clear_mark, convert, convert_all, converter_body, deposit,
-  deposit_with_copies, format_body, listed_items, log_in, lose_files, mark_essential, plan,
-  set_role, set_up_catalog, sign_up, upload, with_server, withdraw, reinstate, refusal, repair,
+  deposit_with_copies, format_body, listed_items, log_in, lose_files, mark_essential, plan, refusal,
+  register_converter, reinstate, repair, set_role, set_up_catalog, sign_up, upload, with_server,
+  withdraw,
 }
 
 with scenarios
@@ -110,12 +111,12 @@ test "a converter names only registered formats and features, and has to say wha
 test "a converter can be retired or found to lose more, but not changed otherwise" {
   with_server(() => {
     cora = set_up_catalog()
-    path = "/converters/modernize"
+    path = "/converters/modern"
     expect cora.put(path, converter_body("rtf", "odt", [])).status() == 409
-    expect cora.put(path, converter_body("wpd", "odt", ["fonts"])).status() == 409
-    expect cora.put(path, converter_body("rtf", "txt", ["fonts"])).status() == 409
-    expect cora.put(path, converter_body("rtf", "odt", ["notes", "fonts", "notes"], false)).body
-      == `{"name":"modernize","from":"rtf","to":"odt","loses":["fonts","notes"],"available":false}`
+    expect cora.put(path, converter_body("wpd", "odt", ["layout"])).status() == 409
+    expect cora.put(path, converter_body("rtf", "txt", ["layout"])).status() == 409
+    expect cora.put(path, converter_body("rtf", "odt", ["notes", "layout", "notes"], false)).body
+      == `{"name":"modern","from":"rtf","to":"odt","loses":["layout","notes"],"available":false}`
   })
 }
 
@@ -231,15 +232,15 @@ test "a copy records what it was made from, and leaves the original alone" {
     ann = admit(set_up_catalog(), "ann")
     item = deposit(ann)
     convert_all(ann, item, [(0, "lift")])
-    created = convert(ann, item, 1, "modernize")
+    created = convert(ann, item, 1, "modern")
     expect created.int_at("number") == 2 and created.text_at("format") == "odt"
-    expect created.int_at("parent") == 1 and created.text_at("converter") == "modernize"
+    expect created.int_at("parent") == 1 and created.text_at("converter") == "modern"
 
     kill()
     start([])
     shown = anonymous().get(item)
     expect shown.json_at("files.0.parent") == "null" and shown.json_at("files.2") == created.body
-    for number, contents in ["the original", "by lift", "by modernize"] {
+    for number, contents in ["the original", "by lift", "by modern"] {
       expect anonymous().get("{item}/files/{number}").body == contents
     }
   })
@@ -294,15 +295,15 @@ test "only an item's library, while it's a member, or a curator adds a copy" {
 test "a lost feature stays lost, even after a lossless conversion to a richer format" {
   with_server(() => {
     ann = admit(set_up_catalog(), "ann")
-    item = deposit(ann, "format=wpd&feature=notes&feature=fonts")
-    convert_all(ann, item, [(0, "strip"), (1, "dress"), (0, "lift"), (3, "modernize")])
+    item = deposit(ann, "format=wpd&feature=notes&feature=layout")
+    convert_all(ann, item, [(0, "strip"), (1, "dress"), (0, "lift"), (3, "modern")])
     shown = ann.get(item)
     for number, (preserves, lost) in [
-      (`["fonts","notes"]`, `[]`),
-      (`["fonts"]`, `["notes"]`),
-      (`["fonts"]`, `["notes"]`),
-      (`["fonts","notes"]`, `[]`),
-      (`["notes"]`, `["fonts"]`),
+      (`["layout","notes"]`, `[]`),
+      (`["layout"]`, `["notes"]`),
+      (`["layout"]`, `["notes"]`),
+      (`["layout","notes"]`, `[]`),
+      (`["notes"]`, `["layout"]`),
     ] {
       expect shown.json_at("files.{number}.preserves") == preserves
       expect shown.json_at("files.{number}.lost") == lost
@@ -314,11 +315,11 @@ test "a loss that's discovered later shows in existing copies and their descenda
   with_server(() => {
     cora = set_up_catalog()
     item = deposit(cora)
-    convert_all(cora, item, [(0, "lift"), (1, "modernize")])
-    expect cora.put("/converters/lift", converter_body("wpd", "rtf", ["notes"])).status() == 200
+    convert_all(cora, item, [(0, "lift"), (1, "modern")])
+    register_converter(cora, "lift", "wpd", "rtf", ["notes"])
     shown = cora.get(item)
     expect shown.json_at("files.0.lost") == `[]` and shown.json_at("files.1.lost") == `["notes"]`
-    expect shown.json_at("files.2.lost") == `["fonts","notes"]`
+    expect shown.json_at("files.2.lost") == `["layout","notes"]`
   })
 }
 
@@ -338,10 +339,10 @@ test "an original whose features aren't listed is taken to have them all" {
 test "a feature is essential if it's marked for the item, or for all items that have it" {
   with_server(() => {
     cora = set_up_catalog()
-    (rich, plain) = (deposit(cora), deposit(cora, "format=wpd&feature=fonts"))
+    (rich, plain) = (deposit(cora), deposit(cora, "format=wpd&feature=layout"))
     expect cora.put("/features/notes", `{"essential":true}`).status() == 200
-    mark_essential(cora, rich, ["layout"])
-    expect cora.get(rich).json_at("essential") == `["layout","notes"]`
+    mark_essential(cora, rich, ["fonts"])
+    expect cora.get(rich).json_at("essential") == `["fonts","notes"]`
     expect cora.get(plain).json_at("essential") == `[]`
 
     mark_essential(cora, rich, [])
@@ -353,13 +354,13 @@ test "a curator corrects an item's features, and its copies are traced again" {
   with_server(() => {
     cora = set_up_catalog()
     ann = admit(cora, "ann")
-    item = deposit(ann, "format=wpd&feature=fonts")
+    item = deposit(ann, "format=wpd&feature=layout")
     expect convert(ann, item, 0, "strip").json_at("lost") == `[]`
 
-    (path, body) = ("{item}/features", `{"features":["fonts","notes"],"essential":["notes"]}`)
+    (path, body) = ("{item}/features", `{"features":["layout","notes"],"essential":["notes"]}`)
     expect ann.put(path, body).status() == 403
     expect cora.put(path, body).json_at("files.1.lost") == `["notes"]`
-    expect cora.put(path, `{"features":["fonts"],"essential":["notes"]}`).text_at("error")
+    expect cora.put(path, `{"features":["layout"],"essential":["notes"]}`).text_at("error")
       == "not_a_feature"
     expect cora.put(path, `{"features":["smell"],"essential":[]}`).text_at("error")
       == "unknown_feature"
@@ -383,7 +384,7 @@ test "a reader is sent to the most faithful file that they can open" {
       (0, "strip"),
       (1, "dress"),
       (0, "lift"),
-      (3, "modernize"),
+      (3, "modern"),
       (4, "flatten"),
     ])
     expect best_file(item, "opens=rtf&opens=wpd") == 0
@@ -394,7 +395,7 @@ test "a reader is sent to the most faithful file that they can open" {
     expect best_file(item, "opens=txt") == 1
 
     var browser = anonymous().with_cookies()
-    expect browser.get("{item}/best?opens=odt").body == "by modernize"
+    expect browser.get("{item}/best?opens=odt").body == "by modern"
     expect anonymous().get("{item}/best?opens=pdf").status() == 406
     expect anonymous().get("{item}/best").status() == 400
     expect anonymous().get("/items/none/best?opens=txt").status() == 404
@@ -405,13 +406,13 @@ test "an essential feature outweighs the others, and a reader is told what's los
   with_server(() => {
     cora = set_up_catalog()
     item = deposit(cora)
-    convert_all(cora, item, [(0, "strip"), (0, "lift"), (2, "modernize")])
-    mark_essential(cora, item, ["fonts"])
+    convert_all(cora, item, [(0, "strip"), (0, "lift"), (2, "modern")])
+    mark_essential(cora, item, ["layout"])
     expect best_file(item, "opens=odt&opens=txt") == 1
 
     last_resort = anonymous().get("{item}/best?opens=odt")
     expect last_resort.status() == 307 and last_resort.header("location") == "{item}/files/3"
-    expect last_resort.json_at("lost") == `["fonts"]`
+    expect last_resort.json_at("lost") == `["layout"]`
   })
 }
 
@@ -435,10 +436,10 @@ test "the shortest route is proposed, unless it loses an essential feature" {
     mark_essential(cora, item, ["notes"])
     expect cora.get("{item}/plan").json_at("route")
       == `{"start":0,"steps":[{"converter":"lift","from":"wpd","to":"rtf"},`
-        + `{"converter":"modernize","from":"rtf","to":"odt"}],`
-        + `"preserves":["layout","notes"],"lost":["fonts"]}`
+        + `{"converter":"modern","from":"rtf","to":"odt"}],`
+        + `"preserves":["fonts","notes"],"lost":["layout"]}`
 
-    mark_essential(cora, item, ["notes", "fonts"])
+    mark_essential(cora, item, ["notes", "layout"])
     expect cora.get("{item}/plan").body == `{"status":"no_route","route":null}`
     expect sign_up("bo").get("{item}/plan").status() == 403
   })
@@ -450,8 +451,8 @@ test "a route goes on from a copy, until the item is safe" {
     item = deposit(cora)
     mark_essential(cora, item, ["notes"])
     convert_all(cora, item, [(0, "lift")])
-    expect plan(cora, item) == "planned 1 modernize"
-    convert_all(cora, item, [(1, "modernize")])
+    expect plan(cora, item) == "planned 1 modern"
+    convert_all(cora, item, [(1, "modern")])
     expect plan(cora, item) == "safe 2"
 
     expect cora.put("/formats/odt", format_body("at_risk")).status() == 200
@@ -466,8 +467,8 @@ test "a route starts again from the original when the copies have lost something
     item = deposit(cora)
     convert_all(cora, item, [(0, "strip"), (1, "dress")])
     expect plan(cora, item) == "safe 1"
-    expect cora.put("/features/layout", `{"essential":true}`).status() == 200
-    expect plan(cora, item) == "planned 0 lift modernize"
+    expect cora.put("/features/fonts", `{"essential":true}`).status() == 200
+    expect plan(cora, item) == "planned 0 lift modern"
   })
 }
 
@@ -476,10 +477,9 @@ test "of two converters, the one that loses less is proposed while it's availabl
     cora = set_up_catalog()
     item = deposit(cora)
     name = each("before", "zzz")
-    expect cora.put("/converters/{name}", converter_body("wpd", "odt", ["fonts"])).status() == 200
+    register_converter(cora, "{name}", "wpd", "odt", ["layout"])
     expect plan(cora, item) == "planned 0 {name}"
-    expect cora.put("/converters/{name}", converter_body("wpd", "odt", ["fonts"], false)).status()
-      == 200
+    register_converter(cora, "{name}", "wpd", "odt", ["layout"], available: false)
     expect plan(cora, item) == "planned 0 strip"
   })
 }
@@ -488,7 +488,7 @@ test "of converters that lose as much, the first by name is proposed" {
   with_server(() => {
     cora = set_up_catalog()
     for (name, to) in [("b", "odt"), ("a", "txt"), ("c", "odt")] {
-      expect cora.put("/converters/{name}", converter_body("wpd", to, [])).status() == 200
+      register_converter(cora, "{name}", "wpd", to, [])
     }
 
     expect plan(cora, deposit(cora)) == "planned 0 a"
@@ -525,10 +525,10 @@ test "an item is endangered until a safe file has all of its essential features"
 
     convert_all(cora, item, [(0, "lift")])
     expect cora.get("/endangered").text_at("items.0.risk") == "at_risk"
-    convert_all(cora, item, [(2, "modernize")])
+    convert_all(cora, item, [(2, "modern")])
     expect cora.get("/endangered").int_at("items.size") == 0
 
-    mark_essential(cora, item, ["notes", "fonts"])
+    mark_essential(cora, item, ["notes", "layout"])
     expect cora.get("/endangered").text_at("items.0.plan.status") == "no_route"
     expect sign_up("bo").get("/endangered").status() == 403
   })
@@ -600,7 +600,7 @@ fn set_up_customer(name: Str) -> Customer {
   expect repair(owner, item, 0, "the original").status() == 200
   files[1].restore()
   expect clear_mark(cora, item, 1).status() == 200
-  mark_essential(cora, item, ["fonts"])
+  mark_essential(cora, item, ["layout"])
   expect withdraw(owner, item, 1).status() == 200 and reinstate(owner, item, 1).status() == 200
   expect best_file(item, "opens=rtf") == 1
   expect owner.get("{item}/files/0").status() == 200

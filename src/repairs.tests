@@ -2,15 +2,15 @@
 import tasks
 import server/scenarios { anonymous, power_loss, remove_file, set_disk_fault, start, wait }
 import ./scenes {
-  admit, deposit_with_copies, expect_download_to_fail, lose_files, marks_of, refusal, repair,
-  set_role, set_up_catalog, stored_by, uploads_on_disk, with_server, interrupted, clear_mark,
-  convert_all, sign_up, withdraw, withdrawals_of,
+  admit, clear_mark, convert_all, deposit_with_copies, expect_download_to_fail, interrupted,
+  lose_files, marks_of, refusal, repair, set_role, set_up_catalog, sign_up, stored_by,
+  uploads_on_disk, with_server, withdraw, withdrawals_of,
 }
 
 with scenarios
 
-const conversions: List<(Int, Text)> = [(0, "lift"), (1, "modernize")]
-const contents: List<Text> = ["the original", "by lift", "by modernize"]
+const conversions: List<(Int, Text)> = [(0, "lift"), (1, "modern")]
+const contents: List<Text> = ["the original", "by lift", "by modern"]
 
 test "a repair brings back the item as it was, and the file can be damaged and repaired again" {
   with_server(() => {

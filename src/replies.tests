@@ -4,8 +4,9 @@ import json
 import server/scenarios { Reply, TestClient, anonymous }
 import ./model { ModelFile, World, names }
 import ./scenes {
-  StoredBytes, clear_mark, convert, converter_body, deposit_with_copies, format_body, log_in,
-  lose_files, mark_essential, put_feature, reinstate, stored_by, with_server, withdraw, repair,
+  StoredBytes, clear_mark, convert, converter_body, deposit_with_copies, log_in, lose_files,
+  mark_essential, register_feature, register_format, reinstate, repair, stored_by, with_server,
+  withdraw,
 }
 
 with scenarios
@@ -14,15 +15,13 @@ fn sorted_names(mask: Int) -> List<Text> { names(mask).keys().sorted() }
 
 fn register_features(curator: TestClient, world: World, mask: Int) {
   for name in names(mask) {
-    put_feature(curator, name, essential: names(world.essential_for_all).has(name))
+    register_feature(curator, name, essential: names(world.essential_for_all).has(name))
   }
 }
 
 // Returns the item's path, and each file's bytes.
 fn set_up(curator: TestClient, world: World) -> (Text, List<StoredBytes>) {
-  for id, risk in world.risks {
-    expect curator.put("/formats/{id}", format_body(risk.name)).status() == 200
-  }
+  for id, risk in world.risks { register_format(curator, "{id}", risk.name) }
 
   register_features(curator, world, 7 & ~world.later)
   (item, original) = deposit_with_copies(curator, [], "format=0")

@@ -53,34 +53,55 @@ pub fn converter_body(from: Str, to: Str, loses: [Text], available: Bool = true)
     .finish()
 }
 
-pub fn put_feature(curator: TestClient, name: Str, essential: Bool) {
+pub fn register_format(curator: TestClient, name: Str, risk: Str) {
+  expect curator.put("/formats/{name}", format_body(risk)).status() == 200
+}
+
+pub fn register_feature(curator: TestClient, name: Str, essential: Bool) {
   expect curator.put("/features/{name}", "\{\"essential\":{essential}}").status() == 200
 }
 
-// Registers this catalog, and returns the curator. Only odt and txt are safe.
+pub fn register_converter(
+  curator: TestClient,
+  name: Str,
+  from: Str,
+  to: Str,
+  loses: [Text],
+  available: Bool = true,
+) {
+  body = converter_body(from, to, loses, available)
+  expect curator.put("/converters/{name}", body).status() == 200
+}
+
+// Registers this catalog, and returns the curator. Its features are layout and notes, and notes is
+// essential.
 //
-//     wpd --lift--> rtf --modernize (loses fonts)--> odt --flatten (loses layout)--> txt
-//     wpd --strip (loses layout and notes)--> txt --dress--> odt
-pub fn set_up_catalog() -> TestClient {
+//     wpd (obsolete) --lift--> rtf (at risk) --modern (loses layout)--> odt (safe)
+pub fn set_up_small_catalog() -> TestClient {
   cora = log_in("cora")
-  for (name, risk) in [("wpd", "obsolete"), ("rtf", "at_risk"), ("odt", "safe"), ("txt", "safe")] {
-    expect cora.put("/formats/{name}", format_body(risk)).status() == 200
+  for (name, risk) in [("wpd", "obsolete"), ("rtf", "at_risk"), ("odt", "safe")] {
+    register_format(cora, name, risk)
   }
 
-  for name in ["fonts", "layout", "notes"] {
-    expect cora.put("/features/{name}", `{"essential":false}`).status() == 200
-  }
+  register_feature(cora, "layout", essential: false)
+  register_feature(cora, "notes", essential: true)
+  register_converter(cora, "lift", "wpd", "rtf", [])
+  register_converter(cora, "modern", "rtf", "odt", ["layout"])
+  cora
+}
 
-  for (name, body) in [
-    ("lift", converter_body("wpd", "rtf", [])),
-    ("modernize", converter_body("rtf", "odt", ["fonts"])),
-    ("flatten", converter_body("odt", "txt", ["layout"])),
-    ("strip", converter_body("wpd", "txt", ["layout", "notes"])),
-    ("dress", converter_body("txt", "odt", [])),
-  ] {
-    expect cora.put("/converters/{name}", body).status() == 200
-  }
-
+// The small catalog with a choice of routes. It also has txt, which is safe, and fonts. No feature
+// is essential.
+//
+//     wpd --lift--> rtf --modern (loses layout)--> odt --flatten (loses fonts)--> txt
+//     wpd --strip (loses fonts and notes)--> txt --dress--> odt
+pub fn set_up_catalog() -> TestClient {
+  cora = set_up_small_catalog()
+  register_format(cora, "txt", "safe")
+  for name in ["fonts", "notes"] { register_feature(cora, name, essential: false) }
+  register_converter(cora, "flatten", "odt", "txt", ["fonts"])
+  register_converter(cora, "strip", "wpd", "txt", ["fonts", "notes"])
+  register_converter(cora, "dress", "txt", "odt", [])
   cora
 }
 

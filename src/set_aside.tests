@@ -2,28 +2,13 @@
 import server/scenarios { Reply, TestClient, anonymous, kill, remove_file, start, wait }
 import ./main
 import ./scenes {
-  StoredBytes, admit, clear_mark, convert, converter_body, deposit_with_copies,
-  expect_download_to_fail, format_body, log_in, lose_files, marks_of, plan, put_feature, refusal,
-  reinstate, with_server, withdraw, withdrawals_of, interrupted, repair, stored_by, upload,
-  uploads_on_disk, deposit,
+  StoredBytes, admit, clear_mark, convert, converter_body, deposit, deposit_with_copies,
+  expect_download_to_fail, interrupted, log_in, lose_files, marks_of, plan, refusal,
+  register_converter, reinstate, repair, set_up_small_catalog, stored_by, upload, uploads_on_disk,
+  with_server, withdraw, withdrawals_of,
 }
 
 with scenarios
-
-fn register_catalog(cora: TestClient) {
-  for (name, risk) in [("wpd", "obsolete"), ("rtf", "at_risk"), ("odt", "safe")] {
-    expect cora.put("/formats/{name}", format_body(risk)).status() == 200
-  }
-
-  put_feature(cora, "layout", essential: false)
-  put_feature(cora, "notes", essential: true)
-  for (name, body) in [
-    ("lift", converter_body("wpd", "rtf", [])),
-    ("modern", converter_body("rtf", "odt", ["layout"])),
-  ] {
-    expect cora.put("/converters/{name}", body).status() == 200
-  }
-}
 
 // `item` is the only one, and `ann` is its library.
 data Story { cora: TestClient, ann: TestClient, item: Text }
@@ -125,9 +110,8 @@ fn Story.be_rescued(self, files: [StoredBytes]) {
 
 test "an item's answers follow its files as they're set aside and brought back" {
   with_server(() => {
-    cora = log_in("cora")
-    register_catalog(cora)
-    expect cora.put("/converters/quick", converter_body("wpd", "odt", ["notes"])).status() == 200
+    cora = set_up_small_catalog()
+    register_converter(cora, "quick", "wpd", "odt", ["notes"])
     ann = admit(cora, "ann")
     (item, files) = deposit_with_copies(
       ann,
@@ -280,8 +264,7 @@ fn Story.hang_up_and_be_overtaken(self) {
 // A reader can't pause on the simulated network, so test/set_aside.py goes on from here.
 test "an item's answers follow its files as they're damaged and repaired" {
   with_server(() => {
-    cora = log_in("cora")
-    register_catalog(cora)
+    cora = set_up_small_catalog()
     ann = admit(cora, "ann")
     (item, stored) = deposit_letter(ann)
     story = Story { cora, ann, item }
@@ -305,8 +288,7 @@ fn Story.send(self, client: TestClient, contents: Str, converter: Str = "modern"
 
 // The item's file 2 is "garbled", and a curator has withdrawn it.
 fn garbled_story() -> Story {
-  cora = log_in("cora")
-  register_catalog(cora)
+  cora = set_up_small_catalog()
   ann = admit(cora, "ann")
   (item, _) = deposit_with_copies(ann, [(0, "lift")], "format=wpd&feature=layout&feature=notes")
   expect upload(ann, "{item}/files?name=first&parent=1&converter=modern", "garbled").status() == 201
@@ -355,8 +337,7 @@ test "a library can't send a copy again while a curator's withdrawal of it stand
 
 test "adding a loss to an unavailable converter leaves it unavailable" {
   with_server(() => {
-    cora = log_in("cora")
-    register_catalog(cora)
+    cora = set_up_small_catalog()
     item = deposit(admit(cora, "ann"), "format=wpd&feature=layout&feature=notes")
     (lift, silent) = ("/converters/lift", `{"from":"wpd","to":"rtf","loses":["layout"]}`)
     expect cora.put(lift, converter_body("wpd", "rtf", [], available: false)).status() == 200

@@ -2,9 +2,9 @@
 import tasks
 import server/scenarios { Reply, TestClient, anonymous, power_loss, start, wait }
 import ./scenes {
-  admit, convert, convert_all, converter_body, deposit, mark_essential, put_feature, set_role,
-  set_up_catalog, sign_up, upload, uploads_on_disk, with_quota, with_server, refusal, withdraw,
-  withdrawals_of, interrupted, deposit_with_copies, expect_download_to_fail, repair, stored_by,
+  admit, convert, convert_all, deposit, deposit_with_copies, expect_download_to_fail, interrupted,
+  mark_essential, refusal, register_converter, register_feature, repair, set_role, set_up_catalog,
+  sign_up, stored_by, upload, uploads_on_disk, with_quota, with_server, withdraw, withdrawals_of,
 }
 
 with scenarios
@@ -56,7 +56,7 @@ test "whatever fails, an acknowledged original is kept, and a retry finds the sa
 }
 
 fn convert_once(library: TestClient, item: Str, i: Int) -> Reply {
-  path = "{item}/files?name=a&parent=1&converter=modernize"
+  path = "{item}/files?name=a&parent=1&converter=modern"
   upload(library.with_header("idempotency-key", "key-{i}"), path, "copy {i}")
 }
 
@@ -90,7 +90,7 @@ fn expect_copies_to_survive_faults(count: Size) {
   for i, retry in retries {
     number = retry.int_at("number")
     expect files[number] == "copy {i}" and shown.json_at("files.{number}") == retry.body
-    expect retry.int_at("parent") == 1 and retry.text_at("converter") == "modernize"
+    expect retry.int_at("parent") == 1 and retry.text_at("converter") == "modern"
   }
 }
 
@@ -159,7 +159,7 @@ test "a copy is refused if its parent is withdrawn during the upload" {
   with_server(() => {
     ann = admit(set_up_catalog(), "ann")
     item = deposit(ann)
-    convert_all(ann, item, [(0, "lift"), (1, "modernize")])
+    convert_all(ann, item, [(0, "lift"), (1, "modern")])
     refused = interrupted_upload(ann, "{item}/files?name=a&parent=2&converter=flatten", () => {
       expect withdraw(ann, item, each(1, 2)).status() == 200
     })
@@ -195,15 +195,15 @@ test "a withdrawn copy that's sent again gets any other refusal first" {
     cora = set_up_catalog()
     ann = admit(cora, "ann")
     item = deposit(ann)
-    convert_all(ann, item, [(0, "lift"), (1, "modernize")])
+    convert_all(ann, item, [(0, "lift"), (1, "modern")])
     expect withdraw(cora, item, 2).status() == 200
     expected = each("422 withdrawn_parent", "403 over_quota", "507 too_many_files")
     refused = interrupted(
       ann,
-      slow => convert(slow, item, 1, "modernize"),
+      slow => convert(slow, item, 1, "modern"),
       () => match expected {
         "422 withdrawn_parent" => { expect withdraw(ann, item, 1).status() == 200 }
-        "403 over_quota" => { expect upload(ann, new_item, "x".repeat(60)).status() == 201 }
+        "403 over_quota" => { expect upload(ann, new_item, "x".repeat(70)).status() == 201 }
         else => { _ = (deposit(ann), deposit(ann)) }
       },
     )
@@ -221,7 +221,7 @@ test "an upload undoes nothing that was done to its item meanwhile" {
       convert_all(cora, item, [(0, "strip")])
       mark_essential(cora, item, ["notes"])
       expect withdraw(cora, item, 1).status() == 200
-      expect cora.put("/converters/lift", converter_body("wpd", "rtf", ["fonts"])).status() == 200
+      register_converter(cora, "lift", "wpd", "rtf", ["fonts"])
     })
 
     expect created.int_at("number") == 2 and created.json_at("lost") == `["fonts"]`
@@ -236,7 +236,7 @@ test "an upload's list speaks for a feature that's registered before the upload 
     created = interrupted_upload(
       admit(cora, "ann"),
       "/items?name=a&format=wpd&feature=layout",
-      () => { put_feature(cora, "macros", essential: false) },
+      () => { register_feature(cora, "macros", essential: false) },
     )
 
     expect created.json_at("features") == `["layout"]`

@@ -2,8 +2,8 @@
 import tasks
 import server/scenarios { TestClient, anonymous, power_loss, start, wait }
 import ./scenes {
-  admit, convert, convert_all, deposit, refusal, reinstate, set_role, set_up_catalog, withdraw,
-  withdrawals_of, with_server, deposit_with_copies, lose_files, repair,
+  admit, convert, convert_all, deposit, deposit_with_copies, lose_files, refusal, reinstate, repair,
+  set_role, set_up_catalog, with_server, withdraw, withdrawals_of,
 }
 
 with scenarios
@@ -13,7 +13,7 @@ fn set_up_chain() -> (TestClient, TestClient, Text) {
   cora = set_up_catalog()
   ann = admit(cora, "ann")
   item = deposit(ann)
-  convert_all(ann, item, [(0, "lift"), (1, "modernize"), (2, "flatten"), (0, "lift")])
+  convert_all(ann, item, [(0, "lift"), (1, "modern"), (2, "flatten"), (0, "lift")])
   (cora, ann, item)
 }
 
@@ -73,10 +73,10 @@ test "no copy is made from a withdrawn one or its descendants, until it's reinst
   with_server(() => {
     (cora, ann, item) = set_up_chain()
     before = withdraw(ann, item, 1).body
-    (client, (parent, converter)) = (each(ann, cora), each((1, "modernize"), (3, "dress")))
+    (client, (parent, converter)) = (each(ann, cora), each((1, "modern"), (3, "dress")))
     expect refusal(convert(client, item, parent, converter)) == "422 withdrawn_parent"
     expect ann.get(item).body == before
-    expect convert(client, item, 4, "modernize").json_at("withdrawn") == "null"
+    expect convert(client, item, 4, "modern").json_at("withdrawn") == "null"
 
     expect reinstate(ann, item, 1).status() == 200
     expect convert(client, item, parent, converter).int_at("number") == 6
@@ -87,9 +87,9 @@ test "a curator's withdrawal doesn't keep out the same bytes from another parent
   with_server(() => {
     (cora, ann, item) = set_up_chain()
     expect withdraw(cora, item, 2).status() == 200
-    expect refusal(convert(ann, item, 1, "modernize")) == "409 withdrawn_bytes"
-    convert_all(ann, item, [(4, "modernize")])
-    convert_all(ann, deposit(ann), [(0, "lift"), (1, "modernize")])
+    expect refusal(convert(ann, item, 1, "modern")) == "409 withdrawn_bytes"
+    convert_all(ann, item, [(4, "modern")])
+    convert_all(ann, deposit(ann), [(0, "lift"), (1, "modern")])
   })
 }
 
