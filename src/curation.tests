@@ -1,7 +1,7 @@
 // How much work goes into one page of endangered items.
-import server/attachments
 import ./catalog { Converter, Feature, Format }
-import ./item { ConvertedCopy, File }
+import ./item { ConvertedCopy }
+import ./samples { sample_file }
 
 // Each of the catalog's tables has from 1 to 4,096 rows, which is 4 to this power.
 type Scale = Int where 0 <= it <= 6
@@ -28,8 +28,7 @@ fn Shape.state(self) -> State {
     })
   }
 
-  content = attachments.fake_file("x")
-  file = File { name: "a", format: "0", content, uploaded_by: "ann", uploaded_at: Moment.epoch() }
+  file = sample_file("0")
   copies = List.filled(@files_per_item() - 1, ConvertedCopy { parent: 0, converter: "0", file })
   for n in 0..200 {
     state.put_item(n.zero_pad(3), Item { original: file, copies })

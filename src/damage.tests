@@ -5,7 +5,8 @@ import server/scenarios {
   anonymous, checkpoint, main_host, power_loss, remove_file, send_sigterm, set_disk_fault, start,
   wait, write_file,
 }
-import ./item { File }
+import ./item
+import ./samples { sample_file }
 import ./scenes {
   admit, clear_mark, convert, deposit_with_copies, expect_download_to_fail, format_body,
   listed_items, lose_files, mark_essential, marks_of, plan, refusal, set_up_catalog, sign_up,
@@ -215,19 +216,12 @@ test "reports that don't fit in one change are left for the next" {
 }
 
 test "a report marks a file only if it's about the content that the file has now" {
-  (content, was_read) = (attachments.fake_file("now"), attachments.fake_file(each("now", "once")))
-  original = File {
-    name: "a",
-    format: "odt",
-    content,
-    uploaded_by: "ann",
-    uploaded_at: Moment.epoch(),
-  }
-
+  original = sample_file("odt", contents: "now")
+  was_read = attachments.fake_file(each("now", "once"))
   var state = State()
   state.put_item("letter", Item { original })
   mark_all(edit state, [Report { id: "letter", number: 0, content: was_read }])
-  expect state.item("letter").damaged.has(0) == (was_read == content)
+  expect state.item("letter").damaged.has(0) == (was_read == original.content)
 }
 
 test "a curator clears just one mark, and a file that's still bad is marked again" {

@@ -1,5 +1,5 @@
-import server/attachments
-import ./item { File }
+import ./item
+import ./samples { sample_file }
 
 data Deposit { is_anns: Bool, is_wanted: Bool }
 type Few = Int where 1 <= it <= 4
@@ -7,14 +7,8 @@ type Few = Int where 1 <= it <= 4
 fn state_with(deposits: [Deposit]) -> State {
   var state = State()
   for at, deposit in deposits {
-    original = File {
-      name: if deposit.is_wanted { "wanted" } else { "other" },
-      format: "txt",
-      content: attachments.fake_file("x"),
-      uploaded_by: if deposit.is_anns { "ann" } else { "bo" },
-      uploaded_at: Moment.epoch(),
-    }
-
+    format = if deposit.is_wanted { "wanted" } else { "other" }
+    original = sample_file(format, uploaded_by: if deposit.is_anns { "ann" } else { "bo" })
     state.put_item(at.zero_pad(6), Item { original })
   }
 
@@ -36,7 +30,7 @@ test "the pages have each wanted item once, however early they end" (
   var found = List<Text>()
   var wanted = WantedItems { library: if only_anns { "ann" } else { none }, limit }
   loop {
-    one = page<Text>(state, wanted, max_files, (id, item) => if item.original.name == "wanted" {
+    one = page<Text>(state, wanted, max_files, (id, item) => if item.original.format == "wanted" {
       copy id
     } else {
       none

@@ -1,8 +1,8 @@
 // Compares routes and readers' files with a slow model, on small generated collections.
-import server/attachments
 import ./catalog { Format, Risk }
-import ./item { ConvertedCopy, File, Withdrawal }
+import ./item { ConvertedCopy, Withdrawal }
 import ./model { FormatId, ModelConverter, World, names }
+import ./samples { sample_file }
 
 fn World.catalog(self) -> Catalog {
   var built = Catalog {}
@@ -26,20 +26,15 @@ fn World.catalog(self) -> Catalog {
   built
 }
 
-fn file_in(format: Int) -> File {
-  content = attachments.fake_file("x")
-  File { name: "a", format: "{format}", content, uploaded_by: "ann", uploaded_at: Moment.epoch() }
-}
-
 fn World.item(self) -> Item {
   withdrawal = Withdrawal { by: "ann", was_curator: false, at: Moment.epoch(), reason: "botched" }
   Item {
-    original: file_in(0),
+    original: sample_file("0"),
     copies: @files()[1..].map(file => {
       ConvertedCopy {
         parent: file.parent,
         converter: "{file.converter}",
-        file: file_in(file.format),
+        file: sample_file("{file.format}"),
       }
     }),
     features: @listed().map(mask => names(mask)),

@@ -5,7 +5,8 @@ import server/attachments
 import server/rules
 import ./access { Role }
 import ./catalog { Converter, Feature, Format }
-import ./item { ConvertedCopy, File, Withdrawal }
+import ./item { ConvertedCopy, Withdrawal }
+import ./samples { sample_file }
 
 const safe_format = Format { media_type: "text/plain", risk: :safe }
 
@@ -13,16 +14,13 @@ fn converter(from: Str, to: Str, loses: [Text]) -> Converter {
   Converter { from, to, loses: Set.of(loses), is_available: true }
 }
 
-fn file(format: Str, uploaded_by: Str = "ann", contents: Str = "text") -> File {
-  content = attachments.fake_file(contents)
-  File { name: "letter", format, content, uploaded_by, uploaded_at: Moment.epoch() }
-}
-
 fn stripped() -> ConvertedCopy {
-  ConvertedCopy { parent: 0, converter: "strip", file: file("txt") }
+  ConvertedCopy { parent: 0, converter: "strip", file: sample_file("txt") }
 }
 
-fn letter(take copies: List<ConvertedCopy>) -> Item { Item { original: file("wpd"), copies } }
+fn letter(take copies: List<ConvertedCopy>) -> Item {
+  Item { original: sample_file("wpd"), copies }
+}
 
 fn withdrawal(by: Str, was_curator: Bool) -> Withdrawal {
   Withdrawal { by, was_curator, at: Moment.epoch(), reason: "botched" }
@@ -119,26 +117,27 @@ test "a converter names only what's in the catalog" {
 
 test "an original is never replaced or removed" {
   rule = "an original is never replaced or removed"
-  other = Item { original: file("wpd", contents: "forged") }
+  other = Item { original: sample_file("wpd", contents: "forged") }
   expect broken_by_curator(state => state.items.put("letter", other)) == rule
   expect broken_by_curator(state => state.items.remove("letter")) == rule
 }
 
 test "only a member deposits an item, and in their own name" {
   rule = "only a member deposits an item, and in their own name"
-  anns = Item { original: file("wpd") }
+  anns = Item { original: sample_file("wpd") }
   expect broken_rule("ann", :library, state => state.items.put("new", anns)) is none
   expect broken_rule("ann", :applicant, state => state.items.put("new", anns)) == rule
   expect broken_rule("bo", :library, state => state.items.put("new", anns)) == rule
 }
 
 test "an original's format is in the catalog" {
-  expect broken_rule("ann", :library, state => state.items.put("new", Item { original: file("x") }))
-    == "an original's format is in the catalog"
+  expect broken_rule("ann", :library, state => state.items.put("new", Item {
+    original: sample_file("x"),
+  })) == "an original's format is in the catalog"
 }
 
 test "a copy is never changed or removed" {
-  forged = ConvertedCopy { ..stripped(), file: file("txt", contents: "forged") }
+  forged = ConvertedCopy { ..stripped(), file: sample_file("txt", contents: "forged") }
   changed = each(letter([]), letter([forged]), letter([forged, stripped()]))
   rule = "a copy is never changed or removed"
   expect broken_by_curator(state => state.items.put("letter", changed)) == rule
@@ -147,7 +146,7 @@ test "a copy is never changed or removed" {
 }
 
 fn add_copy(edit state: State, uploaded_by: Str) {
-  added = ConvertedCopy { ..stripped(), file: file("txt", uploaded_by) }
+  added = ConvertedCopy { ..stripped(), file: sample_file("txt", uploaded_by) }
   state.items.put("letter", letter([stripped(), added]))
 }
 
@@ -170,7 +169,7 @@ test "a copy's converter leads from its parent's format to its own" {
   misfit = each(
     ConvertedCopy { ..stripped(), converter: "x" },
     ConvertedCopy { ..stripped(), parent: 1 },
-    ConvertedCopy { ..stripped(), file: file("odt") },
+    ConvertedCopy { ..stripped(), file: sample_file("odt") },
   )
   item = letter([stripped(), misfit])
   expect broken_rule("ann", :library, state => state.items.put(id, item))
@@ -221,7 +220,7 @@ test "only a curator adds a copy that a curator has withdrawn" {
     == "only a curator adds a copy that a curator has withdrawn"
   expect broken_by_edit("ann", :curator, item => item.copies.push(stripped())) is none
 
-  fresh = ConvertedCopy { ..stripped(), file: file("txt", contents: "tent") }
+  fresh = ConvertedCopy { ..stripped(), file: sample_file("txt", contents: "tent") }
   expect broken_by_edit("ann", :library, item => item.copies.push(fresh)) is none
 }
 
@@ -319,7 +318,7 @@ test "only a curator changes an item's features" {
 }
 
 test "a library can't mark a feature essential as it deposits an item" {
-  marked = Item { original: file("wpd"), marked_essential: Set.of(["notes"]) }
+  marked = Item { original: sample_file("wpd"), marked_essential: Set.of(["notes"]) }
   expect broken_rule("ann", :curator, state => state.items.put("new", marked)) is none
   expect broken_rule("ann", :library, state => state.items.put("new", marked))
     == "only a curator changes an item's features"
