@@ -1,9 +1,9 @@
 // Repairing a damaged file by uploading it again, through the real server.
 import tasks
-import server/scenarios { anonymous, power_loss, remove_file, set_disk_fault, start, wait }
+import server/scenarios { anonymous, power_loss, set_disk_fault, start, wait }
 import ./scenes {
-  admit, clear_mark, convert_all, deposit_with_copies, expect_download_to_fail, interrupted,
-  lose_files, marks_of, refusal, repair, set_role, set_up_catalog, sign_up, stored_by,
+  Harm, admit, clear_mark, convert_all, damage_files, deposit_with_copies, expect_download_to_fail,
+  interrupted, lose_files, marks_of, refusal, repair, set_role, set_up_catalog, sign_up, stored_by,
   uploads_on_disk, with_server, withdraw, withdrawals_of,
 }
 
@@ -16,15 +16,13 @@ test "a repair brings back the item as it was, and the file can be damaged and r
   with_server(() => {
     cora = set_up_catalog()
     ann = admit(cora, "ann")
-    (item, files) = deposit_with_copies(ann, conversions)
+    (item, uploaded) = deposit_with_copies(ann, conversions)
     (before, number, sender) = (ann.get(item).body, each(0..3), each(ann, cora))
-    var stored = copy files[number]
-    for is_missing in [false, true, false] {
-      if is_missing { remove_file(stored.path) } else { stored.flip_bit(3) }
-      expect_download_to_fail(item, number)
-      wait(1s)
+    var files = uploaded
+    for harm in [Harm.flipped, Harm.missing, Harm.flipped] {
+      damage_files(item, files, [number], harm)
       expect marks_of(item) == [number]
-      stored = stored_by(() => {
+      files[number] = stored_by(() => {
         reply = repair(sender, item, number, contents[number])
         expect reply.status() == 200 and reply.body == before
       })
@@ -95,9 +93,7 @@ test "whatever fails, a repair is whole or not made, and is kept once it's answe
     ann = admit(set_up_catalog(), "ann")
     (item, files) = deposit_with_copies(ann, [])
     before = ann.get(item).body
-    files[0].flip_bit(3)
-    expect_download_to_fail(item, 0)
-    wait(1s)
+    damage_files(item, files, [0])
 
     sender = ann.with_header("idempotency-key", "key")
     reply = simulate(() => repair(sender, item, 0, contents[0]))

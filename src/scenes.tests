@@ -266,12 +266,22 @@ pub fn deposit_with_copies(
   (item, files)
 }
 
-// Takes away the bytes of the files with these numbers, and has a download mark each.
-pub fn lose_files(item: Str, files: [StoredBytes], numbers: [Int]) {
+pub type Harm = flipped | missing
+
+// Harms the stored bytes of the files with these numbers, and has a download mark each.
+pub fn damage_files(item: Str, files: [StoredBytes], numbers: [Int], harm: Harm = :flipped) {
   for number in numbers {
-    remove_file(files[number].path)
+    match harm {
+      :flipped => files[number].flip_bit(3)
+      :missing => remove_file(files[number].path)
+    }
+
     expect_download_to_fail(item, number)
   }
 
   wait(1s)
+}
+
+pub fn lose_files(item: Str, files: [StoredBytes], numbers: [Int]) {
+  damage_files(item, files, numbers, :missing)
 }

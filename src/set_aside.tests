@@ -2,10 +2,10 @@
 import server/scenarios { Reply, TestClient, anonymous, kill, remove_file, start, wait }
 import ./main
 import ./scenes {
-  StoredBytes, admit, clear_mark, convert, converter_body, deposit, deposit_with_copies,
-  expect_download_to_fail, interrupted, log_in, lose_files, marks_of, plan, refusal,
-  register_converter, reinstate, repair, set_up_small_catalog, stored_by, upload, uploads_on_disk,
-  with_server, withdraw, withdrawals_of,
+  StoredBytes, admit, clear_mark, convert, converter_body, damage_files, deposit,
+  deposit_with_copies, expect_download_to_fail, interrupted, log_in, lose_files, marks_of, plan,
+  refusal, register_converter, reinstate, repair, set_up_small_catalog, stored_by, upload,
+  uploads_on_disk, with_server, withdraw, withdrawals_of,
 }
 
 with scenarios
@@ -77,9 +77,7 @@ fn Story.reinstate_both(self) {
 }
 
 fn Story.damage_the_safe_copy(self, files: [StoredBytes]) {
-  files[2].flip_bit(0)
-  expect_download_to_fail(@item, 2)
-  wait(1s)
+  damage_files(@item, files, [2])
   before_and_after_restart(() => {
     expect marks_of(@item) == [2] and @listed_damage() == "[2]"
     expect @outlook() == "at_risk: planned 3 modern" and @best("opens=odt") == 4
@@ -184,19 +182,13 @@ fn deposit_letter(ann: TestClient) -> (Text, List<StoredBytes>) {
   (item, files)
 }
 
-fn Story.damage(self, files: [StoredBytes], number: Int) {
-  files[number].flip_bit(0)
-  expect_download_to_fail(@item, number)
-  wait(1s)
-}
-
 fn Story.is_whole(self, number: Int) -> Bool {
   anonymous().get("{@item}/files/{number}").body == letter[number]
     and not marks_of(@item).has(number)
 }
 
 fn Story.repair_the_safe_copy(self, edit files: List<StoredBytes>) {
-  @damage(files, 2)
+  damage_files(@item, files, [2])
   expect @outlook() == "at_risk: planned 1 modern" and @listed_damage() == "[2]"
   files[2] = stored_by(() => {
     reply = repair(@ann, @item, 2, letter[2])
@@ -239,7 +231,7 @@ fn Story.have_a_curator_repair_the_original(self) {
 
 fn Story.repair_a_withdrawn_copy(self, files: [StoredBytes]) {
   expect withdraw(@ann, @item, 1).status() == 200
-  for number in [1, 2] { @damage(files, number) }
+  damage_files(@item, files, [1, 2])
   expect repair(@ann, @item, 1, letter[1]).status() == 200 and @is_whole(1)
   expect withdrawals_of(@item) == "- 1 1" and @listed_damage() == "[2]"
   expect @outlook() == "obsolete: planned 0 lift modern"

@@ -1,8 +1,8 @@
 // Uploads that have a slip in their query, or meet a fault, a limit or another request.
 import tasks
-import server/scenarios { Reply, TestClient, anonymous, power_loss, start, wait }
+import server/scenarios { Reply, TestClient, anonymous, power_loss, start }
 import ./scenes {
-  admit, convert, convert_all, deposit, deposit_with_copies, expect_download_to_fail, interrupted,
+  admit, convert, convert_all, damage_files, deposit, deposit_with_copies, interrupted,
   mark_essential, refusal, register_converter, register_feature, repair, set_role, set_up_catalog,
   sign_up, stored_by, upload, uploads_on_disk, with_quota, with_server, withdraw, withdrawals_of,
 }
@@ -325,13 +325,11 @@ test "a repair needs no room in the item or in a quota, and leaves each quota as
   with_quota(attachments.Options { max_bytes_per_owner: bytes, max_files_per_owner: 201 }, () => {
     cora = set_up_catalog()
     ann = admit(cora, "ann")
-    (item, files) = deposit_with_copies(ann, List.filled(200, (0, "lift")))
-    var last = copy files[200]
+    (item, uploaded) = deposit_with_copies(ann, List.filled(200, (0, "lift")))
+    var files = uploaded
     for sender in [ann, cora] {
-      last.flip_bit(0)
-      expect_download_to_fail(item, 200)
-      wait(1s)
-      last = stored_by(() => {
+      damage_files(item, files, [200])
+      files[200] = stored_by(() => {
         expect repair(sender, item, 200, "by lift").int_at("files.size") == 201
       })
 
@@ -348,10 +346,9 @@ test "a curator's copy stays in the curator's quota when the item's library repa
   with_quota(attachments.Options { ..quota, max_files_per_owner: 2 }, () => {
     cora = set_up_catalog()
     ann = admit(cora, "ann")
-    (item, _) = (deposit(ann), deposit(cora))
-    stored_by(() => convert_all(cora, item, [(0, "lift")])).flip_bit(0)
-    expect_download_to_fail(item, 1)
-    wait(1s)
+    ((item, original), _) = (deposit_with_copies(ann, []), deposit(cora))
+    files = original + [stored_by(() => convert_all(cora, item, [(0, "lift")]))]
+    damage_files(item, files, [1])
     expect repair(ann, item, 1, "by lift").status() == 200
 
     power_loss()
