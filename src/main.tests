@@ -1,294 +1,14 @@
 // These tests run the real server on a simulated network, disk and clock.
-import codec
-import sha256
 import server/access_test { Customer }
 import server/request_search
-import server/scenarios { anonymous, as_user, kill, start }
-import ./catalog { is_name }
+import server/scenarios { anonymous, as_user, start }
 import ./scenes {
-  admit, change_password, clear_mark, convert, convert_all, converter_body, deposit,
-  deposit_with_copies, format_body, listed_items, log_in, lose_files, mark_essential, plan, refusal,
-  register_converter, reinstate, repair, set_role, set_up_catalog, sign_up, upload, with_server,
-  withdraw,
+  admit, change_password, clear_mark, convert, convert_all, deposit, deposit_with_copies,
+  format_body, listed_items, log_in, lose_files, mark_essential, plan, refusal, register_converter,
+  reinstate, repair, set_up_catalog, sign_up, upload, with_server, withdraw,
 }
 
 with scenarios
-
-// ## Roles
-
-test "a curator admits libraries, and is appointed and dismissed by the head curator" {
-  with_server(() => {
-    (cora, ann, carl) = (log_in("cora"), sign_up("ann"), sign_up("carl"))
-    expect cora.get("/accounts/ann").text_at("role") == "applicant"
-    expect set_role(ann, "ann", "library") == 403
-    expect set_role(cora, "nobody", "library") == 404
-
-    expect set_role(cora, "carl", "curator") == 200
-    expect set_role(carl, "ann", "library") == 200
-    expect carl.get("/accounts/ann").text_at("role") == "library"
-    expect ann.put("/formats/odt", format_body("safe")).status() == 403
-    expect carl.put("/formats/odt", format_body("safe")).status() == 200
-    expect set_role(carl, "cora", "applicant") == 403
-    expect set_role(carl, "ann", "head_curator") == 403
-
-    expect set_role(cora, "carl", "applicant") == 200
-    expect carl.put("/formats/odt", format_body("obsolete")).status() == 403
-  })
-}
-
-test "only a head curator gives a role above library, or changes a curator's" {
-  with_server(() => {
-    (cora, carl, _) = (log_in("cora"), sign_up("carl"), sign_up("ann"))
-    roles = ["applicant", "library", "curator", "head_curator"]
-    (giver, held, given) = (each(2, 3), each(0..4), each(0..4))
-    expect set_role(cora, "carl", roles[giver]) == 200 and set_role(cora, "ann", roles[held]) == 200
-
-    reply = carl.put("/accounts/ann/role", "\{\"role\":\"{roles[given]}\"}")
-    now = cora.get("/accounts/ann").text_at("role")
-    if held < giver and (given <= 1 or giver == 3) {
-      expect reply.status() == 200 and now == roles[given]
-    } else {
-      expect reply.status() == 403 and reply.text_at("error") == "outranked" and now == roles[held]
-    }
-  })
-}
-
-test "an account isn't named by an email address" {
-  with_server(() => {
-    refused = anonymous().post("/join", `{"name":"ann@example.org","password":"ann password"}`)
-    expect refused.status() == 400 and refused.text_at("error") == "bad_name"
-  })
-}
-
-// ## The catalog
-
-test "a curator registers formats and changes their risk, which outlasts a crash" {
-  with_server(() => {
-    cora = log_in("cora")
-    expect cora.put("/formats/wpd", format_body("at_risk")).status() == 200
-    expect cora.put("/formats/odt", format_body("safe")).status() == 200
-    expect cora.put("/formats/wpd", format_body("obsolete")).status() == 200
-    expect cora.put("/formats/wpd", format_body("doomed")).status() == 400
-    expect sign_up("ann").put("/formats/wpd", format_body("safe")).status() == 403
-    expect anonymous().put("/formats/wpd", format_body("safe")).status() == 401
-
-    kill()
-    start([])
-    first = anonymous().get("/formats?limit=1")
-    expect first.text_at("items.0.name") == "odt"
-    second = anonymous().get("/formats?limit=1&from={first.text_at("next")}")
-    expect second.body
-      == `{"items":[{"name":"wpd","media_type":"application/x-test","risk":"obsolete"}],"next":null}`
-  })
-}
-
-test "a curator marks a feature as essential" {
-  with_server(() => {
-    cora = set_up_catalog()
-    expect cora.put("/features/layout", `{"essential":true}`).status() == 200
-    expect cora.put("/features/layout", `{}`).status() == 400
-    expect anonymous().get("/features").json_at("items.1") == `{"name":"layout","essential":true}`
-  })
-}
-
-test "a converter names only registered formats and features, and has to say what it loses" {
-  with_server(() => {
-    cora = set_up_catalog()
-    for (body, code) in [
-      (converter_body("doc", "txt", []), "unknown_format"),
-      (converter_body("wpd", "doc", []), "unknown_format"),
-      (converter_body("wpd", "txt", ["notes", "smell"]), "unknown_feature"),
-    ] {
-      refused = cora.put("/converters/new", body)
-      expect refused.status() == 422 and refused.text_at("error") == code
-    }
-
-    expect cora.put("/converters/new", `{"from":"wpd","to":"txt"}`).status() == 400
-    expect anonymous().get("/converters").int_at("items.size") == 5
-  })
-}
-
-test "a converter can be retired or found to lose more, but not changed otherwise" {
-  with_server(() => {
-    cora = set_up_catalog()
-    path = "/converters/modern"
-    expect cora.put(path, converter_body("rtf", "odt", [])).status() == 409
-    expect cora.put(path, converter_body("wpd", "odt", ["layout"])).status() == 409
-    expect cora.put(path, converter_body("rtf", "txt", ["layout"])).status() == 409
-    expect cora.put(path, converter_body("rtf", "odt", ["notes", "layout", "notes"], false)).body
-      == `{"name":"modern","from":"rtf","to":"odt","loses":["layout","notes"],"available":false}`
-  })
-}
-
-// Each of the catalog's tables, with a body that it accepts.
-fn catalog_tables() -> List<(Text, Text)> {
-  [
-    ("/formats", format_body("safe")),
-    ("/features", `{"essential":true}`),
-    ("/converters", converter_body("wpd", "odt", [])),
-  ]
-}
-
-test "a bad name is refused, and the curator is told what a name may be" {
-  with_server(() => {
-    cora = set_up_catalog()
-    names: List<Text> = ["PDF", "embedded%20notes", "a".repeat(65)]
-    for at, (path, body) in catalog_tables() {
-      before = cora.get(path).body
-      refused = cora.put("{path}/{names[at]}", body)
-      expect refused.status() == 400 and refused.text_at("error") == "bad_name"
-      expect refused.text_at("message")
-        == "A name must be 1 to 64 of a-z, 0-9, '.', '_' and '-', and begin with a letter or digit."
-      expect cora.get(path).body == before
-      expect anonymous().put("{path}/{names[at]}", body).status() == 401
-    }
-  })
-}
-
-test "a name that can't be in a path is refused before it gets to a route" {
-  with_server(() => {
-    cora = log_in("cora")
-    expect cora.put("/formats/{"a".repeat(4096)}", format_body("safe")).status() == 414
-    for name in ["..", "a%0D"] {
-      expect cora.put("/formats/{name}", format_body("safe")).text_at("error") == "odd_path"
-    }
-  })
-}
-
-fn makes_path_ambiguous(name: Str) -> Bool {
-  name.bytes.any(byte => byte < 32 or byte == 127)
-    or ["/./", "/../"].any(dots => "/{name}/".contains(dots))
-}
-
-// It fits in a path, even with every byte escaped.
-type PathText = Text where it.size <= 1000
-
-test "in each table, any name is either registered or refused as a bad name" (drawn: PathText) {
-  with_server(() => {
-    cora = set_up_catalog()
-    for (path, body) in catalog_tables() {
-      for name in ["a{drawn}", "{drawn}a", "-{drawn}", "a/{drawn}", "é{drawn}"] {
-        reply = cora.put("{path}/{name.percent_encode()}", body)
-        if makes_path_ambiguous(name) {
-          expect reply.status() == 400 and reply.text_at("error") == "odd_path"
-        } else if not is_name(name) {
-          expect reply.status() == 400 and reply.text_at("error") == "bad_name"
-        } else {
-          expect reply.status() == 200 and reply.text_at("name") == name
-        }
-      }
-    }
-  })
-}
-
-// ## Originals
-
-test "anyone gets back the bytes that a library uploaded" {
-  with_server(() => {
-    ann = admit(set_up_catalog(), "ann")
-    contents: List<u8> = [255, 87, 80, 67, 0, 13, 10]
-    created = ann.call_with_bytes("POST", "/items?name=br%C3%A9f.wpd&format=wpd", contents)
-    expect created.status() == 201
-    expect created.text_at("files.0.name") == "bréf.wpd"
-    expect created.text_at("files.0.sha256") == codec.hex(sha256.sha256(contents))
-
-    item = "/items/{created.text_at("id")}"
-    expect anonymous().get(item).body == created.body
-    download = anonymous().get("{item}/files/0")
-    expect download.bytes() == contents and download.header("content-type") == "application/x-test"
-    expect anonymous().get("{item}/files/{each(-1, 1)}").status() == 404
-    expect anonymous().get("/items/none").status() == 404
-    expect ann.delete("{item}/files/0").status() == 405
-    expect refusal(repair(ann, item, 0, "forged")) == "409 not_damaged"
-  })
-}
-
-test "an original needs a member, a registered format, a name and some bytes" {
-  with_server(() => {
-    ann = admit(set_up_catalog(), "ann")
-    expect upload(anonymous(), "/items?name=a&format=wpd", "x").status() == 401
-    expect upload(sign_up("bo"), "/items?name=a&format=wpd", "x").status() == 403
-    expect upload(ann, "/items?name=a&format=doc", "x").text_at("error") == "unknown_format"
-    expect upload(ann, "/items?name=a&format=wpd", "").text_at("error") == "empty_file"
-    for name in ["", "a%2Fb", "a%0Ab"] {
-      expect upload(ann, "/items?name={name}&format=wpd", "x").status() == 400
-    }
-  })
-}
-
-test "an original is refused if part of what's said about it would be ignored" {
-  with_server(() => {
-    cora = set_up_catalog()
-    slip = each("feature=layout&features=notes", "essential=notes", "parent=0&converter=strip")
-    expect upload(cora, "/items?name=a&format=wpd&{slip}", "x").status() == 400
-    expect cora.get("/items").int_at("items.size") == 0
-  })
-}
-
-// ## Copies
-
-test "a copy records what it was made from, and leaves the original alone" {
-  with_server(() => {
-    ann = admit(set_up_catalog(), "ann")
-    item = deposit(ann)
-    convert_all(ann, item, [(0, "lift")])
-    created = convert(ann, item, 1, "modern")
-    expect created.int_at("number") == 2 and created.text_at("format") == "odt"
-    expect created.int_at("parent") == 1 and created.text_at("converter") == "modern"
-
-    kill()
-    start([])
-    shown = anonymous().get(item)
-    expect shown.json_at("files.0.parent") == "null" and shown.json_at("files.2") == created.body
-    for number, contents in ["the original", "by lift", "by modern"] {
-      expect anonymous().get("{item}/files/{number}").body == contents
-    }
-  })
-}
-
-test "a copy is shown and sent as itself, and not as its original" {
-  with_server(() => {
-    cora = set_up_catalog()
-    expect cora.put("/formats/rtf", `{"media_type":"application/rtf","risk":"safe"}`).status()
-      == 200
-    item = deposit(admit(cora, "ann"))
-    created = convert(cora, item, 0, "lift")
-    expect created.text_at("name") == "copy" and created.int_at("size") == "by lift".size
-    expect created.text_at("sha256") == codec.hex(sha256.sha256("by lift"))
-    expect created.text_at("uploaded_by") == cora.get("/accounts/cora").text_at("id")
-
-    download = anonymous().get("{item}/files/1")
-    expect download.header("content-type") == "application/rtf"
-    expect download.header("content-disposition").starts_with(`attachment; filename="copy"`)
-  })
-}
-
-test "a copy needs a parent in the same item, and a converter that reads it" {
-  with_server(() => {
-    ann = admit(set_up_catalog(), "ann")
-    item = deposit(ann)
-    expect convert(ann, "/items/none", 0, "lift").status() == 404
-    expect convert(ann, item, -1, "lift").status() == 400
-    expect convert(ann, item, 1, "dress").text_at("error") == "unknown_parent"
-    expect convert(ann, item, 0, "magic").text_at("error") == "unknown_converter"
-    expect convert(ann, item, 0, "dress").text_at("error") == "wrong_format"
-    expect upload(ann, "{item}/files?name=a&parent=0&converter=lift", "").text_at("error")
-      == "empty_file"
-    expect ann.get(item).int_at("files.size") == 1
-  })
-}
-
-test "only an item's library, while it's a member, or a curator adds a copy" {
-  with_server(() => {
-    cora = set_up_catalog()
-    ann = admit(cora, "ann")
-    item = deposit(ann)
-    expect convert(admit(cora, "bo"), item, 0, "lift").text_at("error") == "not_your_item"
-    expect set_role(cora, "ann", "applicant") == 200
-    expect convert(ann, item, 0, "lift").status() == 403
-    expect convert(cora, item, 0, "lift").int_at("number") == 1
-  })
-}
 
 // ## What a copy preserves
 

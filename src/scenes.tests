@@ -115,6 +115,10 @@ pub fn upload(client: TestClient, path: Str, contents: Str) -> Reply {
   client.call_with_bytes("POST", path, contents)
 }
 
+pub const new_item = "/items?name=a&format=wpd"
+
+pub fn new_copy(item: Str) -> Text { "{item}/files?name=a&parent=0&converter=lift" }
+
 // Uploads an original, and returns its item's path.
 pub fn deposit(library: TestClient, query: Str = "format=wpd") -> Text {
   reply = upload(library, "/items?name=letter&{query}", "the original")
@@ -145,6 +149,15 @@ pub fn withdraw(client: TestClient, item: Str, number: Int, reason: Str = "botch
 
 pub fn reinstate(client: TestClient, item: Str, number: Int) -> Reply {
   client.delete("{item}/files/{number}/withdrawal")
+}
+
+// The contents of each of the item's files, by its number.
+pub fn download_all(item: Str) -> List<Text> {
+  List.filled_by(anonymous().get(item).int_at("files.size"), number => {
+    download = anonymous().get("{item}/files/{number}")
+    expect download.status() == 200
+    download.body
+  })
 }
 
 pub fn expect_download_to_fail(item: Str, number: Int) {
@@ -230,6 +243,10 @@ pub fn interrupted(
   )
 
   reply
+}
+
+pub fn interrupted_upload(client: TestClient, path: Str, interrupt: concurrent fn()) -> Reply {
+  interrupted(client, slow => upload(slow, path, "a slow upload"), interrupt)
 }
 
 // `on_disk` is what the store wrote at `path`, which includes its checksums.

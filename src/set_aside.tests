@@ -2,10 +2,10 @@
 import server/scenarios { Reply, TestClient, anonymous, kill, remove_file, start, wait }
 import ./main
 import ./scenes {
-  StoredBytes, admit, clear_mark, convert, converter_body, damage_files, deposit,
-  deposit_with_copies, expect_download_to_fail, interrupted, log_in, lose_files, marks_of, plan,
-  refusal, register_converter, reinstate, repair, set_up_small_catalog, stored_by, upload,
-  uploads_on_disk, with_server, withdraw, withdrawals_of,
+  StoredBytes, admit, clear_mark, convert, converter_body, damage_files, deposit_with_copies,
+  expect_download_to_fail, interrupted, log_in, lose_files, marks_of, plan, refusal,
+  register_converter, reinstate, repair, set_up_small_catalog, stored_by, upload, uploads_on_disk,
+  with_server, withdraw, withdrawals_of,
 }
 
 with scenarios
@@ -322,27 +322,5 @@ test "a library can't send a copy again while a curator's withdrawal of it stand
     story = garbled_story()
     story.be_refused_the_garbled_copy()
     story.send_other_copies_again()
-  })
-}
-
-// ## An unavailable converter
-
-test "adding a loss to an unavailable converter leaves it unavailable" {
-  with_server(() => {
-    cora = set_up_small_catalog()
-    item = deposit(admit(cora, "ann"), "format=wpd&feature=layout&feature=notes")
-    (lift, silent) = ("/converters/lift", `{"from":"wpd","to":"rtf","loses":["layout"]}`)
-    expect cora.put(lift, converter_body("wpd", "rtf", [], available: false)).status() == 200
-    expect plan(cora, item) == "no_route"
-
-    shown = `{"name":"lift","from":"wpd","to":"rtf","loses":["layout"],"available":false}`
-    expect cora.put(lift, silent).body == shown
-    expect cora.get("/converters").json_at("items.0") == shown and plan(cora, item) == "no_route"
-
-    expect cora.put(lift, converter_body("wpd", "rtf", ["layout"], available: true)).status() == 200
-    expect plan(cora, item) == "planned 0 lift modern"
-    for path in [lift, "/converters/new"] {
-      expect cora.put(path, silent).json_at("available") == "true"
-    }
   })
 }

@@ -1,19 +1,126 @@
-// Uploads that have a slip in their query, or meet a fault, a limit or another request.
+// Uploading originals and copies, through the real server. Quotas are in quotas.tests.
+import codec
+import sha256
 import tasks
-import server/scenarios { Reply, TestClient, anonymous, power_loss, start }
+import server/scenarios { Reply, TestClient, anonymous, kill, power_loss, start }
 import ./scenes {
-  admit, convert, convert_all, damage_files, deposit, deposit_with_copies, interrupted,
-  mark_essential, refusal, register_converter, register_feature, repair, set_role, set_up_catalog,
-  sign_up, stored_by, upload, uploads_on_disk, with_quota, with_server, withdraw, withdrawals_of,
+  admit, convert, convert_all, deposit, download_all, interrupted_upload, mark_essential, new_copy,
+  new_item, refusal, register_converter, register_feature, repair, set_role, set_up_catalog,
+  sign_up, upload, uploads_on_disk, with_server, withdraw, withdrawals_of,
 }
 
 with scenarios
 
-const new_item = "/items?name=a&format=wpd"
+// ## Originals
 
-fn new_copy(item: Str) -> Text { "{item}/files?name=a&parent=0&converter=lift" }
+test "anyone gets back the bytes that a library uploaded" {
+  with_server(() => {
+    ann = admit(set_up_catalog(), "ann")
+    contents: List<u8> = [255, 87, 80, 67, 0, 13, 10]
+    created = ann.call_with_bytes("POST", "/items?name=br%C3%A9f.wpd&format=wpd", contents)
+    expect created.status() == 201
+    expect created.text_at("files.0.name") == "bréf.wpd"
+    expect created.text_at("files.0.sha256") == codec.hex(sha256.sha256(contents))
+
+    item = "/items/{created.text_at("id")}"
+    expect anonymous().get(item).body == created.body
+    download = anonymous().get("{item}/files/0")
+    expect download.bytes() == contents and download.header("content-type") == "application/x-test"
+    expect anonymous().get("{item}/files/{each(-1, 1)}").status() == 404
+    expect anonymous().get("/items/none").status() == 404
+    expect ann.delete("{item}/files/0").status() == 405
+    expect refusal(repair(ann, item, 0, "forged")) == "409 not_damaged"
+  })
+}
+
+test "an original needs a member, a registered format, a name and some bytes" {
+  with_server(() => {
+    ann = admit(set_up_catalog(), "ann")
+    expect upload(anonymous(), "/items?name=a&format=wpd", "x").status() == 401
+    expect upload(sign_up("bo"), "/items?name=a&format=wpd", "x").status() == 403
+    expect upload(ann, "/items?name=a&format=doc", "x").text_at("error") == "unknown_format"
+    expect upload(ann, "/items?name=a&format=wpd", "").text_at("error") == "empty_file"
+    for name in ["", "a%2Fb", "a%0Ab"] {
+      expect upload(ann, "/items?name={name}&format=wpd", "x").status() == 400
+    }
+  })
+}
+
+// ## Copies
+
+test "a copy records what it was made from, and leaves the original alone" {
+  with_server(() => {
+    ann = admit(set_up_catalog(), "ann")
+    item = deposit(ann)
+    convert_all(ann, item, [(0, "lift")])
+    created = convert(ann, item, 1, "modern")
+    expect created.int_at("number") == 2 and created.text_at("format") == "odt"
+    expect created.int_at("parent") == 1 and created.text_at("converter") == "modern"
+
+    kill()
+    start([])
+    shown = anonymous().get(item)
+    expect shown.json_at("files.0.parent") == "null" and shown.json_at("files.2") == created.body
+    for number, contents in ["the original", "by lift", "by modern"] {
+      expect anonymous().get("{item}/files/{number}").body == contents
+    }
+  })
+}
+
+test "a copy is shown and sent as itself, and not as its original" {
+  with_server(() => {
+    cora = set_up_catalog()
+    expect cora.put("/formats/rtf", `{"media_type":"application/rtf","risk":"safe"}`).status()
+      == 200
+    item = deposit(admit(cora, "ann"))
+    created = convert(cora, item, 0, "lift")
+    expect created.text_at("name") == "copy" and created.int_at("size") == "by lift".size
+    expect created.text_at("sha256") == codec.hex(sha256.sha256("by lift"))
+    expect created.text_at("uploaded_by") == cora.get("/accounts/cora").text_at("id")
+
+    download = anonymous().get("{item}/files/1")
+    expect download.header("content-type") == "application/rtf"
+    expect download.header("content-disposition").starts_with(`attachment; filename="copy"`)
+  })
+}
+
+test "a copy needs a parent in the same item, and a converter that reads it" {
+  with_server(() => {
+    ann = admit(set_up_catalog(), "ann")
+    item = deposit(ann)
+    expect convert(ann, "/items/none", 0, "lift").status() == 404
+    expect convert(ann, item, -1, "lift").status() == 400
+    expect convert(ann, item, 1, "dress").text_at("error") == "unknown_parent"
+    expect convert(ann, item, 0, "magic").text_at("error") == "unknown_converter"
+    expect convert(ann, item, 0, "dress").text_at("error") == "wrong_format"
+    expect upload(ann, "{item}/files?name=a&parent=0&converter=lift", "").text_at("error")
+      == "empty_file"
+    expect ann.get(item).int_at("files.size") == 1
+  })
+}
+
+test "only an item's library, while it's a member, or a curator adds a copy" {
+  with_server(() => {
+    cora = set_up_catalog()
+    ann = admit(cora, "ann")
+    item = deposit(ann)
+    expect convert(admit(cora, "bo"), item, 0, "lift").text_at("error") == "not_your_item"
+    expect set_role(cora, "ann", "applicant") == 200
+    expect convert(ann, item, 0, "lift").status() == 403
+    expect convert(cora, item, 0, "lift").int_at("number") == 1
+  })
+}
 
 // ## Queries
+
+test "an original is refused if part of what's said about it would be ignored" {
+  with_server(() => {
+    cora = set_up_catalog()
+    slip = each("feature=layout&features=notes", "essential=notes", "parent=0&converter=strip")
+    expect upload(cora, "/items?name=a&format=wpd&{slip}", "x").status() == 400
+    expect cora.get("/items").int_at("items.size") == 0
+  })
+}
 
 test "an upload with any field that its route doesn't read stores nothing" (drawn: Text) {
   with_server(() => {
@@ -58,15 +165,6 @@ test "whatever fails, an acknowledged original is kept, and a retry finds the sa
 fn convert_once(library: TestClient, item: Str, i: Int) -> Reply {
   path = "{item}/files?name=a&parent=1&converter=modern"
   upload(library.with_header("idempotency-key", "key-{i}"), path, "copy {i}")
-}
-
-// The contents of each of the item's files, by its number.
-fn download_all(item: Str) -> List<Text> {
-  List.filled_by(anonymous().get(item).int_at("files.size"), number => {
-    download = anonymous().get("{item}/files/{number}")
-    expect download.status() == 200
-    download.body
-  })
 }
 
 fn expect_copies_to_survive_faults(count: Size) {
@@ -120,10 +218,6 @@ test "copies that arrive together are all kept, each under its own number" {
       expect ann.get("{item}/files/{number}").body == "by {senders[i].1}"
     }
   })
-}
-
-fn interrupted_upload(client: TestClient, path: Str, interrupt: concurrent fn()) -> Reply {
-  interrupted(client, slow => upload(slow, path, "a slow upload"), interrupt)
 }
 
 test "a library that's dismissed during an upload stores nothing" {
@@ -190,28 +284,6 @@ test "an upload is refused if another becomes the item's 200th copy first" {
   })
 }
 
-test "a withdrawn copy that's sent again gets any other refusal first" {
-  with_quota(attachments.Options { max_bytes_per_owner: 100, max_files_per_owner: 5 }, () => {
-    cora = set_up_catalog()
-    ann = admit(cora, "ann")
-    item = deposit(ann)
-    convert_all(ann, item, [(0, "lift"), (1, "modern")])
-    expect withdraw(cora, item, 2).status() == 200
-    expected = each("422 withdrawn_parent", "403 over_quota", "507 too_many_files")
-    refused = interrupted(
-      ann,
-      slow => convert(slow, item, 1, "modern"),
-      () => match expected {
-        "422 withdrawn_parent" => { expect withdraw(ann, item, 1).status() == 200 }
-        "403 over_quota" => { expect upload(ann, new_item, "x".repeat(70)).status() == 201 }
-        else => { _ = (deposit(ann), deposit(ann)) }
-      },
-    )
-
-    expect refusal(refused) == expected
-  })
-}
-
 test "an upload undoes nothing that was done to its item meanwhile" {
   with_server(() => {
     cora = set_up_catalog()
@@ -240,120 +312,5 @@ test "an upload's list speaks for a feature that's registered before the upload 
     )
 
     expect created.json_at("features") == `["layout"]`
-  })
-}
-
-// ## Quotas
-
-test "an account's quota is 1 TiB, in a million files" {
-  expect quota.max_bytes_per_owner == 1024.pow(4) and quota.max_files_per_owner == 1000.pow(2)
-}
-
-test "originals and copies fill their uploader's quota to the byte, and nobody else's" {
-  with_quota(attachments.Options { ..quota, max_bytes_per_owner: "the original".size + 3 }, () => {
-    cora = set_up_catalog()
-    ann = admit(cora, "ann")
-    item = deposit(ann)
-    path = each(new_item, new_copy(item))
-    expect upload(cora, new_copy(item), "123").status() == 201
-    expect upload(ann, path, "1234").text_at("error") == "over_quota"
-    expect upload(ann, path, "123").status() == 201
-
-    power_loss()
-    start([])
-    refused = upload(ann, path, "1")
-    expect refused.status() == 403 and refused.text_at("error") == "over_quota"
-    expect uploads_on_disk().size == 3 and download_all(item)[0] == "the original"
-    expect upload(admit(cora, "bo"), new_item, "1").status() == 201
-  })
-}
-
-test "a withdrawn copy still counts toward the quota" {
-  with_quota(
-    attachments.Options { ..quota, max_bytes_per_owner: "the originalby lift".size },
-    () => {
-      ann = admit(set_up_catalog(), "ann")
-      item = deposit(ann)
-      convert_all(ann, item, [(0, "lift")])
-      expect withdraw(ann, item, 1).status() == 200
-      expect refusal(upload(ann, new_copy(item), "1")) == "403 over_quota"
-    },
-  )
-}
-
-test "a withdrawn copy that's sent again uses no more of the quota" {
-  bytes = "the original".size + "by lift".size + "by strip".size
-  with_quota(attachments.Options { max_bytes_per_owner: bytes, max_files_per_owner: 3 }, () => {
-    cora = set_up_catalog()
-    ann = admit(cora, "ann")
-    item = deposit(ann)
-    convert_all(ann, item, [(0, "lift")])
-    expect withdraw(cora, item, 1).status() == 200
-    expect refusal(convert(ann, item, 0, "lift")) == "409 withdrawn_bytes"
-    expect convert(ann, item, 0, "strip").status() == 201
-  })
-}
-
-test "an account that has all the files that it may adds no more" {
-  with_quota(attachments.Options { ..quota, max_files_per_owner: 2 }, () => {
-    cora = set_up_catalog()
-    ann = admit(cora, "ann")
-    item = deposit(ann)
-    convert_all(ann, item, [(0, "lift")])
-    refused = upload(ann, each(new_item, new_copy(item)), "1")
-    expect refused.status() == 507 and refused.text_at("error") == "too_many_files"
-    expect uploads_on_disk().size == 2 and download_all(item) == ["the original", "by lift"]
-    expect upload(cora, new_copy(item), "1").status() == 201
-  })
-}
-
-test "of two uploads that each fit the quota alone, only the first to finish is kept" {
-  with_quota(attachments.Options { ..quota, max_bytes_per_owner: 30 }, () => {
-    ann = admit(set_up_catalog(), "ann")
-    item = deposit(ann)
-    refused = interrupted_upload(ann, each(new_item, new_copy(item)), () => {
-      convert_all(ann, item, [(0, "lift")])
-    })
-
-    expect refused.text_at("error") == "over_quota"
-    expect uploads_on_disk().size == 2 and download_all(item) == ["the original", "by lift"]
-  })
-}
-
-test "a repair needs no room in the item or in a quota, and leaves each quota as it was" {
-  bytes = "the original".size + 200 * "by lift".size
-  with_quota(attachments.Options { max_bytes_per_owner: bytes, max_files_per_owner: 201 }, () => {
-    cora = set_up_catalog()
-    ann = admit(cora, "ann")
-    (item, uploaded) = deposit_with_copies(ann, List.filled(200, (0, "lift")))
-    var files = uploaded
-    for sender in [ann, cora] {
-      damage_files(item, files, [200])
-      files[200] = stored_by(() => {
-        expect repair(sender, item, 200, "by lift").int_at("files.size") == 201
-      })
-
-      expect refusal(upload(ann, new_item, "1")) == "403 over_quota"
-    }
-
-    // The curator still has every byte and every file.
-    _ = deposit_with_copies(cora, List.filled(200, (0, "lift")))
-    expect refusal(upload(cora, new_item, "1")) == "403 over_quota"
-  })
-}
-
-test "a curator's copy stays in the curator's quota when the item's library repairs it" {
-  with_quota(attachments.Options { ..quota, max_files_per_owner: 2 }, () => {
-    cora = set_up_catalog()
-    ann = admit(cora, "ann")
-    ((item, original), _) = (deposit_with_copies(ann, []), deposit(cora))
-    files = original + [stored_by(() => convert_all(cora, item, [(0, "lift")]))]
-    damage_files(item, files, [1])
-    expect repair(ann, item, 1, "by lift").status() == 200
-
-    power_loss()
-    start([])
-    expect refusal(upload(cora, new_item, "1")) == "507 too_many_files"
-    expect upload(ann, new_item, "1").status() == 201
   })
 }
