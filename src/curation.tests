@@ -1,7 +1,33 @@
-// How much work goes into one page of endangered items.
+// The list of endangered items.
+import server/scenarios
 import ./catalog { Converter, Feature, Format }
 import ./item { ConvertedCopy }
 import ./samples { sample_file }
+import ./scenes { convert_all, deposit, mark_essential, plan, set_up_catalog, sign_up, with_server }
+
+test "an item is endangered until a safe file has all of its essential features" with scenarios {
+  with_server(() => {
+    cora = set_up_catalog()
+    (_, item) = (deposit(cora, "format=odt"), deposit(cora))
+    mark_essential(cora, item, ["notes"])
+    convert_all(cora, item, [(0, "strip")])
+    listed = cora.get("/endangered")
+    expect listed.int_at("items.size") == 1 and "/items/{listed.text_at("items.0.id")}" == item
+    expect listed.text_at("items.0.risk") == "obsolete"
+    expect listed.json_at("items.0.plan") == cora.get("{item}/plan").body
+
+    convert_all(cora, item, [(0, "lift")])
+    expect cora.get("/endangered").text_at("items.0.risk") == "at_risk"
+    convert_all(cora, item, [(2, "modern")])
+    expect cora.get("/endangered").int_at("items.size") == 0
+
+    mark_essential(cora, item, ["notes", "layout"])
+    expect cora.get("/endangered").text_at("items.0.plan.status") == "no_route"
+    expect sign_up("bo").get("/endangered").status() == 403
+  })
+}
+
+// ## How much work goes into one page
 
 // Each of the catalog's tables has from 1 to 4,096 rows, which is 4 to this power.
 type Scale = Int where 0 <= it <= 6

@@ -1,16 +1,18 @@
-// Which features an item has, as the catalog grows and curators edit the item.
+// Which features an item has, and which are essential, as the catalog grows and curators edit it.
 import json
 import random { Rng }
 import server/scenarios { TestClient, anonymous, kill, start }
 import ./main
 import ./scenes {
-  admit, convert_all, deposit, log_in, plan, register_converter, register_feature, register_format,
-  set_up_small_catalog, with_server,
+  admit, convert, convert_all, deposit, log_in, mark_essential, plan, register_converter,
+  register_feature, register_format, set_up_catalog, set_up_small_catalog, upload, with_server,
 }
 
 with scenarios
 
 fn features_of(item: Str) -> Text { anonymous().get(item).json_at("features") }
+
+// ## Features that are registered later
 
 // A library deposits a wpd file that lists only layout, and a copy by quick. Only then is revisions
 // registered, which quick loses. Returns the curator and the item.
@@ -24,6 +26,17 @@ fn set_up_late_feature() -> (TestClient, Text) {
   register_feature(cora, "revisions", essential: true)
   register_converter(cora, "quick", "wpd", "odt", ["revisions"])
   (cora, item)
+}
+
+test "an original whose features aren't listed is taken to have them all" {
+  with_server(() => {
+    cora = set_up_catalog()
+    item = deposit(cora)
+    expect cora.put("/features/macros", `{"essential":false}`).status() == 200
+    expect cora.get(item).json_at("features") == `["fonts","layout","macros","notes"]`
+    expect upload(cora, "/items?name=a&format=wpd&feature=smell", "x").text_at("error")
+      == "unknown_feature"
+  })
 }
 
 test "a feature that's registered after an item's list was saved is protected" {
@@ -97,6 +110,42 @@ test "a list from before features were numbered speaks for all that were in its 
     start([])
     expect features_of(item) == `["layout","macros"]`
     expect features_of(deposit(hedda, "format=wpd&feature=layout")) == `["layout"]`
+  })
+}
+
+// ## Essential features
+
+test "a feature is essential if it's marked for the item, or for all items that have it" {
+  with_server(() => {
+    cora = set_up_catalog()
+    (rich, plain) = (deposit(cora), deposit(cora, "format=wpd&feature=layout"))
+    expect cora.put("/features/notes", `{"essential":true}`).status() == 200
+    mark_essential(cora, rich, ["fonts"])
+    expect cora.get(rich).json_at("essential") == `["fonts","notes"]`
+    expect cora.get(plain).json_at("essential") == `[]`
+
+    mark_essential(cora, rich, [])
+    expect cora.get(rich).json_at("essential") == `["notes"]`
+  })
+}
+
+test "a curator corrects an item's features, and its copies are traced again" {
+  with_server(() => {
+    cora = set_up_catalog()
+    ann = admit(cora, "ann")
+    item = deposit(ann, "format=wpd&feature=layout")
+    expect convert(ann, item, 0, "strip").json_at("lost") == `[]`
+
+    (path, body) = ("{item}/features", `{"features":["layout","notes"],"essential":["notes"]}`)
+    expect ann.put(path, body).status() == 403
+    expect cora.put(path, body).json_at("files.1.lost") == `["notes"]`
+    expect cora.put(path, `{"features":["layout"],"essential":["notes"]}`).text_at("error")
+      == "not_a_feature"
+    expect cora.put(path, `{"features":["smell"],"essential":[]}`).text_at("error")
+      == "unknown_feature"
+    expect cora.put(path, `{"essential":["smell"]}`).text_at("error") == "unknown_feature"
+    expect cora.put(path, `{"features":[]}`).status() == 400
+    expect cora.get(item).json_at("essential") == `["notes"]`
   })
 }
 

@@ -1,8 +1,87 @@
-// Compares routes and readers' files with a slow model, on small generated collections.
+// The routes that are proposed.
+import server/scenarios { start }
 import ./catalog { Format, Risk }
 import ./item { ConvertedCopy, Withdrawal }
 import ./model { FormatId, ModelConverter, World, names }
 import ./samples { sample_file }
+import ./scenes {
+  convert_all, deposit, format_body, mark_essential, plan, register_converter, set_up_catalog,
+  sign_up, with_server,
+}
+
+// ## Through the real server
+
+test "the shortest route is proposed, unless it loses an essential feature" with scenarios {
+  with_server(() => {
+    cora = set_up_catalog()
+    item = deposit(cora)
+    expect plan(cora, item) == "planned 0 strip"
+
+    mark_essential(cora, item, ["notes"])
+    expect cora.get("{item}/plan").json_at("route")
+      == `{"start":0,"steps":[{"converter":"lift","from":"wpd","to":"rtf"},`
+        + `{"converter":"modern","from":"rtf","to":"odt"}],`
+        + `"preserves":["fonts","notes"],"lost":["layout"]}`
+
+    mark_essential(cora, item, ["notes", "layout"])
+    expect cora.get("{item}/plan").body == `{"status":"no_route","route":null}`
+    expect sign_up("bo").get("{item}/plan").status() == 403
+  })
+}
+
+test "a route goes on from a copy, until the item is safe" with scenarios {
+  with_server(() => {
+    cora = set_up_catalog()
+    item = deposit(cora)
+    mark_essential(cora, item, ["notes"])
+    convert_all(cora, item, [(0, "lift")])
+    expect plan(cora, item) == "planned 1 modern"
+    convert_all(cora, item, [(1, "modern")])
+    expect plan(cora, item) == "safe 2"
+
+    expect cora.put("/formats/odt", format_body("at_risk")).status() == 200
+    expect plan(cora, item) == "planned 2 flatten"
+    expect cora.get("{item}/plan").json_at("route.lost") == `["fonts","layout"]`
+  })
+}
+
+test "a route starts again from the original when the copies have lost something essential"
+    with scenarios {
+  with_server(() => {
+    cora = set_up_catalog()
+    item = deposit(cora)
+    convert_all(cora, item, [(0, "strip"), (1, "dress")])
+    expect plan(cora, item) == "safe 1"
+    expect cora.put("/features/fonts", `{"essential":true}`).status() == 200
+    expect plan(cora, item) == "planned 0 lift modern"
+  })
+}
+
+test "of two converters, the one that loses less is proposed while it's available" with scenarios {
+  with_server(() => {
+    cora = set_up_catalog()
+    item = deposit(cora)
+    name = each("before", "zzz")
+    register_converter(cora, "{name}", "wpd", "odt", ["layout"])
+    expect plan(cora, item) == "planned 0 {name}"
+    register_converter(cora, "{name}", "wpd", "odt", ["layout"], available: false)
+    expect plan(cora, item) == "planned 0 strip"
+  })
+}
+
+test "of converters that lose as much, the first by name is proposed" with scenarios {
+  with_server(() => {
+    cora = set_up_catalog()
+    for (name, to) in [("b", "odt"), ("a", "txt"), ("c", "odt")] {
+      register_converter(cora, "{name}", "wpd", to, [])
+    }
+
+    expect plan(cora, deposit(cora)) == "planned 0 a"
+  })
+}
+
+// ## Compared with the slow model
+// These use small generated collections, and also compare readers' files and items' risks.
 
 fn World.catalog(self) -> Catalog {
   var built = Catalog {}

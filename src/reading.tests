@@ -1,8 +1,64 @@
-// Downloads of files that have been damaged on the server's disk.
+// Serving readers, through the real server.
 import server/scenarios { TestClient, anonymous, kill, remove_file, start, write_file }
-import ./scenes { StoredBytes, set_up_catalog, stored_by, upload, with_server }
+import ./scenes {
+  StoredBytes, best_file, convert_all, deposit, mark_essential, set_up_catalog, stored_by, upload,
+  with_server,
+}
 
 with scenarios
+
+// ## Choosing a reader's file
+
+test "a reader is sent to the most faithful file that they can open" {
+  with_server(() => {
+    cora = set_up_catalog()
+    item = deposit(cora)
+    convert_all(cora, item, [
+      (0, "strip"),
+      (1, "dress"),
+      (0, "lift"),
+      (3, "modern"),
+      (4, "flatten"),
+    ])
+    expect best_file(item, "opens=rtf&opens=wpd") == 0
+    expect best_file(item, "opens=odt&opens=rtf") == 3
+    expect best_file(item, "opens=txt&opens=odt&opens=unheard-of") == 4
+
+    // Both txt files have lost two features, and file 1 went through fewer conversions.
+    expect best_file(item, "opens=txt") == 1
+
+    var browser = anonymous().with_cookies()
+    expect browser.get("{item}/best?opens=odt").body == "by modern"
+    expect anonymous().get("{item}/best?opens=pdf").status() == 406
+    expect anonymous().get("{item}/best").status() == 400
+    expect anonymous().get("/items/none/best?opens=txt").status() == 404
+  })
+}
+
+test "an essential feature outweighs the others, and a reader is told what's lost" {
+  with_server(() => {
+    cora = set_up_catalog()
+    item = deposit(cora)
+    convert_all(cora, item, [(0, "strip"), (0, "lift"), (2, "modern")])
+    mark_essential(cora, item, ["layout"])
+    expect best_file(item, "opens=odt&opens=txt") == 1
+
+    last_resort = anonymous().get("{item}/best?opens=odt")
+    expect last_resort.status() == 307 and last_resort.header("location") == "{item}/files/3"
+    expect last_resort.json_at("lost") == `["layout"]`
+  })
+}
+
+test "uploading the same conversion again supersedes the earlier copy" {
+  with_server(() => {
+    cora = set_up_catalog()
+    item = deposit(cora)
+    convert_all(cora, item, [(0, "strip"), (0, "strip")])
+    expect best_file(item, "opens=txt") == 2
+  })
+}
+
+// ## Downloads of files that have been damaged on the server's disk
 
 data Stored { url: Text, bytes: StoredBytes }
 

@@ -194,6 +194,10 @@ pub fn marks_of(item: Str) -> List<Int> {
     .filter(number => shown.json_at("files.{number}.damaged") == "true")
 }
 
+pub fn best_file(item: Str, query: Str) -> Int {
+  anonymous().get("{item}/best?{query}").int_at("number")
+}
+
 // The plan's status, and then its starting file and its converters.
 pub fn plan(client: TestClient, item: Str) -> Text {
   reply = client.get("{item}/plan")
