@@ -2,10 +2,12 @@
 import tasks
 import server/scenarios { anonymous, power_loss, set_disk_fault, start, wait }
 import ./scenes {
-  Harm, admit, clear_mark, convert_all, damage_files, deposit_with_copies, expect_download_to_fail,
-  interrupted, lose_files, marks_of, refusal, repair, set_role, set_up_catalog, sign_up, stored_by,
+  Harm, StoredBytes, admit, before_and_after_restart, clear_mark, convert_all, damage_files,
+  deposit_letter, deposit_with_copies, expect_download_to_fail, interrupted, lose_files, marks_of,
+  refusal, repair, set_role, set_up_catalog, set_up_small_catalog, sign_up, stored_by,
   uploads_on_disk, with_server, withdraw, withdrawals_of,
 }
+import ./stories { Story }
 
 with scenarios
 
@@ -218,5 +220,98 @@ test "a download that's held up until after a repair fails, and doesn't mark the
 
     wait(1m)
     expect marks_of(item).is_empty()
+  })
+}
+
+// ## One item's story
+
+const letter: List<Text> = ["the letter", "the letter as rtf", "the letter as odt"]
+
+fn Story.is_whole(self, number: Int) -> Bool {
+  anonymous().get("{@item}/files/{number}").body == letter[number]
+    and not marks_of(@item).has(number)
+}
+
+fn Story.repair_the_safe_copy(self, edit files: List<StoredBytes>) {
+  damage_files(@item, files, [2])
+  expect @outlook() == "at_risk: planned 1 modern" and @listed_damage() == "[2]"
+  files[2] = stored_by(() => {
+    reply = repair(@ann, @item, 2, letter[2])
+    expect reply.status() == 200 and reply.int_at("files.size") == 3
+    expect reply.body == anonymous().get(@item).body
+  })
+
+  before_and_after_restart(() => {
+    expect @is_whole(2) and @outlook() == "safe: safe 2"
+    for list in ["/damaged", "/endangered"] { expect @ann.get(list).int_at("items.size") == 0 }
+  })
+}
+
+fn Story.be_refused_repairs(self, files: [StoredBytes]) {
+  lose_files(@item, files, [0])
+  expect @best("opens=wpd") is none
+  before = @answers()
+  expect repair(anonymous(), @item, 0, letter[0]).status() == 401
+  expect refusal(repair(admit(@cora, "bo"), @item, 0, letter[0])) == "403 not_your_item"
+  expect repair(@ann, @item, 9, letter[0]).status() == 404
+  expect refusal(@ann.call_with_bytes("PUT", "{@item}/files/0?name=x", letter[0]))
+    == "400 unknown_field"
+  expect refusal(repair(@ann, @item, 1, letter[1])) == "409 not_damaged"
+  expect clear_mark(@ann, @item, 0).status() == 403
+  expect @listed_damage() == "[0]" and @answers() == before
+}
+
+fn Story.have_a_curator_repair_the_original(self) {
+  (before, retrier) = (@ann.get(@item), @cora.with_header("idempotency-key", "key"))
+  (reply, again) = (repair(retrier, @item, 0, letter[0]), repair(retrier, @item, 0, letter[0]))
+  expect reply.status() == 200 and again.status() == 200 and again.body == reply.body
+  expect refusal(repair(@cora, @item, 0, letter[0])) == "409 not_damaged"
+  expect refusal(repair(retrier, @item, 0, "the latter")) == "409 key_reused"
+
+  (shown, anns_id) = (@ann.get(@item), @cora.get("/accounts/ann").text_at("id"))
+  expect shown.text_at("library") == anns_id and shown.text_at("files.0.uploaded_by") == anns_id
+  expect shown.text_at("files.0.uploaded_at") == before.text_at("files.0.uploaded_at")
+  expect @is_whole(0) and @best("opens=wpd") == 0
+}
+
+fn Story.repair_a_withdrawn_copy(self, files: [StoredBytes]) {
+  expect withdraw(@ann, @item, 1).status() == 200
+  damage_files(@item, files, [1, 2])
+  expect repair(@ann, @item, 1, letter[1]).status() == 200 and @is_whole(1)
+  expect withdrawals_of(@item) == "- 1 1" and @listed_damage() == "[2]"
+  expect @outlook() == "obsolete: planned 0 lift modern"
+}
+
+fn Story.hang_up_and_be_overtaken(self) {
+  (before, stored) = (@answers(), uploads_on_disk())
+  hung_up = interrupted(@ann.with_timeout(2s), slow => repair(slow, @item, 2, letter[2]), () => {})
+  wait(1m)
+  expect hung_up.end is :gave_up
+  expect marks_of(@item) == [2] and @answers() == before and uploads_on_disk() == stored
+
+  overtaken = interrupted(
+    @ann,
+    slow => repair(slow, @item, 2, letter[2]),
+    () => { expect repair(@cora, @item, 2, letter[2]).status() == 200 },
+  )
+
+  expect refusal(overtaken) == "409 not_damaged" and @is_whole(2)
+}
+
+// A reader can't pause on the simulated network, so test/set_aside.py goes on from here.
+test "an item's answers follow its files as they're damaged and repaired" {
+  with_server(() => {
+    cora = set_up_small_catalog()
+    ann = admit(cora, "ann")
+    (item, stored) = deposit_letter(ann, [(0, "lift", letter[1]), (1, "modern", letter[2])])
+    story = Story { cora, ann, item }
+    expect story.outlook() == "safe: safe 2"
+
+    var files = stored
+    story.repair_the_safe_copy(edit files)
+    story.be_refused_repairs(files)
+    story.have_a_curator_repair_the_original()
+    story.repair_a_withdrawn_copy(files)
+    story.hang_up_and_be_overtaken()
   })
 }

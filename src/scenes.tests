@@ -3,7 +3,8 @@ import json
 import tasks
 import server/attachments
 import server/scenarios {
-  Reply, TestClient, anonymous, as_user, main_host, read_file_bytes, remove_file, wait, write_file,
+  Reply, TestClient, anonymous, as_user, kill, main_host, read_file_bytes, remove_file, start, wait,
+  write_file,
 }
 import ./main
 
@@ -18,6 +19,13 @@ pub fn with_quota(quota: attachments.Options, scene: fn()) {
 fn exit_code_of_server(quota: attachments.Options) -> u8 {
   main.serve(quota) catch _ { return 1 }
   0
+}
+
+pub fn before_and_after_restart(check: fn()) {
+  check()
+  kill()
+  start([])
+  check()
 }
 
 pub fn sign_up(name: Str) -> TestClient {
@@ -126,9 +134,19 @@ pub fn deposit(library: TestClient, query: Str = "format=wpd") -> Text {
   "/items/{reply.text_at("id")}"
 }
 
+pub fn upload_copy(
+  client: TestClient,
+  item: Str,
+  parent: Int,
+  converter: Str,
+  contents: Str,
+) -> Reply {
+  upload(client, "{item}/files?name=copy&parent={parent}&converter={converter}", contents)
+}
+
 // The copy's bytes are "by" and the converter's name.
 pub fn convert(client: TestClient, item: Str, parent: Int, converter: Str) -> Reply {
-  upload(client, "{item}/files?name=copy&parent={parent}&converter={converter}", "by {converter}")
+  upload_copy(client, item, parent, converter, "by {converter}")
 }
 
 // Uploads a copy for each parent and converter, in order.
@@ -282,6 +300,28 @@ pub fn deposit_with_copies(
   var files: List<StoredBytes> = [stored_by(() => { item = deposit(library, query) })]
   for conversion in conversions {
     files.push(stored_by(() => convert_all(library, item, [conversion])))
+  }
+
+  (item, files)
+}
+
+// Deposits "the letter" as letter.wpd, with layout and notes, and then a copy for each parent,
+// converter and contents. Returns the item's path, and each file's bytes.
+pub fn deposit_letter(
+  library: TestClient,
+  copies: [(Int, Text, Text)],
+) -> (Text, List<StoredBytes>) {
+  var item = ""
+  original = stored_by(() => {
+    path = "/items?name=letter.wpd&format=wpd&feature=layout&feature=notes"
+    item = "/items/{upload(library, path, "the letter").text_at("id")}"
+  })
+
+  var files: List<StoredBytes> = [original]
+  for (parent, converter, contents) in copies {
+    files.push(stored_by(() => {
+      expect upload_copy(library, item, parent, converter, contents).status() == 201
+    }))
   }
 
   (item, files)
