@@ -2,7 +2,10 @@
 import server/scenarios { anonymous }
 import ./item
 import ./samples { sample_file }
-import ./scenes { admit, deposit, listed_items, refusal, set_up_catalog, with_server }
+import ./scenes {
+  admit, deposit, deposit_letter, listed_items, refusal, set_up_catalog, set_up_small_catalog,
+  with_server,
+}
 
 // ## Through the real server
 
@@ -72,6 +75,26 @@ test "a cursor that isn't an item's id is refused, and doesn't give an empty lis
 
     expect ann.get("/damaged?from={ids[0]}").body == `{"items":[],"next":null}`
     expect ann.get("/formats?from=null").body == ann.get("/formats").body
+  })
+}
+
+test "a page has 50 entries, unless it's asked for 1 to 200" with scenarios {
+  with_server(() => {
+    ann = admit(set_up_small_catalog(), "ann")
+    _ = deposit_letter(ann, [])
+    for _ in 0..50 { _ = deposit(ann) }
+    for list in ["/items", "/endangered"] {
+      (usual, longest) = (ann.get(list), ann.get("{list}?limit=200"))
+      expect usual.int_at("items.size") == 50
+      expect usual.text_at("next") == usual.text_at("items.49.id")
+      expect longest.int_at("items.size") == 51 and longest.json_at("next") == "null"
+    }
+
+    for list in ["/items", "/endangered", "/damaged", "/formats", "/features", "/converters"] {
+      for query in ["limit=0", "limit=201", "from=&from="] {
+        expect refusal(ann.get("{list}?{query}")) == "400 bad_request"
+      }
+    }
   })
 }
 

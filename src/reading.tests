@@ -1,8 +1,9 @@
 // Serving readers, through the real server.
+import json
 import server/scenarios { TestClient, anonymous, kill, remove_file, start, write_file }
 import ./scenes {
-  StoredBytes, best_file, convert_all, deposit, mark_essential, set_up_catalog, stored_by, upload,
-  with_server,
+  StoredBytes, admit, best_file, convert_all, deposit, deposit_letter, lose_files, mark_essential,
+  repair, set_up_catalog, set_up_small_catalog, stored_by, upload, with_server,
 }
 
 with scenarios
@@ -55,6 +56,47 @@ test "uploading the same conversion again supersedes the earlier copy" {
     item = deposit(cora)
     convert_all(cora, item, [(0, "strip"), (0, "strip")])
     expect best_file(item, "opens=txt") == 2
+  })
+}
+
+// ## Downloads
+
+test "a download is a sandboxed attachment, and some media types are sent as others" {
+  with_server(() => {
+    cora = set_up_small_catalog()
+    (item, _) = deposit_letter(admit(cora, "ann"), [])
+    for (media_type, sent_as) in [
+      ("text/html", "text/plain"),
+      ("multipart/related", "application/octet-stream"),
+      ("image/svg+xml", "image/svg+xml"),
+      ("application/xml", "application/xml"),
+    ] {
+      body = json.object().put("media_type", media_type).put("risk", "obsolete").finish()
+      expect cora.put("/formats/wpd", body).status() == 200
+      download = anonymous().get("{item}/files/0")
+      expect download.header("content-type") == sent_as and download.body == "the letter"
+      expect download.header("content-disposition").starts_with("attachment;")
+      expect download.header("content-security-policy").starts_with("sandbox")
+    }
+  })
+}
+
+test "a range is sent only if the request has the file's ETag, which a repair changes" {
+  with_server(() => {
+    ann = admit(set_up_small_catalog(), "ann")
+    (item, files) = deposit_letter(ann, [])
+    (url, reader) = ("{item}/files/0", anonymous().with_header("range", "bytes=4-"))
+    whole = reader.get(url)
+    expect whole.status() == 200 and whole.body == "the letter"
+
+    resumer = reader.with_header("if-range", whole.header("etag"))
+    rest = resumer.get(url)
+    expect rest.status() == 206 and rest.body == "letter"
+
+    lose_files(item, files, [0])
+    expect repair(ann, item, 0, "the letter").status() == 200
+    afresh = resumer.get(url)
+    expect afresh.status() == 200 and afresh.body == "the letter"
   })
 }
 

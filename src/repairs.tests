@@ -88,6 +88,29 @@ test "only an item's library, while it's a member, or a curator repairs a marked
   })
 }
 
+test "a second repair of a file is made only under a new idempotency key" {
+  with_server(() => {
+    ann = admit(set_up_small_catalog(), "ann")
+    (item, files) = deposit_letter(ann, [])
+    lose_files(item, files, [0])
+    one = ann.with_header("idempotency-key", "one")
+    var first = ""
+    repaired_bytes = stored_by(() => {
+      reply = repair(one, item, 0, "the letter")
+      expect reply.status() == 200 and not reply.contains("x-already-done")
+      first = reply.body
+    })
+
+    lose_files(item, [repaired_bytes], [0])
+    again = repair(one, item, 0, "the letter")
+    expect again.status() == 200 and again.body == first
+    expect not again.header("x-already-done").is_empty() and marks_of(item) == [0]
+
+    expect repair(ann.with_header("idempotency-key", "two"), item, 0, "the letter").status() == 200
+    expect marks_of(item).is_empty() and anonymous().get("{item}/files/0").body == "the letter"
+  })
+}
+
 // ## Faults
 
 test "whatever fails, a repair is whole or not made, and is kept once it's answered" {

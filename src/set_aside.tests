@@ -1,11 +1,12 @@
 // Withdrawals and damage together, as an item's files are set aside and brought back.
-import server/scenarios { anonymous, remove_file, wait }
+import json
+import server/scenarios { anonymous, kill, remove_file, send_sigterm, start, wait }
 import ./main
 import ./scenes {
-  StoredBytes, admit, before_and_after_restart, clear_mark, convert, damage_files,
-  deposit_with_copies, expect_download_to_fail, log_in, lose_files, marks_of, refusal,
-  register_converter, reinstate, repair, set_up_small_catalog, uploads_on_disk, with_server,
-  withdraw, withdrawals_of,
+  StoredBytes, admit, before_and_after_restart, clear_mark, convert, damage_files, deposit_letter,
+  deposit_with_copies, expect_download_to_fail, log_in, lose_files, mark_essential, marks_of,
+  refusal, register_converter, reinstate, repair, set_up_small_catalog, uploads_on_disk,
+  with_server, withdraw, withdrawals_of,
 }
 import ./stories { Story }
 
@@ -99,6 +100,37 @@ test "an item's answers follow its files as they're set aside and brought back" 
     story.damage_the_safe_copy(files)
     story.become_critical(files)
     story.be_rescued(files)
+  })
+}
+
+test "marks from before and after an item was last saved all count, and outlast a restart" {
+  with_server(() => {
+    cora = set_up_small_catalog()
+    ann = admit(cora, "ann")
+    (item, files) = deposit_letter(ann, [(0, "lift", "one copy"), (0, "lift", "another")])
+    story = Story { cora, ann, item }
+    lose_files(item, files, [2])
+    expect withdraw(ann, item, 1).status() == 200
+    lose_files(item, files, [0])
+    send_sigterm()
+    start([])
+    expect story.listed_damage() == "[0,2]" and story.outlook() == "critical: no_route"
+
+    summary = json.object()
+      .put("id", item.trim_prefix("/items/"))
+      .put("library", cora.get("/accounts/ann").text_at("id"))
+      .put("name", "letter.wpd")
+      .put("format", "wpd")
+      .put("copies", 2)
+      .finish()
+    expect ann.get("/items").json_at("items.0") == summary
+
+    mark_essential(cora, item, ["layout"])
+    expect story.listed_damage() == "[0,2]"
+    expect repair(ann, item, 0, "the letter").status() == 200
+    kill()
+    start([])
+    expect story.listed_damage() == "[2]" and story.outlook() == "obsolete: no_route"
   })
 }
 

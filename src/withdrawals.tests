@@ -2,9 +2,9 @@
 import tasks
 import server/scenarios { Reply, TestClient, anonymous, power_loss, start, wait }
 import ./scenes {
-  admit, before_and_after_restart, convert, convert_all, converter_body, deposit,
+  admit, before_and_after_restart, convert, convert_all, converter_body, deposit, deposit_letter,
   deposit_with_copies, interrupted, lose_files, refusal, reinstate, repair, set_role,
-  set_up_catalog, set_up_small_catalog, upload, uploads_on_disk, with_server, withdraw,
+  set_up_catalog, set_up_small_catalog, upload, upload_copy, uploads_on_disk, with_server, withdraw,
   withdrawals_of,
 }
 import ./stories { Story }
@@ -158,6 +158,32 @@ test "a library still repairs a copy that a curator has withdrawn" {
     expect withdraw(cora, item, 1).status() == 200
     expect repair(ann, item, 1, "by lift").status() == 200 and withdrawals_of(item) == "- 1"
     expect refusal(convert(ann, item, 0, "lift")) == "409 withdrawn_bytes"
+  })
+}
+
+test "a repeat of a withdrawn copy's upload gets its first reply, and a refusal uses up no key" {
+  with_server(() => {
+    cora = set_up_small_catalog()
+    ann = admit(cora, "ann")
+    (item, _) = deposit_letter(ann, [])
+    one = ann.with_header("idempotency-key", "one")
+    two = ann.with_header("idempotency-key", "two")
+    first = upload_copy(one, item, 0, "lift", "garbled")
+    expect first.status() == 201 and first.int_at("number") == 1
+    expect withdraw(cora, item, 1).status() == 200
+
+    again = upload_copy(one, item, 0, "lift", "garbled")
+    expect again.status() == 201 and again.body == first.body
+    expect ann.get(item).int_at("files.size") == 2
+
+    refused = upload_copy(two, item, 0, "lift", "garbled")
+    expect refused.status() == 409
+    expect refused.body
+      == `{"error":"withdrawn_bytes","message":"A curator has withdrawn that same copy."}`
+
+    expect reinstate(cora, item, 1).status() == 200
+    accepted = upload_copy(two, item, 0, "lift", "garbled")
+    expect accepted.status() == 201 and accepted.int_at("number") == 2
   })
 }
 
