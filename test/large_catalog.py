@@ -2,7 +2,7 @@
 """Times the endangered list of 20,000 items on the built server, as the catalog grows."""
 import time
 
-from collection import Client, log_in, serving, set_up, share_out
+from harness import Client, log_in, serving, set_up, share_out
 
 ITEMS = 20_000
 FORMATS = 2000

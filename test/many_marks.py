@@ -1,12 +1,9 @@
 #!/usr/bin/env python3
 """Has the built server find that every file of 100 full items is missing."""
-import glob
-import os
 import random
 import shutil
-import time
 
-from collection import Client, log_in, serving, set_up, share_out
+from harness import Client, log_in, remove_files, serving, set_up, share_out, stored_files, wait_for_marks
 
 ITEMS = 100
 NUMBERS = list(range(201))
@@ -38,15 +35,14 @@ with serving("lost"):
     anns_token = log_in("ann").token
     share_out(range(ITEMS), deposit_full_item, 8, anns_token)
     ids = [entry["id"] for entry in Client().whole_list("/items")]
-for stored in glob.glob("lost/blobs/[!-]*"):
-    os.remove(stored)
+remove_files(stored_files("lost"))
 by_number = [f"/items/{item}/files/{number}" for number in NUMBERS for item in ids]
 shuffled = random.Random(1).sample(by_number, len(by_number))
 
 for name, files, readers in [("by_number", by_number, 1), ("shuffled", shuffled, 4)]:
     with serving(shutil.copytree("lost", name)):
         download(files, readers)
-        time.sleep(1)
+        wait_for_marks()
         expect_all_marked(Client(anns_token))
 
 with serving(shutil.copytree("lost", "stopped")):

@@ -1,29 +1,42 @@
-"""Helpers for the scripts that build a large collection on the built server."""
+"""What the Python scripts share: a client, a way to run the built server, and its stored files."""
 import contextlib
+import glob
 import http.client
 import json
 import os
 import subprocess
+import time
 from concurrent.futures import ThreadPoolExecutor
+
+ADDRESS = ("127.0.0.1", int(os.environ["PORT"]))
 
 
 class Client:
+    """One connection, whose every response has to be read before the next request."""
+
     def __init__(self, token=None):
         self.token = token
-        self.connection = http.client.HTTPConnection("127.0.0.1", int(os.environ["PORT"]), timeout=60)
+        self.connection = http.client.HTTPConnection(*ADDRESS, timeout=120)
 
-    def send(self, method, path, body=None):
+    def request(self, method, path, body=None, length=None):
+        """Returns the response, unread. A dict is sent as JSON."""
         headers = {"authorization": f"Bearer {self.token}"} if self.token else {}
         if isinstance(body, dict):
             body, headers["content-type"] = json.dumps(body), "application/json"
+        if length is not None:
+            headers["content-length"] = length
         self.connection.request(method, path, body, headers)
-        response = self.connection.getresponse()
-        return response.status, json.load(response)
+        return self.connection.getresponse()
 
-    def call(self, method, path, body=None, status=200):
-        got, reply = self.send(method, path, body)
-        assert got == status, (method, path, got, reply)
-        return reply
+    def send(self, method, path, body=None, status=200, length=None):
+        """Returns the response, unread, which has to have this status."""
+        response = self.request(method, path, body, length)
+        assert response.status == status, (method, path, response.status, response.read(500))
+        return response
+
+    def call(self, method, path, body=None, status=200, length=None):
+        """Returns the response's JSON."""
+        return json.load(self.send(method, path, body, status, length))
 
     def whole_list(self, path):
         entries, cursor = [], ""
@@ -35,6 +48,9 @@ class Client:
 
     def put_format(self, name, risk):
         self.call("PUT", f"/formats/{name}", {"media_type": "application/x-test", "risk": risk})
+
+    def put_feature(self, name, essential=False):
+        self.call("PUT", f"/features/{name}", {"essential": essential})
 
     def put_converter(self, name, source, target, loses):
         self.call("PUT", f"/converters/{name}", {"from": source, "to": target, "loses": loses})
@@ -53,7 +69,7 @@ def set_up():
     for name, risk in [("wpd", "obsolete"), ("rtf", "at_risk"), ("odt", "safe")]:
         cora.put_format(name, risk)
     for name, essential in [("layout", False), ("notes", True)]:
-        cora.call("PUT", f"/features/{name}", {"essential": essential})
+        cora.put_feature(name, essential)
     cora.put_converter("lift", "wpd", "rtf", [])
     cora.put_converter("modern", "rtf", "odt", ["layout"])
     Client().call("POST", "/join", {"name": "ann", "password": "ann password"})
@@ -87,3 +103,35 @@ def serving(data):
         server.terminate()
         server.wait()
     assert server.returncode == 0, server.returncode
+
+
+def stored_files(data):
+    """The names that begin with a dash are the store's own bookkeeping."""
+    return set(glob.glob(f"{data}/blobs/[!-]*"))
+
+
+def remove_files(paths):
+    for path in paths:
+        os.remove(path)
+
+
+def change_stored_byte(data, at):
+    """Changes a byte of the only file that's stored."""
+    [stored] = stored_files(data)
+    with open(stored, "r+b") as file:
+        changed = os.pread(file.fileno(), 1, at)[0] ^ 1
+        os.pwrite(file.fileno(), bytes([changed]), at)
+
+
+def wait_for_marks():
+    """A download that finds a file damaged or missing has a second to mark it."""
+    time.sleep(1)
+
+
+def mark_by_broken_download(path):
+    download = Client().send("GET", path)
+    with contextlib.suppress(ConnectionResetError):
+        while download.read(1 << 20):
+            pass
+    assert download.length > 0, "the download didn't break off"
+    wait_for_marks()
