@@ -53,6 +53,21 @@ pub fn may_manage_copies(tx: Tx, item: Item) -> Bool {
   is_curator(tx.role) or (is_member(tx.role) and item.library() == tx.user_id)
 }
 
+pub table ItemAction    | words: Literal {
+  add_copy              | "add a copy"
+  withdraw_or_reinstate | "withdraw or reinstate a copy"
+  repair                | "repair a file"
+}
+
+pub fn check_own_item(tx: Tx, item: Item, action: ItemAction) {
+  if not may_manage_copies(tx, item) {
+    fail error.forbidden(
+      "Only the item's library or a curator can {action.words}.",
+      code: "not_your_item",
+    )
+  }
+}
+
 pub fn may_lift(tx: Tx, withdrawal: Withdrawal) -> Bool {
   is_curator(tx.role) or not withdrawal.was_curator
 }

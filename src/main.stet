@@ -16,6 +16,7 @@ import ./catalog_routes
 import ./curation
 import ./damage { Reports, UnsavedReports }
 import ./reading
+import ./repairs
 import ./state { database }
 import ./uploads
 import ./withdrawals
@@ -28,6 +29,7 @@ fn add_routes(edit router: http.Router<Text>) {
   curation.add_routes(edit router)
   withdrawals.add_routes(edit router)
   damage.add_routes(edit router)
+  repairs.add_routes(edit router)
   router.health("/healthz", () => true)
 }
 

@@ -1,5 +1,5 @@
-// The routes by which libraries upload files. A request's body is the file, and its query says what
-// the file is.
+// The routes by which libraries upload originals and copies. A request's body is the file, and its
+// query says what the file is.
 import error
 import url
 import server/attachments
@@ -8,13 +8,15 @@ import server/rules
 import server/saved_state { Tx }
 import server/verbs { Verbs }
 import ./access { Library }
-import ./damage
 import ./item { ConvertedCopy, File, Item, max_copies }
+import ./lineage
 import ./replies
 import ./state { State, database }
-import ./lineage
 
-const max_file_bytes = 1 << 30
+pub const max_file_bytes = 1 << 30
+
+// For a route whose body is a file.
+pub const route_options = http.Options { max_body: max_file_bytes, stream_body: true }
 
 // Each account's quota.
 pub const quota = attachments.Options {
@@ -23,10 +25,9 @@ pub const quota = attachments.Options {
 }
 
 pub fn add_routes(edit router: http.Router<Text>) {
-  router.with(http.Options { max_body: max_file_bytes, stream_body: true }, group => {
+  router.with(route_options, group => {
     group.write_stream("POST /items", add_original)
     group.write_stream("POST /items/:id/files", add_copy)
-    group.write_stream("PUT /items/:id/files/:number", repair_file)
   })
 }
 
@@ -37,7 +38,7 @@ type FileName = Text
 
 // An empty copy would pass for one that preserves its parent, and it's what a failed converter or
 // a forgotten body leaves.
-fn check_not_empty(content: attachments.File) {
+pub fn check_not_empty(content: attachments.File) {
   error.check(content.blob.size > 0, "The file is empty.", code: "empty_file")
 }
 
@@ -48,7 +49,7 @@ fn new_file(tx: Tx, name: Str, format: Str, take content: attachments.File) -> F
 
 // The server skips a query's unknown fields. But an upload can't be taken back, and one that's
 // stored without a misspelled `feature` could be given a route that loses it.
-fn check_query_has_only(request: Request, fields: [Str]) {
+pub fn check_query_has_only(request: Request, fields: [Str]) {
   query = request.target().cut('?').1 else ""
   error.check(
     url.parse_query(query).all(param => fields.has(param.name)),
@@ -102,13 +103,7 @@ data NewCopy is http.Query { name: FileName, parent: Size, converter: Text }
 
 // Fails unless this copy can be added to the item. Returns its format.
 fn check_copy(state: State, tx: Tx, item: Item, new: NewCopy) -> Text {
-  if not access.may_manage_copies(tx, item) {
-    fail error.forbidden(
-      "Only the item's library or a curator can add a copy.",
-      code: "not_your_item",
-    )
-  }
-
+  access.check_own_item(tx, item, :add_copy)
   if not item.has_file(new.parent) {
     fail error.new(422, "The item has no file with that number.", code: "unknown_parent")
   }
@@ -190,84 +185,4 @@ fn add_copy(library: Library, edit out: http.Stream, request: Request, id: Str, 
 
     fail e
   }
-}
-
-// Fails unless the caller may repair this file.
-fn check_repair(tx: Tx, item: Item, number: Int) {
-  if not access.may_manage_copies(tx, item) {
-    fail error.forbidden(
-      "Only the item's library or a curator can repair a file.",
-      code: "not_your_item",
-    )
-  }
-
-  damage.check_marked(item, number)
-}
-
-spec fn is_same_but_for_content(was: Item, now: Item, number: Int) -> Bool {
-  identical(now, Item { ..was, original: now.original, copies: now.copies, damaged: now.damaged })
-    and now.copies.size == was.copies.size
-    and identical(now.file(number), File { ..was.file(number), content: now.file(number).content })
-    and (every other in 0..=was.copies.size {
-      other == number or identical(now.file(other), was.file(other))
-    })
-    and every at, made in was.copies {
-      now.copies[at].parent == made.parent and now.copies[at].converter == made.converter
-    }
-}
-
-// The item as it is once this file has been stored anew.
-fn repaired(tx: Tx, item: Item, number: Int, content: attachments.File) -> Item {
-  require item.has_file(number)
-
-  // Each upload is stored under a new name, which is how a late report of damage is told apart.
-  require content != item.file(number).content
-
-  claim succeeds
-    == (access.may_manage_copies(tx, item)
-      and item.damaged.has(number)
-      and content.blob.size > 0
-      and content.blob.size == item.file(number).content.blob.size
-      and content.sha256 == item.file(number).content.sha256)
-  claim if succeeds { is_same_but_for_content(item, result, number) }
-  claim if succeeds { result.file(number).content == content }
-  claim if succeeds {
-    every other: Int {
-      result.damaged.has(other) == (item.damaged.has(other) and other != number)
-    }
-  }
-
-  check_repair(tx, item, number)
-  check_not_empty(content)
-  first = item.file(number).content
-  if content.blob.size != first.blob.size or content.sha256 != first.sha256 {
-    fail error.new(422, "Those aren't the bytes that were first uploaded.", code: "wrong_bytes")
-  }
-
-  var next = damage.cleared(item, number)
-  next.set_content(number, content)
-  next
-}
-
-fn repair_file(library: Library, edit out: http.Stream, request: Request, id: Str, number: Int) {
-  check_query_has_only(request, [])
-  attachments.receive(
-    request,
-    rules.caller(library.caller),
-    database.upload_folder(),
-    max_file_bytes,
-    edit out,
-    database,
-    // The new content takes the place of the old in its first uploader's quota.
-    (state, tx) => {
-      item = state.item_with_file(id, number)
-      check_repair(tx, item, number)
-      item.file(number).uploaded_by
-    },
-    (state, tx, content) => {
-      item = repaired(tx, state.item_with_file(id, number), number, content)
-      state.put_item(id, item)
-      http.json_of(200, replies.item(state.catalog, id, item))
-    },
-  )
 }

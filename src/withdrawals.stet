@@ -15,15 +15,6 @@ pub fn add_routes(edit router: http.Router<Text>) {
   router.write("DELETE /items/:id/files/:number/withdrawal", delete_withdrawal)
 }
 
-fn check_own_item(tx: Tx, item: Item) {
-  if not access.may_manage_copies(tx, item) {
-    fail error.forbidden(
-      "Only the item's library or a curator can withdraw or reinstate a copy.",
-      code: "not_your_item",
-    )
-  }
-}
-
 spec fn differs_only_in_withdrawal(was: Item, now: Item, number: Int) -> Bool {
   identical(now, Item { ..was, withdrawals: now.withdrawals }) and every other: Int {
     other == number or now.withdrawals.get(other) == was.withdrawals.get(other)
@@ -35,7 +26,7 @@ fn withdrawn(tx: Tx, item: Item, number: Int, reason: Reason) -> Item {
   claim if succeeds { differs_only_in_withdrawal(item, result, number) }
   claim if succeeds and item.has_file(number) { is_withdrawn(result, number) }
 
-  check_own_item(tx, item)
+  access.check_own_item(tx, item, :withdraw_or_reinstate)
   if number == 0 {
     fail error.new(422, "An original can't be withdrawn.", code: "is_original")
   }
@@ -60,7 +51,7 @@ fn reinstated(tx: Tx, item: Item, number: Int) -> Item {
   claim if succeeds { differs_only_in_withdrawal(item, result, number) }
   claim if succeeds { not result.withdrawals.has(number) }
 
-  check_own_item(tx, item)
+  access.check_own_item(tx, item, :withdraw_or_reinstate)
   withdrawal = item.withdrawals.get(number)
     else fail error.conflict("That file has no withdrawal of its own.", code: "not_withdrawn")
   access.check_may_lift(tx, withdrawal)

@@ -72,6 +72,22 @@ test "a refused withdrawal or reinstatement changes nothing" {
   })
 }
 
+test "another library is told what only the item's library or a curator can do" {
+  with_server(() => {
+    (cora, _, item) = set_up_chain()
+    bo = admit(cora, "bo")
+    for (refused, action) in [
+      (withdraw(bo, item, 1), "withdraw or reinstate a copy"),
+      (reinstate(bo, item, 1), "withdraw or reinstate a copy"),
+      (convert(bo, item, 0, "lift"), "add a copy"),
+      (repair(bo, item, 1, "by lift"), "repair a file"),
+    ] {
+      expect refusal(refused) == "403 not_your_item"
+      expect refused.text_at("message") == "Only the item's library or a curator can {action}."
+    }
+  })
+}
+
 test "no copy is made from a withdrawn one or its descendants, until it's reinstated" {
   with_server(() => {
     (cora, ann, item) = set_up_chain()
