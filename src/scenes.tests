@@ -156,6 +156,15 @@ pub fn convert_all(client: TestClient, item: Str, conversions: [(Int, Text)]) {
   }
 }
 
+// Returns the curator, the library and its item. Files 1 to 3 are a chain, and 4 is apart from it.
+pub fn set_up_chain() -> (TestClient, TestClient, Text) {
+  cora = set_up_catalog()
+  ann = admit(cora, "ann")
+  item = deposit(ann)
+  convert_all(ann, item, [(0, "lift"), (1, "modern"), (2, "flatten"), (0, "lift")])
+  (cora, ann, item)
+}
+
 pub fn mark_essential(curator: TestClient, item: Str, essential: [Text]) {
   expect curator.put("{item}/features", json.object().put("essential", essential).finish()).status()
     == 200

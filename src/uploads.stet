@@ -12,6 +12,7 @@ import ./item { ConvertedCopy, File, Item, max_copies }
 import ./lineage
 import ./replies
 import ./state { State, database }
+import ./withdrawn_bytes
 
 pub const max_file_bytes = 1 << 30
 
@@ -128,32 +129,6 @@ fn check_copy(state: State, tx: Tx, item: Item, new: NewCopy) -> Text {
   converter.to
 }
 
-fn is_same_copy(a: ConvertedCopy, b: ConvertedCopy) -> Bool {
-  a.parent == b.parent
-    and a.converter == b.converter
-    and a.file.content.blob.size == b.file.content.blob.size
-    and a.file.content.sha256 == b.file.content.sha256
-}
-
-// Adding a withdrawn copy again would be as good as lifting its withdrawal.
-fn is_kept_out(tx: Tx, item: Item, added: ConvertedCopy) -> Bool {
-  any at, made in item.copies {
-    item.withdrawals.get(at + 1) is some(withdrawal)
-      and not access.may_lift(tx, withdrawal)
-      and is_same_copy(added, made)
-  }
-}
-
-const kept_out_message: Literal = "A curator has withdrawn that same copy."
-
-// The store judges the quota once an upload's function has returned, and that refusal has to come
-// first. So this doesn't fail, but has the store refuse the change after that.
-fn refuse_at_end(edit tx: Tx) {
-  claim tx.broken_rule is not none
-
-  tx.guard_rule("a withdrawn copy isn't sent again", false, kept_out_message)
-}
-
 fn add_copy(library: Library, edit out: http.Stream, request: Request, id: Str, new: NewCopy) {
   check_query_has_only(request, ["name", "parent", "converter"])
   attachments.receive(
@@ -172,17 +147,12 @@ fn add_copy(library: Library, edit out: http.Stream, request: Request, id: Str, 
       var item = state.item(id)
       file = new_file(tx, new.name, check_copy(state, tx, item, new), content)
       added = ConvertedCopy { parent: new.parent, converter: new.converter, file }
-      if is_kept_out(tx, item, added) { refuse_at_end(edit tx) }
+      withdrawn_bytes.guard(edit tx, item, added)
       item.copies.push(added)
       state.put_item(id, item)
       Created(replies.file(state.catalog, item, item.copies.size)).respond()
     },
   ) catch e {
-    // A rule's refusal has no code of its own.
-    if e.public_message() == kept_out_message {
-      fail error.conflict("{kept_out_message}", code: "withdrawn_bytes")
-    }
-
-    fail e
+    fail withdrawn_bytes.with_code(e)
   }
 }

@@ -40,20 +40,22 @@ inline fn keep_withdrawal_rules(before: State, after: State, edit tx: Tx) {
     tx.keeps_rule("only a curator lifts a curator's withdrawal", curators_prevail)
   proved require kept_curators_prevail
 
-  // A change that its route has refused by `guard_rule` still comes here, but is never saved.
-  is_refused = tx.broken_rule is not none
-  withdrawn_stay_out = is_refused or items.all_changes(before.items, (_, old_row, new_row) => {
-    (some(was), some(now)) = (old_row, new_row) else return true
-    is_curator or every added in was.copies.size..now.copies.size {
-      every at, made in was.copies {
-        was.withdrawals.get(at + 1)?.was_curator != true
-          or now.copies[added].parent != made.parent
-          or now.copies[added].converter != made.converter
-          or now.copies[added].file.content.blob.size != made.file.content.blob.size
-          or now.copies[added].file.content.sha256 != made.file.content.sha256
+  // An upload that `withdrawn_bytes.guard` has refused still comes here with its copy in the item,
+  // but is never saved. So the proof shows that the guard catches every such copy.
+  is_refused_as_withdrawn_bytes = tx.broken_rule is not none
+  withdrawn_stay_out = is_refused_as_withdrawn_bytes
+    or items.all_changes(before.items, (_, old_row, new_row) => {
+      (some(was), some(now)) = (old_row, new_row) else return true
+      is_curator or every added in was.copies.size..now.copies.size {
+        every at, made in was.copies {
+          was.withdrawals.get(at + 1)?.was_curator != true
+            or now.copies[added].parent != made.parent
+            or now.copies[added].converter != made.converter
+            or now.copies[added].file.content.blob.size != made.file.content.blob.size
+            or now.copies[added].file.content.sha256 != made.file.content.sha256
+        }
       }
-    }
-  })
+    })
 
   kept_withdrawn_stay_out =
     tx.keeps_rule("only a curator adds a copy that a curator has withdrawn", withdrawn_stay_out)
