@@ -1,5 +1,6 @@
 // The stored data, and the rules that every change to it has to follow. Each subject's rules are in
 // a file of their own, in state/.
+part state/marks
 part state/catalog_rules, state/original_rules, state/copy_rules
 part state/withdrawal_rules, state/damage_rules, state/feature_rules
 
@@ -17,14 +18,13 @@ pub ItemIndexes is store.Indexes<Text, Item> {
   fn add_keys(edit self, _id: Text, item: Item) { @library.add(item.library()) }
 }
 
-// A change writes the whole of each row that it touches, which for a full item takes longer than a
-// download does. So a new mark of damage is saved in `new_marks`, under its item's id, and moves
-// into the item when that's next saved. Read an item with `State.item`, which has all of its marks.
+// Read an item with `State.item`, and save it with `State.put_item`. Its row in `items` may lack
+// its newest marks of damage, as state/marks.stet explains.
 pub type State {
   pub catalog: Catalog = Catalog {},
   pub readonly items: store.Table<Text, Item, store.InMemory, ItemIndexes> = store.Table(),
   // The store packs a List and not a Set, and marks have to fit even when memory is nearly full.
-  pub readonly new_marks: store.Table<Text, List<Int>> = store.Table(),
+  new_marks: store.Table<Text, List<Int>> = store.Table(),
 }
 
 pub State is store.Tables
@@ -33,26 +33,6 @@ pub const database = saved_state.Database<State>.new()
 
 pub fn State.new() -> State { State {} }
 
-pub spec fn State.has_mark(self, id: Text, number: Int) -> Bool {
-  (@items.row(id) is some(item) and item.damaged.has(number))
-    or (@new_marks.row(id) is some(numbers) and numbers.has(number))
-}
-
-fn State.new_marks_of(self, id: Str) -> List<Int> { @new_marks.get(id) else [] }
-
-pub fn State.item(self, id: Str) -> Item {
-  claim succeeds == (@items.row(id) is not none)
-  claim if succeeds {
-    @items.row(id) is some(row)
-      and identical(result, Item { ..row, damaged: result.damaged })
-      and every number: Int { result.damaged.has(number) == @has_mark(id, number) }
-  }
-
-  var item = error.found(@items.get(id))
-  item.damaged.extend(@new_marks_of(id))
-  item
-}
-
 pub fn State.item_with_file(self, id: Str, number: Int) -> Item {
   item = @item(id)
   if not item.has_file(number) { fail error.not_found() }
@@ -60,19 +40,6 @@ pub fn State.item_with_file(self, id: Str, number: Int) -> Item {
 }
 
 pub fn State.insert_item(edit self, id: Str, take item: Item) { @items.insert(id, item) }
-
-pub fn State.put_item(edit self, id: Str, item: Item) {
-  claim every number: Int { @has_mark(id, number) == item.damaged.has(number) }
-
-  @items.put(id, item)
-  @new_marks.remove(id)
-}
-
-pub fn State.mark(edit self, id: Str, number: Int) {
-  var numbers = @new_marks_of(id)
-  numbers.push_unique(number)
-  @new_marks.put(id, numbers)
-}
 
 // ## The rules
 

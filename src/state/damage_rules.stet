@@ -9,28 +9,18 @@ fn is_stored_anew(was: Item, now: Item, number: Int) -> Bool {
 
 inline fn keep_damage_rules(before: State, after: State, edit tx: Tx) {
   items = after.items
-  new_marks = after.new_marks
   is_curator = access.is_curator(tx.role)
 
-  damage_stays = items.all_changes(before.items, (_, old_row, new_row) => {
-    was = old_row else return true
-    is_curator or was.damaged.all(number => {
-      new_row is some(now) and (now.damaged.has(number) or is_stored_anew(was, now, number))
+  damage_stays = is_curator or after.all_mark_changes(before, id => {
+    still_marked = after.marks_of(id)
+    before.marks_of(id).all(number => {
+      if still_marked.has(number) { return true }
+      (some(was), some(now)) = (before.items.get(id), items.get(id)) else return false
+      is_stored_anew(was, now, number)
     })
   })
 
-  new_marks_stay = new_marks.all_changes(before.new_marks, (id, old_row, new_row) => {
-    marked = old_row else return true
-    if is_curator or (new_row is some(numbers) and marked.all(number => numbers.has(number))) {
-      return true
-    }
-
-    (some(was), some(now)) = (before.items.get(id), items.get(id)) else return false
-    marked.all(number => now.damaged.has(number) or is_stored_anew(was, now, number))
-  })
-
-  kept_damage_stays =
-    tx.keeps_rule("only a curator clears a mark without a repair", damage_stays and new_marks_stay)
+  kept_damage_stays = tx.keeps_rule("only a curator clears a mark without a repair", damage_stays)
   proved require kept_damage_stays
 
   own_repairs = items.all_changes(before.items, (_, old_row, new_row) => {
@@ -47,8 +37,7 @@ inline fn keep_damage_rules(before: State, after: State, edit tx: Tx) {
     (some(was), some(now)) = (old_row, new_row) else return true
     every number in 0..=was.copies.size {
       not is_stored_anew(was, now, number)
-        or ((was.damaged.has(number) or before.new_marks_of(id).has(number))
-          and not (now.damaged.has(number) or after.new_marks_of(id).has(number)))
+        or (before.has_mark(id, number) and not after.has_mark(id, number))
     }
   })
 
