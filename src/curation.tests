@@ -3,13 +3,13 @@ import server/scenarios
 import ./catalog { Converter, Feature, Format }
 import ./item { ConvertedCopy }
 import ./samples { sample_file }
-import ./scenes { convert_all, deposit, mark_essential, plan, set_up_catalog, sign_up, with_server }
+import ./scenes { convert_all, deposit, plan, set_essential, set_up_catalog, sign_up, with_server }
 
 test "an item is endangered until a safe file has all of its essential features" with scenarios {
   with_server(() => {
     cora = set_up_catalog()
     (_, item) = (deposit(cora, "format=odt"), deposit(cora))
-    mark_essential(cora, item, ["notes"])
+    set_essential(cora, item, ["notes"])
     convert_all(cora, item, [(0, "strip")])
     listed = cora.get("/endangered")
     expect listed.int_at("items.size") == 1 and "/items/{listed.text_at("items.0.id")}" == item
@@ -21,7 +21,7 @@ test "an item is endangered until a safe file has all of its essential features"
     convert_all(cora, item, [(2, "modern")])
     expect cora.get("/endangered").int_at("items.size") == 0
 
-    mark_essential(cora, item, ["notes", "layout"])
+    set_essential(cora, item, ["notes", "layout"])
     expect cora.get("/endangered").text_at("items.0.plan.status") == "no_route"
     expect sign_up("bo").get("/endangered").status() == 403
   })

@@ -9,7 +9,7 @@ import ./item
 import ./samples { sample_file }
 import ./scenes {
   admit, clear_mark, convert, deposit_with_copies, expect_download_to_fail, format_body,
-  listed_items, lose_files, mark_essential, marks_of, plan, refusal, set_up_catalog, sign_up,
+  listed_items, lose_files, marks_of, plan, refusal, set_essential, set_up_catalog, sign_up,
   stored_by, upload, uploads_on_disk, with_server, withdraw, withdrawals_of,
 }
 
@@ -57,7 +57,7 @@ test "an item is critical if its safe original is damaged, and its copy lacks so
     lose_files(item, files, [0])
     expect plan(cora, item) == "safe 1" and cora.get("/endangered").int_at("items.size") == 0
 
-    mark_essential(cora, item, ["fonts"])
+    set_essential(cora, item, ["fonts"])
     expect plan(cora, item) == "no_route"
     expect cora.get("/endangered").text_at("items.0.risk") == "critical"
     expect anonymous().get("{item}/best?opens=odt").status() == 406

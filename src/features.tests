@@ -4,8 +4,8 @@ import random { Rng }
 import server/scenarios { TestClient, anonymous, kill, start }
 import ./main
 import ./scenes {
-  admit, convert, convert_all, deposit, log_in, mark_essential, plan, register_converter,
-  register_feature, register_format, set_up_catalog, set_up_small_catalog, upload, with_server,
+  admit, convert, convert_all, deposit, log_in, plan, register_converter, register_feature,
+  register_format, set_essential, set_up_catalog, set_up_small_catalog, upload, with_server,
 }
 
 with scenarios
@@ -73,22 +73,22 @@ test "marking what's essential keeps the item's list, and can name only what the
   with_server(() => {
     (cora, item) = set_up_late_feature()
     path = "{item}/features"
-    marked = cora.put(
+    accepted = cora.put(
       path,
       each(
         `{"essential":["layout","revisions"]}`,
         `{"features":null,"essential":["layout","revisions"]}`,
       ),
     )
-    expect marked.status() == 200 and marked.json_at("features") == `["layout","revisions"]`
-    expect marked.json_at("essential") == `["layout","revisions"]`
+    expect accepted.status() == 200 and accepted.json_at("features") == `["layout","revisions"]`
+    expect accepted.json_at("essential") == `["layout","revisions"]`
 
     refused = cora.put(path, `{"essential":["fonts"]}`)
     expect refused.status() == 422 and refused.text_at("error") == "not_a_feature"
     expect cora.put(path, `{"features":["layout"],"essential":["revisions"]}`).text_at("error")
       == "not_a_feature"
     expect cora.put(path, `{}`).status() == 400
-    expect cora.get(item).body == marked.body
+    expect cora.get(item).body == accepted.body
   })
 }
 
@@ -120,11 +120,11 @@ test "a feature is essential if it's marked for the item, or for all items that 
     cora = set_up_catalog()
     (rich, plain) = (deposit(cora), deposit(cora, "format=wpd&feature=layout"))
     expect cora.put("/features/notes", `{"essential":true}`).status() == 200
-    mark_essential(cora, rich, ["fonts"])
+    set_essential(cora, rich, ["fonts"])
     expect cora.get(rich).json_at("essential") == `["fonts","notes"]`
     expect cora.get(plain).json_at("essential") == `[]`
 
-    mark_essential(cora, rich, [])
+    set_essential(cora, rich, [])
     expect cora.get(rich).json_at("essential") == `["notes"]`
   })
 }
@@ -183,11 +183,11 @@ fn History.save_list(edit self, curator: TestClient, edit rng: Rng) {
   @items[at].has = listed
 }
 
-fn History.mark(self, curator: TestClient, edit rng: Rng) {
+fn History.choose_essential(self, curator: TestClient, edit rng: Rng) {
   item = @items[rng.below(@items.size)]
-  marks = rng.sample(@registered, rng.below(3))
-  reply = curator.put("{item.path}/features", json.object().put("essential", marks).finish())
-  expect reply.status() == if marks.all(name => item.has.has(name)) { 200 } else { 422 }
+  chosen = rng.sample(@registered, rng.below(3))
+  reply = curator.put("{item.path}/features", json.object().put("essential", chosen).finish())
+  expect reply.status() == if chosen.all(name => item.has.has(name)) { 200 } else { 422 }
 }
 
 test "an item has what its last list gave it, and all that's been registered since" (seed: u32) {
@@ -204,7 +204,7 @@ test "an item has what its last list gave it, and all that's been registered sin
         }
         1 | 2 => history.add_item(cora, edit rng)
         3 | 4 => history.save_list(cora, edit rng)
-        5 | 6 => history.mark(cora, edit rng)
+        5 | 6 => history.choose_essential(cora, edit rng)
         else => history.register_or_change(cora, edit rng)
       }
 

@@ -30,7 +30,7 @@ pub data Item {
   marked_essential: Set<Text> = Set(),  // for this item, besides what's essential for all
   listed_through: Int = 0,  // how many features were registered when the list was saved
   withdrawals: Map<Int, Withdrawal> = Map(),  // each copy's own, by its number
-  damaged: Set<Int> = Set(),  // the numbers of the files that are marked
+  damaged: Set<Int> = Set(),  // the numbers of the files that have a mark of damage
 } where every i in 0..copies.size { copies[i].parent <= i }
 
 // A change writes the whole item, so it mustn't grow without end.

@@ -4,8 +4,8 @@ import server/access_test { Customer }
 import server/request_search
 import server/scenarios { as_user }
 import ./scenes {
-  admit, best_file, change_password, clear_mark, deposit_with_copies, log_in, lose_files,
-  mark_essential, reinstate, repair, set_up_catalog, with_server, withdraw,
+  admit, best_file, change_password, clear_mark, deposit_with_copies, log_in, lose_files, reinstate,
+  repair, set_essential, set_up_catalog, with_server, withdraw,
 }
 
 with scenarios
@@ -19,7 +19,7 @@ fn set_up_customer(name: Str) -> Customer {
   expect repair(owner, item, 0, "the original").status() == 200
   files[1].restore()
   expect clear_mark(cora, item, 1).status() == 200
-  mark_essential(cora, item, ["layout"])
+  set_essential(cora, item, ["layout"])
   expect withdraw(owner, item, 1).status() == 200 and reinstate(owner, item, 1).status() == 200
   expect best_file(item, "opens=rtf") == 1
   expect owner.get("{item}/files/0").status() == 200

@@ -17,7 +17,7 @@ pub data World {
   has: Mask?,
   later: Mask,
   essential_for_all: Mask,
-  marked: Mask,
+  essential_for_item: Mask,
   uploads: List<(u8, u8)>,
   withdrawals: List<u8>,
   decays: List<u8>,
@@ -36,8 +36,8 @@ fn ModelFile.is_usable(self) -> Bool { @withdrawn_with is none and not @is_damag
 
 pub fn World.listed(self) -> Int? { @has.map(mask => mask & ~@later) }
 pub fn World.features(self) -> Int { (@has else 7) | @later }
-pub fn World.marks(self) -> Int { @marked & @features() }
-pub fn World.essential(self) -> Int { (@essential_for_all & @features()) | @marks() }
+pub fn World.own_essentials(self) -> Int { @essential_for_item & @features() }
+pub fn World.essential(self) -> Int { (@essential_for_all & @features()) | @own_essentials() }
 
 fn World.uploaded(self) -> List<ModelFile> {
   var files: List<ModelFile> = [ModelFile { format: 0, lost: 0 }]
@@ -182,6 +182,6 @@ pub fn World.with_ties(self) -> World {
       ModelConverter { from: rung, to: rung + 1, loses: converter.loses, is_retired: false }
     }),
     essential_for_all: 0,
-    marked: @marked & 4,
+    essential_for_item: @essential_for_item & 4,
   }
 }

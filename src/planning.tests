@@ -5,7 +5,7 @@ import ./item { ConvertedCopy, Withdrawal }
 import ./model { FormatId, ModelConverter, World, names }
 import ./samples { sample_file }
 import ./scenes {
-  convert_all, deposit, format_body, mark_essential, plan, register_converter, set_up_catalog,
+  convert_all, deposit, format_body, plan, register_converter, set_essential, set_up_catalog,
   sign_up, with_server,
 }
 
@@ -17,13 +17,13 @@ test "the shortest route is proposed, unless it loses an essential feature" with
     item = deposit(cora)
     expect plan(cora, item) == "planned 0 strip"
 
-    mark_essential(cora, item, ["notes"])
+    set_essential(cora, item, ["notes"])
     expect cora.get("{item}/plan").json_at("route")
       == `{"start":0,"steps":[{"converter":"lift","from":"wpd","to":"rtf"},`
         + `{"converter":"modern","from":"rtf","to":"odt"}],`
         + `"preserves":["fonts","notes"],"lost":["layout"]}`
 
-    mark_essential(cora, item, ["notes", "layout"])
+    set_essential(cora, item, ["notes", "layout"])
     expect cora.get("{item}/plan").body == `{"status":"no_route","route":null}`
     expect sign_up("bo").get("{item}/plan").status() == 403
   })
@@ -33,7 +33,7 @@ test "a route goes on from a copy, until the item is safe" with scenarios {
   with_server(() => {
     cora = set_up_catalog()
     item = deposit(cora)
-    mark_essential(cora, item, ["notes"])
+    set_essential(cora, item, ["notes"])
     convert_all(cora, item, [(0, "lift")])
     expect plan(cora, item) == "planned 1 modern"
     convert_all(cora, item, [(1, "modern")])
@@ -117,7 +117,7 @@ fn World.item(self) -> Item {
       }
     }),
     features: @listed().map(mask => names(mask)),
-    marked_essential: names(@marks()),
+    marked_essential: names(@own_essentials()),
     listed_through: names(7 & ~@later).size,
     withdrawals: Map.of(@withdrawn().keys(), number => (number, copy withdrawal)),
     damaged: @damaged(),

@@ -2,8 +2,8 @@
 import json
 import server/scenarios { TestClient, anonymous, kill, remove_file, start, write_file }
 import ./scenes {
-  StoredBytes, admit, best_file, convert_all, deposit, deposit_letter, lose_files, mark_essential,
-  repair, set_up_catalog, set_up_small_catalog, stored_by, upload, with_server,
+  StoredBytes, admit, best_file, convert_all, deposit, deposit_letter, lose_files, repair,
+  set_essential, set_up_catalog, set_up_small_catalog, stored_by, upload, with_server,
 }
 
 with scenarios
@@ -41,7 +41,7 @@ test "an essential feature outweighs the others, and a reader is told what's los
     cora = set_up_catalog()
     item = deposit(cora)
     convert_all(cora, item, [(0, "strip"), (0, "lift"), (2, "modern")])
-    mark_essential(cora, item, ["layout"])
+    set_essential(cora, item, ["layout"])
     expect best_file(item, "opens=odt&opens=txt") == 1
 
     last_resort = anonymous().get("{item}/best?opens=odt")

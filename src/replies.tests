@@ -5,7 +5,7 @@ import server/scenarios { Reply, TestClient, anonymous }
 import ./model { ModelFile, World, names }
 import ./scenes {
   StoredBytes, clear_mark, convert, converter_body, deposit_with_copies, log_in, lose_files,
-  mark_essential, register_feature, register_format, reinstate, repair, stored_by, with_server,
+  register_feature, register_format, reinstate, repair, set_essential, stored_by, with_server,
   withdraw,
 }
 
@@ -25,12 +25,12 @@ fn set_up(curator: TestClient, world: World) -> (Text, List<StoredBytes>) {
 
   register_features(curator, world, 7 & ~world.later)
   (item, original) = deposit_with_copies(curator, [], "format=0")
-  var body = json.object().put("essential", sorted_names(world.marks() & ~world.later))
+  var body = json.object().put("essential", sorted_names(world.own_essentials() & ~world.later))
   if world.listed() is some(mask) { body = body.put("features", sorted_names(mask)) }
   expect curator.put("{item}/features", body.finish()).status() == 200
   if world.later != 0 {
     register_features(curator, world, world.later)
-    mark_essential(curator, item, sorted_names(world.marks()))
+    set_essential(curator, item, sorted_names(world.own_essentials()))
   }
 
   for id, converter in world.converters {

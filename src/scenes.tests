@@ -165,7 +165,7 @@ pub fn set_up_chain() -> (TestClient, TestClient, Text) {
   (cora, ann, item)
 }
 
-pub fn mark_essential(curator: TestClient, item: Str, essential: [Text]) {
+pub fn set_essential(curator: TestClient, item: Str, essential: [Text]) {
   expect curator.put("{item}/features", json.object().put("essential", essential).finish()).status()
     == 200
 }

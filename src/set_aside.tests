@@ -4,8 +4,8 @@ import server/scenarios { anonymous, kill, remove_file, send_sigterm, start, wai
 import ./main
 import ./scenes {
   StoredBytes, admit, before_and_after_restart, clear_mark, convert, damage_files, deposit_letter,
-  deposit_with_copies, expect_download_to_fail, log_in, lose_files, mark_essential, marks_of,
-  refusal, register_converter, reinstate, repair, set_up_small_catalog, uploads_on_disk,
+  deposit_with_copies, expect_download_to_fail, log_in, lose_files, marks_of, refusal,
+  register_converter, reinstate, repair, set_essential, set_up_small_catalog, uploads_on_disk,
   with_server, withdraw, withdrawals_of,
 }
 import ./stories { Story }
@@ -125,7 +125,7 @@ test "marks from before and after an item was last saved all count, and outlast 
       .finish()
     expect ann.get("/items").json_at("items.0") == summary
 
-    mark_essential(cora, item, ["layout"])
+    set_essential(cora, item, ["layout"])
     expect story.listed_damage() == "[0,2]"
     expect repair(ann, item, 0, "the letter").status() == 200
     kill()

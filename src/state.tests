@@ -41,7 +41,7 @@ fn sample_state() -> State {
 
   state.catalog.converters.put("strip", converter("wpd", "txt", ["layout"]))
   state.items.put("letter", letter([stripped()]))
-  state.items.put("marked", Item { ..letter([stripped()]), marked_essential: Set.of(["notes"]) })
+  state.items.put("curated", Item { ..letter([stripped()]), marked_essential: Set.of(["notes"]) })
   state.items.put("listed", Item { ..letter([]), features: Set(), listed_through: 1 })
   state.items.put("troubled", troubled_letter())
   state.items.put("lost", letter([stripped()]))
@@ -318,18 +318,18 @@ test "only a curator changes an item's features" {
 }
 
 test "a library can't mark a feature essential as it deposits an item" {
-  marked = Item { original: sample_file("wpd"), marked_essential: Set.of(["notes"]) }
-  expect broken_rule("ann", :curator, state => state.items.put("new", marked)) is none
-  expect broken_rule("ann", :library, state => state.items.put("new", marked))
+  item = Item { original: sample_file("wpd"), marked_essential: Set.of(["notes"]) }
+  expect broken_rule("ann", :curator, state => state.items.put("new", item)) is none
+  expect broken_rule("ann", :library, state => state.items.put("new", item))
     == "only a curator changes an item's features"
 }
 
 // Returns the rule that's broken by giving these features to the sample's item, or to a new one.
-fn broken_by_features(id: Str, take features: Set<Text>?, marked: [Text]) -> Text? {
+fn broken_by_features(id: Str, take features: Set<Text>?, essential: [Text]) -> Text? {
   item = Item {
     ..letter([stripped()]),
     features,
-    marked_essential: Set.of(marked),
+    marked_essential: Set.of(essential),
     listed_through: 2,
   }
 
@@ -356,15 +356,15 @@ test "an item has each feature that's marked essential for it" {
   expect broken_by_features(id, Set(), ["notes"]) == rule
   expect broken_by_features(id, Set.of(["notes", "layout"]), ["notes"]) is none
 
-  // This leaves the mark as it was, and takes its feature away.
-  expect broken_by_features("marked", Set.of(["layout"]), ["notes"]) == rule
+  // This leaves what's essential as it was, and takes that feature away.
+  expect broken_by_features("curated", Set.of(["layout"]), ["notes"]) == rule
 }
 
-test "a mark may name a feature that's later than the item's list, but not one that it left out" {
-  mark = each("layout", "notes")
-  item = Item { ..sample_state().item("listed"), marked_essential: Set.of([mark]) }
+test "a feature that's later than the item's list may be essential, but not one that it left out" {
+  name = each("layout", "notes")
+  item = Item { ..sample_state().item("listed"), marked_essential: Set.of([name]) }
   broken = broken_by_curator(state => state.items.put("listed", item))
-  if mark == "notes" {
+  if name == "notes" {
     expect broken is none
   } else {
     expect broken == "an item has each feature that's marked essential for it"

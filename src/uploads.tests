@@ -4,8 +4,8 @@ import sha256
 import tasks
 import server/scenarios { Reply, TestClient, anonymous, kill, power_loss, start }
 import ./scenes {
-  admit, convert, convert_all, deposit, download_all, interrupted_upload, mark_essential, new_copy,
-  new_item, refusal, register_converter, register_feature, repair, set_role, set_up_catalog,
+  admit, convert, convert_all, deposit, download_all, interrupted_upload, new_copy, new_item,
+  refusal, register_converter, register_feature, repair, set_essential, set_role, set_up_catalog,
   sign_up, upload, uploads_on_disk, with_server, withdraw, withdrawals_of,
 }
 
@@ -291,7 +291,7 @@ test "an upload undoes nothing that was done to its item meanwhile" {
     item = deposit(ann)
     created = interrupted_upload(ann, new_copy(item), () => {
       convert_all(cora, item, [(0, "strip")])
-      mark_essential(cora, item, ["notes"])
+      set_essential(cora, item, ["notes"])
       expect withdraw(cora, item, 1).status() == 200
       register_converter(cora, "lift", "wpd", "rtf", ["fonts"])
     })

@@ -29,14 +29,16 @@ inline fn keep_feature_rules(before: State, after: State, edit tx: Tx) {
     },
   )
 
-  marks_are_known = items.all_new_values(
+  essentials_are_known = items.all_new_values(
     before.items,
     item => item.marked_essential,
     names => { names.all(name => features.has(name)) },
   )
 
-  kept_features_are_known =
-    tx.keeps_rule("an item's features are in the catalog", features_are_known and marks_are_known)
+  kept_features_are_known = tx.keeps_rule(
+    "an item's features are in the catalog",
+    features_are_known and essentials_are_known,
+  )
   proved require kept_features_are_known
 
   lists_are_current = items.all_new_values(
@@ -49,20 +51,20 @@ inline fn keep_feature_rules(before: State, after: State, edit tx: Tx) {
     tx.keeps_rule("a list speaks for what's registered when it's saved", lists_are_current)
   proved require kept_lists_are_current
 
-  marks_fit = items.all_new_values(
+  essentials_fit = items.all_new_values(
     before.items,
     item => (copy item.features, item.listed_through, copy item.marked_essential),
-    ((listed, listed_through, marked)) => {
+    ((listed, listed_through, essential)) => {
       names = listed else return true
-      marked.all(name => {
+      essential.all(name => {
         names.has(name) or (features.get(name) is some(row) and row.number > listed_through)
       })
     },
   )
 
-  kept_marks_fit =
-    tx.keeps_rule("an item has each feature that's marked essential for it", marks_fit)
-  proved require kept_marks_fit
+  kept_essentials_fit =
+    tx.keeps_rule("an item has each feature that's marked essential for it", essentials_fit)
+  proved require kept_essentials_fit
 
   // These are only proved, since a check would have to read every item.
   if not tx.skips_proof {
