@@ -9,7 +9,7 @@ import ./features { has_feature, is_essential }
 import ./fidelity { ItemRisk }
 import ./item { Item }
 import ./lineage { would_lose }
-import ./listing { WantedItems }
+import ./listing { Pager, WantedItems }
 import ./paging { Page }
 import ./planning { Route }
 import ./replies
@@ -80,13 +80,8 @@ data StepReply { converter: Text, from: Text, to: Text }
 // `preserves` and `lost` are those of the file that the route ends in.
 data RouteReply { start: Int, steps: List<StepReply>, preserves: List<Text>, lost: List<Text> }
 
-// `rows_read` is the search's, and decides where a page of plans ends.
-data PlanReply { status: PlanStatus, route: RouteReply?, rows_read: Int = 0 }
-
-PlanReply is Json {
-  writes_null = true
-  skip rows_read
-}
+data PlanReply { status: PlanStatus, route: RouteReply? }
+PlanReply is Json { writes_null = true }
 
 spec fn describes_step(reply: StepReply, catalog: Catalog, name: Text) -> Bool {
   catalog.converters.row(name) is some(converter)
@@ -109,8 +104,9 @@ spec fn describes_route(reply: RouteReply, catalog: Catalog, item: Item, route: 
     }
 }
 
-fn plan_for(catalog: Catalog, item: Item) -> PlanReply {
-  claim if planning.shortest_route(catalog, item).route is some(route) {
+fn plan_reply(catalog: Catalog, item: Item, shortest: Route?) -> PlanReply {
+  proved require identical(shortest, planning.shortest_route(catalog, item).route)
+  claim if shortest is some(route) {
     result.route is some(shown) and describes_route(shown, catalog, item, route)
   } else {
     result.route is none
@@ -139,9 +135,7 @@ fn plan_for(catalog: Catalog, item: Item) -> PlanReply {
     }
   }
 
-  search = planning.shortest_route(catalog, item)
-  rows_read = search.rows_read
-  route = search.route else return PlanReply { status: :no_route, route: none, rows_read }
+  route = shortest else return PlanReply { status: :no_route, route: none }
 
   var lost = copy lineage.losses(catalog, item)[route.start], steps = List<StepReply>()
   for done, name in route.steps {
@@ -163,19 +157,24 @@ fn plan_for(catalog: Catalog, item: Item) -> PlanReply {
       preserves: item_features.filter(feature => not lost.has(feature)),
       lost: item_features.filter(feature => lost.has(feature)),
     },
-    rows_read,
   }
 }
 
 fn show_plan(_: Library, request: Request, id: Str) -> PlanReply {
-  database.read(request, state => plan_for(state.catalog, state.item(id)))
+  database.read(request, state => {
+    item = state.item(id)
+    plan_reply(state.catalog, item, planning.shortest_route(state.catalog, item).route)
+  })
 }
 
 // ## Endangered items
 
 data Endangered is Json { id: Text, library: Text, name: Text, risk: ItemRisk, plan: PlanReply }
 
-fn endangered_entry(catalog: Catalog, id: Str, item: Item) -> Endangered? {
+fn feature_count(catalog: Catalog) -> Int { max(catalog.features.size(), 1) }
+
+// If it makes a plan, it adds the rows of the catalog that it read for that to `rows_searched`.
+fn endangered_entry(catalog: Catalog, id: Str, item: Item, edit rows_searched: Int) -> Endangered? {
   // An item is left off the list only if it's safe, and not because nothing can be done for it.
   claim (result is none) == fidelity.has_complete_file(catalog, item, :safe)
   claim if result is some(entry) {
@@ -188,7 +187,9 @@ fn endangered_entry(catalog: Catalog, id: Str, item: Item) -> Endangered? {
 
   risk = fidelity.risk(catalog, item)
   if risk is :safe { return none }
-  plan = plan_for(catalog, item)
+  search = planning.shortest_route(catalog, item)
+  rows_searched += search.rows_read + feature_count(catalog)
+  plan = plan_reply(catalog, item, search.route)
   Endangered { id, library: item.library(), name: item.original.name, risk, plan }
 }
 
@@ -198,16 +199,15 @@ const rows_searched_per_page = 100_000
 const features_traced_per_page = 1_000_000
 
 fn endangered_page(state: State, wanted: WantedItems) -> Page<Endangered> {
-  feature_count = max(state.catalog.features.size(), 1)
-  max_files = (features_traced_per_page / feature_count).clamp(1, listing.files_per_page)
-  listing.page<Endangered>(
-    state,
-    wanted,
-    max_files,
-    ends_early: entries => entries.sum(entry => entry.plan.rows_read + feature_count)
-      >= rows_searched_per_page,
-    (id, item) => endangered_entry(state.catalog, id, item),
-  )
+  max_files =
+    (features_traced_per_page / feature_count(state.catalog)).clamp(1, listing.files_per_page)
+  var pager = Pager<Endangered>(state, wanted, max_files), rows_searched = 0
+  while rows_searched < rows_searched_per_page {
+    (id, item) = pager.next_item(state) else break
+    pager.add(endangered_entry(state.catalog, id, item, edit rows_searched) else continue)
+  }
+
+  pager.finish()
 }
 
 fn list_endangered(_: Library, request: Request, wanted: WantedItems) -> Page<Endangered> {

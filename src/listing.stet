@@ -18,17 +18,17 @@ pub fn WantedItems.check_library(self) {
 // collection can't run out of time. It may then be short, or empty, and still have a `next`.
 pub const files_per_page = 10_000
 
-pub fn never_early<T>(_entries: [T]) -> Bool { false }
+// A page that's being filled. It hands out the items to look at, and takes their entries.
+pub type Pager<T> {
+  ids: List<Text>,
+  limit: PageSize,
+  max_files: Size,
+  items_seen: Size = 0,
+  files_seen: Int = 0,
+  entries: List<T> = [],
+}
 
-// Returns the entries that `to_entry` makes. It returns none for an item to leave out.
-// `ends_early` is asked about the entries so far, for a list whose entries can be costly.
-pub fn page<T: Owned + Copy>(
-  state: State,
-  wanted: WantedItems,
-  max_files: Size = files_per_page,
-  ends_early: fn([T]) -> Bool = never_early,
-  to_entry: fn(Str, Item) -> T?,
-) -> Page<T> {
+pub fn Pager.new<T>(state: State, wanted: WantedItems, max_files: Size) -> Pager<T> {
   // No item is ever removed, so a `next` stays good.
   error.check(
     wanted.from.is_empty() or state.items.has(wanted.from),
@@ -47,14 +47,38 @@ pub fn page<T: Owned + Copy>(
     state.items.all().after(wanted.from).limit(max_files + 1).keys()
   }
 
-  var items = List<T>(), files_seen = 0
-  for at, id in ids {
-    item = state.item(id)
-    if to_entry(id, item) is some(entry) { items.push(entry) }
-    files_seen += item.copies.size + 1
-    is_full = items.size == wanted.limit or files_seen >= max_files or ends_early(items)
-    if is_full and at + 1 < ids.size { return Page { items, next: id } }
+  Pager { ids, limit: wanted.limit, max_files }
+}
+
+// Returns the next item and its id, or none if the page is full or the list has ended.
+pub fn Pager.next_item<T>(edit self, state: State) -> (Text, Item)? {
+  if @entries.size == @limit or @files_seen >= @max_files { return none }
+  id = try @ids.get(@items_seen)
+  item = state.item(id)
+  @items_seen += 1
+  @files_seen += item.copies.size + 1
+  (copy id, item)
+}
+
+pub fn Pager.add<T>(edit self, take entry: T) { @entries.push(entry) }
+
+// Ends the page at the last item that was handed out.
+pub fn Pager.finish<T>(take self) -> Page<T> {
+  next = if @items_seen < @ids.size { some(copy @ids[@items_seen - 1]) } else { none }
+  Page { items: take @entries, next }
+}
+
+// Returns the entries that `to_entry` makes. It returns none for an item to leave out.
+pub fn page<T: Owned + Copy>(
+  state: State,
+  wanted: WantedItems,
+  max_files: Size = files_per_page,
+  to_entry: fn(Str, Item) -> T?,
+) -> Page<T> {
+  var pager = Pager<T>(state, wanted, max_files)
+  while pager.next_item(state) is some((id, item)) {
+    if to_entry(id, item) is some(entry) { pager.add(entry) }
   }
 
-  Page { items, next: none }
+  pager.finish()
 }
