@@ -83,6 +83,9 @@ data RouteReply { start: Int, steps: List<StepReply>, preserves: List<Text>, los
 data PlanReply { status: PlanStatus, route: RouteReply? }
 PlanReply is Json { writes_null = true }
 
+// `rows_read` is how much of the catalog its search took.
+data Plan { reply: PlanReply, rows_read: Int }
+
 spec fn describes_step(reply: StepReply, catalog: Catalog, name: Text) -> Bool {
   catalog.converters.row(name) is some(converter)
     and reply.converter == name
@@ -104,24 +107,23 @@ spec fn describes_route(reply: RouteReply, catalog: Catalog, item: Item, route: 
     }
 }
 
-fn plan_reply(catalog: Catalog, item: Item, shortest: Route?) -> PlanReply {
-  proved require identical(shortest, planning.shortest_route(catalog, item).route)
-  claim if shortest is some(route) {
-    result.route is some(shown) and describes_route(shown, catalog, item, route)
+fn plan_for(catalog: Catalog, item: Item) -> Plan {
+  claim if planning.shortest_route(catalog, item).route is some(route) {
+    result.reply.route is some(shown) and describes_route(shown, catalog, item, route)
   } else {
-    result.route is none
+    result.reply.route is none
   }
 
-  claim (result.status is :no_route) == (result.route is none)
-  claim (result.status is :safe) == fidelity.has_complete_file(catalog, item, :safe)
+  claim (result.reply.status is :no_route) == (result.reply.route is none)
+  claim (result.reply.status is :safe) == fidelity.has_complete_file(catalog, item, :safe)
 
   // Nobody is told to give up while there's a way, or to lose something essential.
   claim every route: Route {
-    if planning.is_acceptable(catalog, item, route) { result.status is not :no_route }
+    if planning.is_acceptable(catalog, item, route) { result.reply.status is not :no_route }
   }
 
   claim every feature: Text {
-    if result.route is some(shown) and is_essential(catalog, item, feature) {
+    if result.reply.route is some(shown) and is_essential(catalog, item, feature) {
       not shown.lost.has(feature)
     }
   }
@@ -135,7 +137,10 @@ fn plan_reply(catalog: Catalog, item: Item, shortest: Route?) -> PlanReply {
     }
   }
 
-  route = shortest else return PlanReply { status: :no_route, route: none }
+  search = planning.shortest_route(catalog, item)
+  rows_read = search.rows_read
+  route = search.route
+    else return Plan { reply: PlanReply { status: :no_route, route: none }, rows_read }
 
   var lost = copy lineage.losses(catalog, item)[route.start], steps = List<StepReply>()
   for done, name in route.steps {
@@ -149,7 +154,7 @@ fn plan_reply(catalog: Catalog, item: Item, shortest: Route?) -> PlanReply {
   }
 
   item_features = features.all_of(catalog, item)
-  PlanReply {
+  reply = PlanReply {
     status: if steps.is_empty() { :safe } else { :planned },
     route: RouteReply {
       start: route.start,
@@ -158,13 +163,12 @@ fn plan_reply(catalog: Catalog, item: Item, shortest: Route?) -> PlanReply {
       lost: item_features.filter(feature => lost.has(feature)),
     },
   }
+
+  Plan { reply, rows_read }
 }
 
 fn show_plan(_: Library, request: Request, id: Str) -> PlanReply {
-  database.read(request, state => {
-    item = state.item(id)
-    plan_reply(state.catalog, item, planning.shortest_route(state.catalog, item).route)
-  })
+  database.read(request, state => plan_for(state.catalog, state.item(id)).reply)
 }
 
 // ## Endangered items
@@ -187,9 +191,8 @@ fn endangered_entry(catalog: Catalog, id: Str, item: Item, edit rows_searched: I
 
   risk = fidelity.risk(catalog, item)
   if risk is :safe { return none }
-  search = planning.shortest_route(catalog, item)
-  rows_searched += search.rows_read + feature_count(catalog)
-  plan = plan_reply(catalog, item, search.route)
+  Plan { reply: plan, rows_read } = plan_for(catalog, item)
+  rows_searched += rows_read + feature_count(catalog)
   Endangered { id, library: item.library(), name: item.original.name, risk, plan }
 }
 

@@ -72,5 +72,12 @@ pub State is saved_state.Stored {
     keep_withdrawal_rules(before, after, edit tx)
     keep_damage_rules(before, after, edit tx)
     keep_feature_rules(before, after, edit tx)
+
+    // These have to be here. A function passes its helpers' `proved require` lines on to its
+    // callers, which are the routes, only if it has such a line of its own.
+    if not tx.skips_proof {
+      proved require if before.is_valid() { after.is_valid() }
+      proved require if before.is_valid() { items_follow_catalog(before, after) }
+    }
   }
 }

@@ -27,7 +27,7 @@ fn is_kept_out(tx: Tx, item: Item, added: ConvertedCopy) -> Bool {
 }
 
 // Has the store refuse this change as it ends, if the caller may not add this copy to the item.
-pub inline fn guard(edit tx: Tx, item: Item, added: ConvertedCopy) {
+pub fn guard(edit tx: Tx, item: Item, added: ConvertedCopy) {
   claim if is_kept_out(old tx, item, added) { tx.broken_rule is not none }
 
   may_add = not is_kept_out(tx, item, added)

@@ -1,7 +1,7 @@
 // The rules for formats, features and converters.
 part of state
 
-inline fn keep_catalog_rules(before: State, after: State, edit tx: Tx) {
+fn keep_catalog_rules(before: State, after: State, edit tx: Tx) {
   Catalog { formats, features, converters } = after.catalog
   is_curator = access.is_curator(tx.role)
 

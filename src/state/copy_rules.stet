@@ -1,7 +1,7 @@
 // The rules for converted copies.
 part of state
 
-inline fn keep_copy_rules(before: State, after: State, edit tx: Tx) {
+fn keep_copy_rules(before: State, after: State, edit tx: Tx) {
   items = after.items
   converters = after.catalog.converters
 

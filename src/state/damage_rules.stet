@@ -7,19 +7,22 @@ fn is_stored_anew(was: Item, now: Item, number: Int) -> Bool {
     and now.file(number).content != was.file(number).content
 }
 
-inline fn keep_damage_rules(before: State, after: State, edit tx: Tx) {
+// Each of the item's marks is still there, unless its file has been repaired.
+fn marks_stay(before: State, after: State, id: Text) -> Bool {
+  still_marked = after.marks_of(id)
+  before.marks_of(id).all(number => {
+    still_marked.has(number)
+      or (before.items.get(id) is some(was)
+        and after.items.get(id) is some(now)
+        and is_stored_anew(was, now, number))
+  })
+}
+
+fn keep_damage_rules(before: State, after: State, edit tx: Tx) {
   items = after.items
   is_curator = access.is_curator(tx.role)
 
-  damage_stays = is_curator or after.all_mark_changes(before, id => {
-    still_marked = after.marks_of(id)
-    before.marks_of(id).all(number => {
-      if still_marked.has(number) { return true }
-      (some(was), some(now)) = (before.items.get(id), items.get(id)) else return false
-      is_stored_anew(was, now, number)
-    })
-  })
-
+  damage_stays = after.all_mark_changes(before, id => is_curator or marks_stay(before, after, id))
   kept_damage_stays = tx.keeps_rule("only a curator clears a mark without a repair", damage_stays)
   proved require kept_damage_stays
 
@@ -37,7 +40,7 @@ inline fn keep_damage_rules(before: State, after: State, edit tx: Tx) {
     (some(was), some(now)) = (old_row, new_row) else return true
     every number in 0..=was.copies.size {
       not is_stored_anew(was, now, number)
-        or (before.has_mark(id, number) and not after.has_mark(id, number))
+        or (before.marks_of(id).has(number) and not after.marks_of(id).has(number))
     }
   })
 

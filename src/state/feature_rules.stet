@@ -1,7 +1,7 @@
 // The rules for an item's features, and for those that are essential for it.
 part of state
 
-inline fn keep_feature_rules(before: State, after: State, edit tx: Tx) {
+fn keep_feature_rules(before: State, after: State, edit tx: Tx) {
   items = after.items
   features = after.catalog.features
   is_curator = access.is_curator(tx.role)
@@ -65,13 +65,10 @@ inline fn keep_feature_rules(before: State, after: State, edit tx: Tx) {
   kept_essentials_fit =
     tx.keeps_rule("an item has each feature that's marked essential for it", essentials_fit)
   proved require kept_essentials_fit
-
-  // These are only proved, since a check would have to read every item.
-  if not tx.skips_proof {
-    proved require if before.is_valid() { after.is_valid() }
-    proved require if before.is_valid() { items_follow_catalog(before, after) }
-  }
 }
+
+// ## Rules that are only proved
+// A check would have to read every item. `State.rules` requires these two itself.
 
 // No list speaks for a feature that's yet to be registered.
 spec fn State.is_valid(self) -> Bool {

@@ -4,6 +4,11 @@
 // in both places.
 part of state
 
+pub spec fn State.has_mark(self, id: Text, number: Int) -> Bool {
+  (@items.row(id) is some(item) and item.damaged.has(number))
+    or (@new_marks.row(id) is some(numbers) and numbers.has(number))
+}
+
 // ## For routes
 
 // The item, with all of its marks.
@@ -34,16 +39,15 @@ pub fn State.mark(edit self, id: Str, number: Int) {
   @new_marks.put(id, numbers)
 }
 
-// ## For claims and rules
+// ## For rules
 // These check the functions above, so they call none of them.
 
-// The numbers of the item's marked files.
 fn State.marks_of(self, id: Text) -> Set<Int> {
+  claim every number: Int { result.has(number) == @has_mark(id, number) }
+
   in_item = @items.read(id, item => copy item.damaged) else Set()
   in_item.union(Set.of(@new_marks.get(id) else []))
 }
-
-pub fn State.has_mark(self, id: Text, number: Int) -> Bool { @marks_of(id).has(number) }
 
 // Whether `rule` holds for the id of each item whose marks may have changed since `before`.
 inline fn State.all_mark_changes(self, before: State, rule: fn(Text) -> Bool) -> Bool {

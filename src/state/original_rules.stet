@@ -1,7 +1,7 @@
 // The rules for originals.
 part of state
 
-inline fn keep_original_rules(before: State, after: State, edit tx: Tx) {
+fn keep_original_rules(before: State, after: State, edit tx: Tx) {
   items = after.items
   formats = after.catalog.formats
 

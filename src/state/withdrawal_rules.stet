@@ -1,7 +1,7 @@
 // The rules for withdrawing and reinstating copies.
 part of state
 
-inline fn keep_withdrawal_rules(before: State, after: State, edit tx: Tx) {
+fn keep_withdrawal_rules(before: State, after: State, edit tx: Tx) {
   items = after.items
   is_curator = access.is_curator(tx.role)
 
